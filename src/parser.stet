@@ -1,0 +1,260 @@
+// Reads a rule file. README.md has the grammar.
+import scan { ParseError }
+import ./effects { Effect, Share }
+import ./rules { Email, Field, FieldId, Kind, Rule, RuleId, RuleSet }
+import ./tokens { Name, Tokens }
+import ./values { Value, Values }
+
+// Every order can be held, so this field needs no declaration.
+const held: FieldId = 0
+
+type Parser {
+  tokens: Tokens,
+  fields: List<Field> = [Field { name: "held", kind: :hold }],
+  field_ids: Map<Text, FieldId> = Map.of_pairs([("held", held)]),
+  rules: List<Rule> = [],
+  rule_ids: Map<Text, RuleId> = Map(),
+  switches: Map<Text, Switch> = Map(),
+}
+
+// A rule can be disabled or enabled above its own definition, so it's looked up at the end.
+data Switch { rule: Name, field: FieldId }
+
+pub fn parse(text: Str) -> RuleSet fails ParseError {
+  var parser = Parser { tokens: Tokens(text) }
+  while not parser.tokens.is_at_end() { parser.declaration() }
+
+  var rules = parser.rules
+  for _, switch in parser.switches {
+    rules[parser.rule_id(switch.rule)].add_condition(switch.field, values.one_of([values.on]))
+  }
+
+  RuleSet { fields: parser.fields, rules }
+}
+
+// ## Declarations
+
+fn Parser.declaration(edit self) {
+  if @tokens.eat_word("field") {
+    name = @tokens.name("a field's name")
+    @tokens.expect_symbol(":")
+    kind: Kind = if @tokens.eat_word("number") { :number } else { :choice(@choices()) }
+    @declare(name, kind)
+  } else if @tokens.eat_word("tags") {
+    for name in @names("a tag's name") { @declare(name, :tag) }
+  } else if @tokens.eat_word("rule") {
+    @rule()
+  } else {
+    fail @tokens.expected("'field', 'tags' or 'rule'")
+  }
+}
+
+fn Parser.names(edit self, wanted: Str) -> List<Name> {
+  var names: List<Name> = [@tokens.name(wanted)]
+  while @tokens.eat_symbol(",") { names.push(@tokens.name(wanted)) }
+  names
+}
+
+fn Parser.choices(edit self) -> List<Text> {
+  var choices = Set<Text>()
+  for name in @names("'number' or a list of values") {
+    if not choices.add(name.text) { fail @error(name, "is listed twice") }
+  }
+
+  choices.keys()
+}
+
+fn Parser.declare(edit self, name: Name, take kind: Kind) {
+  if name.text is "not" | "tagged" { fail @error(name, "is a reserved word") }
+  if @field_ids.has(name.text) { fail @error(name, "is already a field or a tag") }
+  @field_ids[name.text] = @fields.size
+  @fields.push(Field { name: name.text, kind })
+}
+
+fn Parser.rule(edit self) {
+  name = @tokens.name("a rule's name")
+  if @rule_ids.has(name.text) { fail @error(name, "is already a rule") }
+
+  @tokens.expect_word("when")
+  var rule = Rule { name: name.text, watches: [@field()] }
+  while @tokens.eat_word("or") { rule.watches.push_unique(@field()) }
+  @tokens.expect_word("changes")
+
+  if @tokens.eat_word("if") {
+    @condition(edit rule)
+    while @tokens.eat_word("and") { @condition(edit rule) }
+  }
+
+  @tokens.expect_word("then")
+  @action(edit rule)
+  while @tokens.eat_symbol(",") or @tokens.eat_word("and") { @action(edit rule) }
+
+  @rule_ids[name.text] = @rules.size
+  @rules.push(rule)
+}
+
+// ## Conditions
+
+fn Parser.condition(edit self, edit rule: Rule) {
+  is_negated = @tokens.eat_word("not")
+  flag = values.one_of([if is_negated { values.off } else { values.on }])
+  if @tokens.eat_word("tagged") {
+    rule.add_condition(@tag(), flag)
+  } else if @tokens.eat_word("held") {
+    rule.add_condition(held, flag)
+  } else if is_negated {
+    fail @tokens.expected("'tagged' or 'held'")
+  } else {
+    field = @declared_field()
+    allowed = if @fields[field].kind is :choice(choices) {
+      @choice_test(field, choices.size)
+    } else {
+      @number_test()
+    }
+
+    rule.add_condition(field, allowed)
+  }
+}
+
+fn Parser.choice_test(edit self, field: FieldId, choice_count: Size) -> Values {
+  @tokens.expect_word("is")
+  is_negated = @tokens.eat_word("not")
+  var listed: List<Value> = [@value(field)]
+  while @tokens.eat_word("or") { listed.push(@value(field)) }
+
+  choices = List.filled_by(choice_count, position => Value(position))
+  values.one_of(choices.filter(choice => listed.has(choice) != is_negated))
+}
+
+// Numbers are whole hundredths, so "below 5" is "at most 4.99".
+fn Parser.number_test(edit self) -> Values {
+  if @tokens.eat_symbol("<=") { return values.at_most(@tokens.number()) }
+  if @tokens.eat_symbol(">=") { return values.at_least(@tokens.number()) }
+  if @tokens.eat_symbol("<") { return values.at_most(@tokens.number() - 1) }
+  if @tokens.eat_symbol(">") { return values.at_least(@tokens.number() + 1) }
+  if not @tokens.eat_word("is") { fail @tokens.expected("'is', '<', '<=', '>' or '>='") }
+  if @tokens.eat_word("not") { return values.all_but(@tokens.number()) }
+  values.one_of([@tokens.number()])
+}
+
+// ## Actions
+
+fn Parser.action(edit self, edit rule: Rule) {
+  verb = @tokens.name("an action")
+  if verb.text == "email" {
+    rule.emails.push(@email())
+    return
+  }
+
+  (field, effect) = @write(verb)
+  if rule.effects.has(field) {
+    fail @tokens.error_at(verb.offset, "this rule already changes '{@fields[field].name}'")
+  }
+
+  rule.effects[field] = effect
+}
+
+// Reads the rest of an action that writes a field.
+fn Parser.write(edit self, verb: Name) -> (FieldId, Effect) {
+  match verb.text {
+    "tag" => (@tag(), :set(values.on))
+    "untag" => (@tag(), :set(values.off))
+    "hold" => (held, :set(values.on))
+    "release" => (held, :set(values.off))
+    "enable" => (@switch(), :set(values.on))
+    "disable" => (@switch(), :set(values.off))
+    "set" => {
+      field = @declared_field()
+      @tokens.expect_word("to")
+      (field, :set(@value(field)))
+    }
+    "add" => {
+      amount = @tokens.number()
+      @tokens.expect_word("to")
+      (@number_field(), :add(amount))
+    }
+    "subtract" => {
+      amount = @tokens.number()
+      @tokens.expect_word("from")
+      (@number_field(), :add(-amount))
+    }
+    "discount" => {
+      field = @number_field()
+      @tokens.expect_word("by")
+      (field, @discount())
+    }
+    else => fail @error(verb, "isn't an action")
+  }
+}
+
+fn Parser.discount(edit self) -> Effect {
+  offset = @tokens.offset()
+  amount = @tokens.number()
+  if amount <= 0 {
+    fail @tokens.error_at(offset, "a discount has to be more than 0")
+  }
+
+  if not @tokens.eat_symbol("%") { return :add(-amount) }
+  if amount > effects.whole {
+    fail @tokens.error_at(offset, "a discount can't be over 100%")
+  }
+
+  if amount == effects.whole { :set(0) } else { :scale(Share(effects.whole - amount)) }
+}
+
+fn Parser.email(edit self) -> Email {
+  var email = Email { name: @tokens.name("an email's name").text, quotes: [] }
+  if @tokens.eat_symbol("(") {
+    email.quotes.push(@field())
+    while @tokens.eat_symbol(",") { email.quotes.push_unique(@field()) }
+    @tokens.expect_symbol(")")
+  }
+
+  email.quotes.sort()  // It's the same email however its fields are listed.
+  email
+}
+
+// ## Names
+
+fn Parser.field(edit self) -> FieldId { @field_where("a field or a tag", _ => true) }
+fn Parser.tag(edit self) -> FieldId { @field_where("a tag", kind => kind is :tag) }
+
+fn Parser.number_field(edit self) -> FieldId {
+  @field_where("a number field", kind => kind is :number)
+}
+
+fn Parser.declared_field(edit self) -> FieldId {
+  @field_where("a field with a number or a list of values", kind => kind is :number | :choice(_))
+}
+
+fn Parser.field_where(edit self, wanted: Str, is_wanted: fn(Kind) -> Bool) -> FieldId {
+  name = @tokens.name(wanted)
+  field = @field_ids.get(name.text) else fail @error(name, "isn't declared above")
+  if not is_wanted(@fields[field].kind) { fail @error(name, "isn't {wanted}") }
+  field
+}
+
+fn Parser.value(edit self, field: FieldId) -> Value {
+  :choice(choices) = @fields[field].kind else return @tokens.number()
+  wanted = "one of {choices.join(", ")}"
+  name = @tokens.name(wanted)
+  choices.find(name.text) else fail @error(name, "isn't {wanted}")
+}
+
+fn Parser.switch(edit self) -> FieldId {
+  rule = @tokens.name("a rule's name")
+  if @switches.get(rule.text) is some(known) { return known.field }
+
+  field = @fields.size
+  @fields.push(Field { name: rule.text, kind: :switch })
+  @switches[rule.text] = Switch { rule, field }
+  field
+}
+
+fn Parser.rule_id(self, name: Name) -> RuleId {
+  @rule_ids.get(name.text) else fail @error(name, "isn't a rule")
+}
+
+fn Parser.error(self, name: Name, problem: Str) -> ParseError {
+  @tokens.error_at(name.offset, "'{name.text}' {problem}")
+}

@@ -1,0 +1,79 @@
+import ./helpers { points, shop, status, total, vip }
+
+fn accepted(condition: Str, field: FieldId) -> Values {
+  shop(["total changes if {condition} then hold"]).rules[0].accepted(field)
+}
+
+test accepted {
+  "total >= 5", total                       => values.at_least(500)
+  "total > 5", total                        => values.at_least(501)
+  "total <= 5", total                       => values.at_most(500)
+  "total < -5", total                       => values.at_most(-501)
+  "total is 0.5", total                     => values.one_of([50])
+  "total is not 0", total                   => values.all_but(0)
+  "total >= 5 and total <= 5", total        => values.one_of([500])
+  "total > 5 and total < 5.01", total       => values.one_of([])
+  "status is shipped or new or new", status => values.one_of([0, 2])
+  "status is not new or paid", status       => values.one_of([2])
+  "tagged vip and not held", vip            => values.one_of([1])
+  "tagged vip and not held", held           => values.one_of([0])
+  "held", total                             => values.everything()
+}
+
+fn effect(action: Str, field: FieldId) -> Effect? {
+  shop(["total changes then {action}"]).rules[0].effects.get(field)
+}
+
+test effect {
+  "tag vip", vip                   => :set(1)
+  "untag vip", vip                 => :set(0)
+  "tag vip and hold", held         => :set(1)
+  "tag vip, release", held         => :set(0)
+  "set status to shipped", status  => :set(2)
+  "set total to 9.99", total       => :set(999)
+  "add 3 to points", points        => :add(300)
+  "subtract 3 from points", points => :add(-300)
+  "discount total by 5", total     => :add(-500)
+  "discount total by 12.5%", total => :scale(8750)
+  "discount total by 100%", total  => :set(0)
+}
+
+test "a rule watches fields, and its emails quote them" {
+  rule = shop(["vip or held changes then email receipt (status, total), email thanks"]).rules[0]
+  expect rule.watches == [vip, held]
+  expect rule.emails[0] == Email { name: "receipt", quotes: [total, status] }
+  expect rule.emails[1] == Email { name: "thanks", quotes: [] }
+}
+
+test "disabling a rule writes a switch that the rule tests" {
+  set = shop(["total changes then disable r1", "total changes then enable r1"])
+  switch = set.fields.size - 1
+  expect set.fields[switch] == Field { name: "r1", kind: :switch }
+  expect set.rules[0].effects.get(switch) == :set(0)
+  expect set.rules[1].effects.get(switch) == :set(1)
+  expect set.rules[1].accepted(switch) == values.one_of([1])
+  expect set.rules[0].conditions.is_empty()
+}
+
+fn mistake(text: Str) -> Text {
+  _ = parse(helpers.declarations + text) catch e { return "{e.column}: {e.message}" }
+  "no mistake"
+}
+
+test mistake {
+  "tags total"                                   => "6: 'total' is already a field or a tag"
+  "tags not"                                     => "6: 'not' is a reserved word"
+  "field size: s, m, s"                          => "19: 's' is listed twice"
+  "rule a when totl changes"                     => "13: 'totl' isn't declared above"
+  "rule a when vip changes"                      => "24: expected 'then', but found the end"
+  "rule a when vip changes if status is lost"    => "38: 'lost' isn't one of new, paid, shipped"
+  "rule a when vip changes if status > 1"        => "35: expected 'is', but found '>'"
+  "rule a when vip changes then refund"          => "30: 'refund' isn't an action"
+  "rule a when vip changes then tag total"       => "34: 'total' isn't a tag"
+  "rule a when vip changes then add 1 to status" => "39: 'status' isn't a number field"
+  "rule a when vip changes then hold, release"   => "36: this rule already changes 'held'"
+  "rule a when vip changes then discount total by 101%" => "48: a discount can't be over 100%"
+  "rule a when vip changes then discount total by 0%" => "48: a discount has to be more than 0"
+  "rule a when vip changes then disable b"       => "38: 'b' isn't a rule"
+  "rule a when vip changes then hold rule a"     => "40: 'a' is already a rule"
+}

@@ -1,0 +1,36 @@
+// A shop's automations, reduced to what each one watches, tests, writes and sends.
+import ./effects { Effect }
+import ./values { Value, Values }
+
+// Positions in a RuleSet's lists.
+pub type FieldId = Int
+pub type RuleId = Int
+
+// Tags, the hold, and whether a rule is enabled (its switch) are fields like any other. So
+// disabling a rule is just a write that its condition reads, and the analysis has no special case
+// for it.
+pub type Kind = number | choice(List<Text>) | tag | hold | switch
+
+pub data Field { name: Text, kind: Kind }
+
+// An email quotes its fields as they are after all of its rule's writes.
+pub data Email { name: Text, quotes: List<FieldId> }
+
+pub data Rule {
+  name: Text,
+  watches: List<FieldId> = [],
+  conditions: Map<FieldId, Values> = Map(),
+  effects: Map<FieldId, Effect> = Map(),
+  emails: List<Email> = [],
+}
+
+pub data RuleSet { fields: List<Field>, rules: List<Rule> }
+
+// Returns the values of a field that let the rule act.
+pub fn Rule.accepted(self, field: FieldId) -> Values {
+  @conditions.get(field) else values.everything()
+}
+
+pub fn Rule.add_condition(edit self, field: FieldId, allowed: Values) {
+  @conditions[field] = @accepted(field).intersection(allowed)
+}
