@@ -1,0 +1,53 @@
+import ./helpers { shop, status, total, vip }
+
+type Fate = unlinked | kept | dropped(FieldId)
+
+// What becomes of the link from the first rule to the second.
+fn fate(written: [Str]) -> Fate {
+  found = find(shop(written).rules)
+  link = found.first_where(link => link.from == 0 and link.to == 1) else return :unlinked
+  if link.obstacle is some(field) { :dropped(field) } else { :kept }
+}
+
+test "a rule triggers those that watch what it changes" {
+  expect fate(["total changes then tag vip", "big or vip changes then hold"]) == :kept
+  expect fate(["total changes then tag vip", "big changes if tagged vip then hold"]) == :unlinked
+}
+
+test "a write that can't change the field triggers nothing" {
+  writer = each(
+    "vip changes if total is 5 then set total to 5",
+    "vip changes then add 0 to total",
+    "vip changes if held and not held then add 1 to total",
+  )
+  expect fate([writer, "total changes then hold"]) == :unlinked
+}
+
+test "a link is dropped if the written value contradicts the condition" {
+  writer = "vip changes then set status to paid"
+  expect fate([writer, "status changes if status is new then hold"]) == :dropped(status)
+  expect fate([writer, "status changes if status is not new then hold"]) == :kept
+}
+
+test "arithmetic carries the writer's own condition along, to the cent" {
+  writer = each(
+    "vip changes if total <= 100 then discount total by 10%",
+    "vip changes if total <= 85 then add 5 to total",
+  )
+  expect fate([writer, "total changes if total > 90 then hold"]) == :dropped(total)
+  expect fate([writer, "total changes if total >= 90 then hold"]) == :kept
+}
+
+test "a contradiction only counts while no other rule can mend it unseen" {
+  writer = "total changes then hold, untag vip"
+  helper = "total changes then tag vip"
+  reader = "held changes if tagged vip then tag big"
+  watcher = "held or vip changes if tagged vip then tag big"
+  expect fate([writer, reader]) == :dropped(vip)
+  expect fate([writer, reader, helper]) == :kept
+  expect fate([writer, watcher, helper]) == :dropped(vip)
+}
+
+test "a rule doesn't trigger one that it disables" {
+  expect fate(["total changes then hold, disable r1", "held changes then tag big"]) is :dropped(_)
+}
