@@ -1,0 +1,44 @@
+// These tests run the real main on a simulated machine.
+import server/scenarios { CommandResult, run_command, write_file }
+
+fn with_rules(text: Str, scene: fn()) {
+  scenarios.run(main, autostart: false, files: [("shop.rules", text)], scene)
+}
+
+test "--links lists the links, and says why some were dropped" with scenarios {
+  text = """
+    field status: new, paid
+    tags seen
+    rule pay when seen changes then set status to paid, disable nag
+    rule thank when status changes if status is paid then email thanks
+    rule greet when status changes if status is new then email hello
+    rule nag when status changes then email reminder
+    rule muddle when seen changes if held and not held then release
+    """
+  stdout = """
+    5 rules, 1 link kept, 2 dropped.
+    muddle never acts: its condition can't hold.
+
+    Links:
+      pay -> thank, by status
+      pay -> greet, by status (dropped: its test of status would fail)
+      pay -> nag, by status (dropped: it's disabled)
+
+    """
+  with_rules(text, () => {
+    expect run_command("shop.rules --links") == CommandResult { stdout }
+  })
+}
+
+test "input that can't be used exits with 2" with scenarios {
+  with_rules("tags vip\nrule a when vpi changes then hold", () => {
+    expect run_command("shop.rules") == refusal("line 2, column 13: 'vpi' isn't declared above")
+    expect run_command("other") == refusal(`"other": no such file or folder`)
+    write_file("binary", [u8(255)])
+    expect run_command("binary") == refusal("the rules aren't UTF-8 text")
+  })
+}
+
+fn refusal(message: Str) -> CommandResult {
+  CommandResult { exit_code: 2, stderr: "automations: {message}\n" }
+}

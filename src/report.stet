@@ -1,0 +1,45 @@
+// Puts an analysis into words for the shop's owner.
+import ./analysis { Analysis }
+import ./links { Link }
+import ./rules { RuleSet }
+
+pub fn write(set: RuleSet, found: Analysis, lists_links: Bool) -> Text {
+  var sections: List<Text> = [summary(set, found.links)]
+  if lists_links and not found.links.is_empty() { sections.push(link_list(set, found.links)) }
+  sections.join("\n")
+}
+
+fn summary(set: RuleSet, found: [Link]) -> Text {
+  dropped = found.count(link => link.obstacle is not none)
+  kept = (found.size - dropped).with_noun("link", "links")
+  var text = "{set.rules.size.with_noun("rule", "rules")}, {kept} kept, {dropped} dropped.\n"
+  for rule in set.rules {
+    if not links.can_act(rule) {
+      text.add("{rule.name} never acts: its condition can't hold.\n")
+    }
+  }
+
+  text
+}
+
+fn link_list(set: RuleSet, found: [Link]) -> Text {
+  var text = "Links:\n"
+  for link in found {
+    to = set.rules[link.to].name
+    text.add("  {set.rules[link.from].name} -> {to}, by {set.fields[link.field].name}")
+    if link.obstacle is some(obstacle) {
+      field = set.fields[obstacle]
+      reason = if field.kind is :switch {
+        "it's disabled"
+      } else {
+        "its test of {field.name} would fail"
+      }
+
+      text.add(" (dropped: {reason})")
+    }
+
+    text.add("\n")
+  }
+
+  text
+}
