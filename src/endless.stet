@@ -23,9 +23,11 @@ pub data Need { breakers: BitSet, menders: List<RuleId> }
 
 // Whether each rule of the group is triggered from inside it, and has its needs met there.
 pub spec fn keeps_going(upkeeps: [Upkeep], group: BitSet) -> Bool {
-  every rule, upkeep in upkeeps {
+  every rule: RuleId {
     if group.has(rule) {
-      is_triggered_from(upkeeps, group, upkeep) and has_needs_met(group, upkeep)
+      0 <= rule < upkeeps.size
+        and is_triggered_from(upkeeps, group, upkeeps[rule])
+        and has_needs_met(group, upkeeps[rule])
     }
   }
 }
@@ -51,12 +53,6 @@ spec fn has_needs_met(group: BitSet, upkeep: Upkeep) -> Bool {
 spec fn is_within(group: BitSet, live: BitSet) -> Bool {
   every rule: RuleId {
     if group.has(rule) { live.has(rule) }
-  }
-}
-
-spec fn is_below(group: BitSet, count: Int) -> Bool {
-  every rule: RuleId {
-    if group.has(rule) { 0 <= rule < count }
   }
 }
 
@@ -121,7 +117,7 @@ fn outlasts_itself(upkeeps: [Upkeep], live: BitSet, rule: RuleId) -> Bool {
 
 pub fn suspects(upkeeps: [Upkeep]) -> BitSet {
   claim every group: BitSet {
-    if keeps_going(upkeeps, group) and is_below(group, upkeeps.size) { is_within(group, result) }
+    if keeps_going(upkeeps, group) { is_within(group, result) }
   }
 
   var live = BitSet(), is_settled = false

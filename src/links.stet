@@ -1,5 +1,5 @@
 // Which rules can trigger which others.
-import ./rules { FieldId, Rule, RuleId }
+import ./rules { FieldId, Rule, RuleId, ids }
 import ./values { Value }
 
 // Whether some order meets all of the rule's conditions.
@@ -57,7 +57,7 @@ pub fn stuck_fields(rules: [Rule], active: [RuleId], reader: RuleId) -> List<Fie
 pub data Link { from: RuleId, to: RuleId, field: FieldId, obstacle: FieldId? }
 
 pub fn find(rules: [Rule]) -> List<Link> {
-  everyone = List.filled_by(rules.size, id => RuleId(id))
+  everyone = ids(rules)
   stuck = everyone.map(id => stuck_fields(rules, everyone, id))
   var links = List<Link>()
   for from, writer in rules {

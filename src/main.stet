@@ -15,6 +15,7 @@ data Options {
 
 Options is cli.Cli { file as "FILE" }
 
+const problems_found: u8 = 1
 const bad_input: u8 = 2
 const output_lost: u8 = 3
 
@@ -37,5 +38,5 @@ fn main() -> u8 {
     return complain(output_lost, "the report is incomplete: {e}")
   }
 
-  0
+  if found.is_clean() { 0 } else { problems_found }
 }

@@ -24,9 +24,30 @@ test "--links lists the links, and says why some were dropped" with scenarios {
       pay -> greet, by status (dropped: its test of status would fail)
       pay -> nag, by status (dropped: it's disabled)
 
+    Certified to finish: no cycle of triggers can keep going.
+
     """
   with_rules(text, () => {
     expect run_command("shop.rules --links") == CommandResult { stdout }
+  })
+}
+
+test "a possible loop exits with 1" with scenarios {
+  text = """
+    field total: number
+    rule fee when total changes then add 2 to total
+    rule sale when total changes then discount total by 5%
+    """
+  stdout = """
+    2 rules, 4 links kept, 0 dropped.
+
+    Not certified to finish. 1 possible loop:
+      fee -> fee
+        It may also go through sale.
+
+    """
+  with_rules("", () => {
+    expect run_command("", input: text) == CommandResult { exit_code: 1, stdout }
   })
 }
 

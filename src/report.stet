@@ -1,11 +1,13 @@
 // Puts an analysis into words for the shop's owner.
 import ./analysis { Analysis }
 import ./links { Link }
-import ./rules { RuleSet }
+import ./loops { Ending }
+import ./rules { RuleId, RuleSet }
 
 pub fn write(set: RuleSet, found: Analysis, lists_links: Bool) -> Text {
   var sections: List<Text> = [summary(set, found.links)]
   if lists_links and not found.links.is_empty() { sections.push(link_list(set, found.links)) }
+  sections.push(loop_list(set, found.ending))
   sections.join("\n")
 }
 
@@ -43,3 +45,18 @@ fn link_list(set: RuleSet, found: [Link]) -> Text {
 
   text
 }
+
+fn loop_list(set: RuleSet, ending: Ending) -> Text {
+  :may_loop(found) =
+    ending else return "Certified to finish: no cycle of triggers can keep going.\n"
+  var text = "Not certified to finish. {found.size.with_noun("possible loop", "possible loops")}:\n"
+  for each in found {
+    text.add("  {names(set, each.cycle).join(" -> ")}\n")
+    if each.others.is_empty() { continue }
+    text.add("    It may also go through {names(set, each.others).join(", ")}.\n")
+  }
+
+  text
+}
+
+fn names(set: RuleSet, ids: [RuleId]) -> List<Text> { ids.map(id => set.rules[id].name) }

@@ -26,6 +26,8 @@ pub data Rule {
 
 pub data RuleSet { fields: List<Field>, rules: List<Rule> }
 
+pub fn ids(rules: [Rule]) -> List<RuleId> { List.filled_by(rules.size, id => RuleId(id)) }
+
 // Returns the values of a field that let the rule act.
 pub fn Rule.accepted(self, field: FieldId) -> Values {
   @conditions.get(field) else values.everything()
