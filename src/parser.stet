@@ -1,6 +1,7 @@
 // Reads a rule file. README.md has the grammar.
 import scan { ParseError }
 import ./effects { Effect, Share }
+import ./priorities { Priorities }
 import ./rules { Email, Field, FieldId, Kind, Rule, RuleId, RuleSet }
 import ./tokens { Name, Tokens }
 import ./values { Value, Values }
@@ -8,6 +9,7 @@ import ./values { Value, Values }
 // Every order can be held, so this field needs no declaration.
 const held: FieldId = 0
 
+// Switches and priorities may name a rule above its definition, so those are looked up at the end.
 type Parser {
   tokens: Tokens,
   fields: List<Field> = [Field { name: "held", kind: :hold }],
@@ -15,9 +17,9 @@ type Parser {
   rules: List<Rule> = [],
   rule_ids: Map<Text, RuleId> = Map(),
   switches: Map<Text, Switch> = Map(),
+  priorities: List<(Name, Name)> = [],
 }
 
-// A rule can be disabled or enabled above its own definition, so it's looked up at the end.
 data Switch { rule: Name, field: FieldId }
 
 pub fn parse(text: Str) -> RuleSet fails ParseError {
@@ -29,7 +31,18 @@ pub fn parse(text: Str) -> RuleSet fails ParseError {
     rules[parser.rule_id(switch.rule)].add_condition(switch.field, values.one_of([values.on]))
   }
 
-  RuleSet { fields: parser.fields, rules }
+  RuleSet { fields: parser.fields, rules, priorities: parser.ranking() }
+}
+
+fn Parser.ranking(self) -> Priorities {
+  var ranking = Priorities(@rules.size)
+  for (first, second) in @priorities {
+    if not ranking.add(@rule_id(first), @rule_id(second)) {
+      fail @error(first, "would come before itself, so the priorities contradict each other")
+    }
+  }
+
+  ranking
 }
 
 // ## Declarations
@@ -44,8 +57,12 @@ fn Parser.declaration(edit self) {
     for name in @names("a tag's name") { @declare(name, :tag) }
   } else if @tokens.eat_word("rule") {
     @rule()
+  } else if @tokens.eat_word("priority") {
+    first = @tokens.name("a rule's name")
+    @tokens.expect_word("before")
+    @priorities.push((first, @tokens.name("a rule's name")))
   } else {
-    fail @tokens.expected("'field', 'tags' or 'rule'")
+    fail @tokens.expected("'field', 'tags', 'rule' or 'priority'")
   }
 }
 

@@ -55,6 +55,16 @@ test "disabling a rule writes a switch that the rule tests" {
   expect set.rules[0].conditions.is_empty()
 }
 
+test "priorities may name later rules, but may not contradict each other" {
+  three = "rule a when vip changes then hold rule b when vip changes then hold "
+    + "rule c when vip changes then hold"
+  chain = "priority a before b priority b before c {three}\n"
+  expect parse(helpers.declarations + chain).priorities.outranks(0, 2)
+  expect mistake(chain + "priority a before d") == "19: 'd' isn't a rule"
+  expect mistake(chain + "priority c before a")
+    == "10: 'c' would come before itself, so the priorities contradict each other"
+}
+
 fn mistake(text: Str) -> Text {
   _ = parse(helpers.declarations + text) catch e { return "{e.column}: {e.message}" }
   "no mistake"

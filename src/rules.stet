@@ -1,5 +1,6 @@
 // A shop's automations, reduced to what each one watches, tests, writes and sends.
 import ./effects { Effect }
+import ./priorities { Priorities }
 import ./values { Value, Values }
 
 // Positions in a RuleSet's lists.
@@ -24,7 +25,7 @@ pub data Rule {
   emails: List<Email> = [],
 }
 
-pub data RuleSet { fields: List<Field>, rules: List<Rule> }
+pub data RuleSet { fields: List<Field>, rules: List<Rule>, priorities: Priorities }
 
 pub fn ids(rules: [Rule]) -> List<RuleId> { List.filled_by(rules.size, id => RuleId(id)) }
 

@@ -1,0 +1,58 @@
+// Which rules go ahead of which others when both are waiting, including through chains.
+import bitset { BitSet }
+import ./rules { RuleId }
+
+pub data Priority { first: RuleId, second: RuleId }
+
+// `superiors` has, for each rule, all the rules that outrank it.
+pub type Priorities { pub readonly superiors: List<BitSet> }
+  // Priorities never contradict each other: they carry through chains, and no chain comes back.
+  claim every a: RuleId { not @outranks(a, a) }
+  claim every a: RuleId, b: RuleId, c: RuleId {
+    if @outranks(a, b) and @outranks(b, c) { @outranks(a, c) }
+  }
+
+pub fn Priorities.new(rule_count: Size) -> Priorities {
+  Priorities { superiors: List.filled(rule_count, BitSet()) }
+}
+
+pub fn Priorities.outranks(self, first: RuleId, second: RuleId) -> Bool {
+  0 <= second < @superiors.size and @superiors[second].has(first)
+}
+
+pub fn Priorities.are_ordered(self, a: RuleId, b: RuleId) -> Bool {
+  @outranks(a, b) or @outranks(b, a)
+}
+
+// Puts `first` ahead of `second`. Returns false, and changes nothing, if that's a contradiction.
+pub fn Priorities.add(edit self, first: RuleId, second: RuleId) -> Bool {
+  require 0 <= first < @superiors.size, 0 <= second < @superiors.size
+  claim result == (first != second and not (old self).outranks(second, first))
+  claim @superiors.size == old @superiors.size
+  claim every a: RuleId, b: RuleId {
+    @outranks(a, b)
+      == ((old self).outranks(a, b)
+        or (result
+          and (a == first or (old self).outranks(a, first))
+          and (b == second or (old self).outranks(second, b))))
+  }
+
+  if first == second or @outranks(second, first) { return false }
+
+  var raised = copy @superiors[first]
+  raised.add(first)
+  for rule in 0..@superiors.size {
+    invariant @superiors.size == old @superiors.size
+    invariant every b in 0..@superiors.size {
+      every a: RuleId {
+        @superiors[b].has(a)
+          == ((old self).outranks(a, b)
+            or (b < rule and raised.has(a) and (b == second or (old self).outranks(second, b))))
+      }
+    }
+
+    if rule == second or @superiors[rule].has(second) { @superiors[rule].add_all(raised) }
+  }
+
+  true
+}
