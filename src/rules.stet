@@ -37,3 +37,8 @@ pub fn Rule.accepted(self, field: FieldId) -> Values {
 pub fn Rule.add_condition(edit self, field: FieldId, allowed: Values) {
   @conditions[field] = @accepted(field).intersection(allowed)
 }
+
+// Returns the fields whose values matter to the rule's turn: those it tests, writes or quotes.
+pub fn Rule.used_fields(self) -> List<FieldId> {
+  @conditions.keys() + @effects.keys() + @emails.flat_map(email => email.quotes)
+}
