@@ -1,0 +1,84 @@
+// Which rules can be waiting for a turn at the same time, after one field is changed from outside.
+import bitset { BitSet }
+import ./links { Link }
+import ./priorities { Priorities }
+import ./rules { FieldId, Rule, RuleId }
+
+// Each list has a set of rules for each rule.
+pub type Cascade {
+  pub readonly triggered: List<BitSet>,  // those that it can trigger
+  compatible: List<BitSet>,  // those whose conditions let them wait beside it
+  spared: List<BitSet>,  // those that can wait both before and after it acts
+  peers: List<BitSet>,  // those that the same edit or action can trigger along with it
+}
+
+pub fn Cascade.new(rules: [Rule], found: [Link]) -> Cascade {
+  var triggered = List.filled(rules.size, BitSet())
+  for link in found {
+    if link.obstacle is none { triggered[link.from].add(link.to) }
+  }
+
+  var peers = relation(rules, (a, b) => a.watches.any(field => b.watches.has(field)))
+  for siblings in triggered {
+    for sibling in siblings.iter() { peers[sibling].add_all(siblings) }
+  }
+
+  Cascade {
+    triggered,
+    compatible: relation(rules, can_both_wait),
+    spared: relation(rules, spares),
+    peers,
+  }
+}
+
+fn relation(rules: [Rule], holds: fn(Rule, Rule) -> Bool) -> List<BitSet> {
+  var related = List.filled(rules.size, BitSet())
+  for a, first in rules {
+    for b, second in rules {
+      if a != b and holds(first, second) { related[a].add(b) }
+    }
+  }
+
+  related
+}
+
+fn agree_on(a: Rule, b: Rule, field: FieldId) -> Bool {
+  a.accepted(field).overlaps(b.accepted(field))
+}
+
+// As in trial.stet, a rule only counts as waiting while its watched fields pass its tests.
+fn can_both_wait(a: Rule, b: Rule) -> Bool {
+  a.watches.all(field => not b.watches.has(field) or agree_on(a, b, field))
+}
+
+fn spares(actor: Rule, waiter: Rule) -> Bool {
+  waiter.watches.all(
+    field => agree_on(actor, waiter, field) and not links.contradicts(actor, waiter, field)
+  )
+}
+
+// Returns, for each rule, the others that may be waiting when it is.
+pub fn Cascade.companions(self, priorities: Priorities) -> List<BitSet> {
+  var search = Search { companions: List.filled(@peers.size, BitSet()) }
+  for rule, peers in @peers { search.meet(rule, peers, @compatible[rule]) }
+
+  while search.unexplored.pop() is some((actor, waiter)) {
+    if @spared[actor].has(waiter) and not priorities.outranks(waiter, actor) {
+      search.meet(waiter, @triggered[actor], @compatible[waiter])
+    }
+  }
+
+  search.companions
+}
+
+data Search { companions: List<BitSet>, unexplored: List<(RuleId, RuleId)> = [] }
+
+fn Search.meet(edit self, rule: RuleId, take others: BitSet, compatible: BitSet) {
+  others.retain_all(compatible)
+  others.remove_all(@companions[rule])
+  for other in others.iter() {
+    @companions[rule].add(other)
+    @companions[other].add(rule)
+    @unexplored.extend([(rule, other), (other, rule)])
+  }
+}
