@@ -1,0 +1,89 @@
+// The pairs of rules whose order would matter if there were no priorities.
+import ./priorities { Priorities }
+import ./rules { FieldId, Rule, RuleId, RuleSet }
+import ./samples
+import ./together { Cascade }
+import ./trial { Example, Pair }
+
+// `first` is the one that's earlier in the file. If the clash `heals`, the two ways always end
+// alike once the rule that went first has had another turn.
+pub data Clash { first: RuleId, second: RuleId, heals: Bool, example: Example }
+
+// Whether the writer writes a field that the other rule watches, tests, writes or quotes.
+pub spec fn touches(writer: Rule, other: Rule) -> Bool {
+  any field, _ in writer.effects {
+    other.watches.has(field)
+      or other.conditions.has(field)
+      or other.effects.has(field)
+      or any email in other.emails { email.quotes.has(field) }
+  }
+}
+
+pub spec fn Clash.shares_a_field(self, rules: [Rule]) -> Bool {
+  0 <= @first < @second < rules.size
+    and (touches(rules[@first], rules[@second]) or touches(rules[@second], rules[@first]))
+}
+
+pub fn find(set: RuleSet, cascade: Cascade) -> List<Clash> {
+  claim every clash in result { clash.shares_a_field(set.rules) }
+
+  var watcher_counts = List.filled(set.fields.size, 0)
+  for rule in set.rules {
+    for field in rule.watches { watcher_counts[field] += 1 }
+  }
+
+  var found = List<Clash>()
+  for first, companions in cascade.companions(Priorities(set.rules.size)) {
+    invariant every clash in found { clash.shares_a_field(set.rules) }
+
+    for second in first + 1..set.rules.size {
+      invariant every clash in found { clash.shares_a_field(set.rules) }
+
+      a = set.rules[first]
+      b = set.rules[second]
+      if not companions.has(second) or not (affects(a, b) or affects(b, a)) { continue }
+
+      pair = Pair { rules: [a, b], observed: observed_fields(a, b, watcher_counts) }
+      match worst_verdict(set, pair) {
+        :same => {}
+        :same_after_rerun(example) => found.push(Clash { first, second, heals: true, example })
+        :differs(example) => found.push(Clash { first, second, heals: false, example })
+      }
+    }
+  }
+
+  found
+}
+
+fn affects(writer: Rule, other: Rule) -> Bool {
+  claim result == touches(writer, other)
+
+  (other.watches + other.used_fields()).any(field => writer.effects.has(field))
+}
+
+// Returns the fields that two rules write and a third watches.
+fn observed_fields(a: Rule, b: Rule, watcher_counts: [Int]) -> List<FieldId> {
+  written = a.effects.keys() + b.effects.keys()
+  watched = a.watches + b.watches
+  written.filter(field => watcher_counts[field] > watched.count(each => each == field))
+}
+
+fn worst_verdict(set: RuleSet, pair: Pair) -> trial.Verdict {
+  var worst = trial.Verdict.same
+  for start in samples.orders(set.fields, pair) {
+    verdict = pair.verdict_on(start)
+    match verdict {
+      :same => {}
+      :same_after_rerun(_) => if worst is :same { worst = verdict }
+      :differs(example) if is_plain_to_see(example) => return verdict
+      :differs(_) => if worst is not :differs(_) { worst = verdict }
+    }
+  }
+
+  worst
+}
+
+// A different value or email makes a better example than a difference in what happens next.
+fn is_plain_to_see(example: Example) -> Bool {
+  example.outcomes.any(facts => facts.any(fact => fact is :holds(_, _) | :sent(_, _)))
+}
