@@ -1,0 +1,102 @@
+// Finds the clashes that a set of priorities leaves unsettled. Their rules are the competitors.
+//
+// A priority only applies when both rules are waiting. So "C before B" doesn't settle their clash
+// if B can take its turn ahead of A, the rule that triggers C. The test for that follows Aiken,
+// Widom and Hellerstein, "Behavior of Database Production Rules" (1992).
+import bitset { BitSet }
+import ./clashes { Clash }
+import ./priorities { Priorities }
+import ./rules { RuleId }
+import ./together { Cascade }
+
+// The `leaders` can be waiting together with no priority between them, and which goes first decides
+// the clash at this position in the list. Usually they're the clash's own rules.
+pub data Race { clash: Size, leaders: (RuleId, RuleId) }
+
+// Returns one race for each clash that has any.
+pub fn find(cascade: Cascade, found: [Clash], priorities: Priorities) -> List<Race> {
+  companions = cascade.companions(priorities)
+  var races = List<Race>(), remaining = Remaining { rivals: List.filled(companions.size, BitSet()) }
+  for position, clash in found {
+    if is_direct_race(cascade, companions, priorities, clash) {
+      races.push(Race { clash: position, leaders: (clash.first, clash.second) })
+    } else {
+      remaining.add(clash, position)
+    }
+  }
+
+  for a, others in companions {
+    for b in others.iter_from(a) {
+      if priorities.are_ordered(a, b) { continue }
+      (ours, theirs) = camps(cascade, priorities, a, b)
+      if ours.count() == 1 and theirs.count() == 1 { continue }
+      for clash in remaining.take_between(ours, theirs) {
+        races.push(Race { clash, leaders: (a, b) })
+      }
+    }
+  }
+
+  races.sorted_by(race => race.clash)
+}
+
+fn is_direct_race(
+  cascade: Cascade,
+  companions: [BitSet],
+  priorities: Priorities,
+  clash: Clash,
+) -> Bool {
+  if not companions[clash.first].has(clash.second) { return false }
+  if priorities.are_ordered(clash.first, clash.second) { return false }
+
+  // A clash is only sure to heal if nothing that the pair triggers can cut in ahead of the rerun.
+  pair = [clash.first, clash.second]
+  not clash.heals
+    or pair.any(a => pair.any(b => cascade.triggered[a].has_any(priorities.superiors[b])))
+}
+
+// A leader, and the rules that it may set off which priorities put ahead of the other camp's.
+data Camp { members: BitSet = BitSet(), triggered: BitSet = BitSet(), superiors: BitSet = BitSet() }
+
+fn camps(cascade: Cascade, priorities: Priorities, a: RuleId, b: RuleId) -> (BitSet, BitSet) {
+  var sides = [Camp {}, Camp {}], recruits = [BitSet.of([a]), BitSet.of([b])]
+  while recruits.any(rules => not rules.is_empty()) {
+    for side in 0..2 {
+      for rule in recruits[side].iter() {
+        sides[side].members.add(rule)
+        sides[side].triggered.add_all(cascade.triggered[rule])
+        sides[side].superiors.add_all(priorities.superiors[rule])
+      }
+    }
+
+    for side in 0..2 {
+      recruits[side] = sides[side].triggered
+      recruits[side].retain_all(sides[1 - side].superiors)
+      recruits[side].remove_all(sides[side].members)
+    }
+  }
+
+  (sides[0].members, sides[1].members)
+}
+
+// The clashes that have no race yet.
+data Remaining { rivals: List<BitSet>, positions: Map<(RuleId, RuleId), Size> = Map() }
+
+fn Remaining.add(edit self, clash: Clash, position: Size) {
+  @rivals[clash.first].add(clash.second)
+  @rivals[clash.second].add(clash.first)
+  @positions[(clash.first, clash.second)] = position
+}
+
+fn Remaining.take_between(edit self, ours: BitSet, theirs: BitSet) -> List<Size> {
+  var taken = List<Size>()
+  for a in ours.iter() {
+    if not @rivals[a].has_any(theirs) { continue }
+    for b in theirs.iter() {
+      if not @rivals[a].remove(b) { continue }
+      @rivals[b].remove(a)
+      taken.push(@positions[(min(a, b), max(a, b))])
+    }
+  }
+
+  taken
+}
