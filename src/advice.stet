@@ -1,0 +1,101 @@
+// Suggests priorities that leave no competitors.
+import graph { Graph }
+import ./clashes { Clash }
+import ./priorities { Priorities, Priority }
+import ./races
+import ./rules { RuleId }
+import ./together { Cascade }
+
+// `combined` has both the existing priorities and the suggested ones.
+pub data Advice { suggestions: List<Priority>, combined: Priorities }
+
+pub fn settle(cascade: Cascade, found: [Clash], existing: Priorities) -> Advice {
+  claim result.is_consistent_with(existing)
+
+  // Favoring the rule that's earlier in a chain saves reruns, and seldom needs further priorities.
+  depths = chain_depths(cascade)
+  var combined = existing, added = List<Priority>()
+
+  // A new priority can move a race up to the rules that trigger its own, so look again each time.
+  loop {
+    invariant keeps(combined, existing)
+    invariant every each in added { combined.outranks(each.first, each.second) }
+
+    unsettled = races.find(cascade, found, combined)
+    if unsettled.is_empty() { break }
+    for race in unsettled {
+      invariant keeps(combined, existing)
+      invariant every each in added { combined.outranks(each.first, each.second) }
+
+      (a, b) = race.leaders
+      (first, second) = if (depths[a], a) < (depths[b], b) { (a, b) } else { (b, a) }
+
+      // This is refused if the priorities added so far already put the two the other way round.
+      if not combined.outranks(first, second) and combined.add(first, second) {
+        added.push(Priority { first, second })
+      }
+    }
+  }
+
+  Advice { suggestions: added.filter(each => not is_implied(combined, each)), combined }
+}
+
+fn is_implied(combined: Priorities, priority: Priority) -> Bool {
+  combined.superiors[priority.second].iter()
+    .any(between => combined.outranks(priority.first, between))
+}
+
+// Returns the length of the longest chain of triggers into each rule. A cycle counts as one rule.
+fn chain_depths(cascade: Cascade) -> List<Int> {
+  triggering = Graph.of(cascade.triggered, (edges, targets) => {
+    for target in targets.iter() { edges.add(target) }
+  })
+
+  components = triggering.strongly_connected_components()
+  var depths = List.filled(components.count, 0)
+  for rule in reverse components.order {
+    from = components.labels[rule]
+    for target in triggering.successors(rule) {
+      to = components.labels[target]
+      if to != from { depths[to] = max(depths[to], depths[from] + 1) }
+    }
+  }
+
+  components.labels.map(label => depths[label])
+}
+
+// ## Why suggestions never contradict the owner
+
+spec fn keeps(combined: Priorities, existing: Priorities) -> Bool {
+  every a: RuleId, b: RuleId {
+    if existing.outranks(a, b) { combined.outranks(a, b) }
+  }
+}
+
+// One set of Priorities, which by its type has no contradiction, holds both the old and the new.
+pub spec fn Advice.is_consistent_with(self, existing: Priorities) -> Bool {
+  keeps(@combined, existing)
+    and every each in @suggestions { @combined.outranks(each.first, each.second) }
+}
+
+// So no chain of existing and suggested priorities leads from a rule back to itself.
+pub proof fn no_chain_comes_back(advice: Advice, existing: Priorities, chain: [RuleId]) {
+  require advice.is_consistent_with(existing), chain.size >= 2
+  require every i in 1..chain.size {
+    existing.outranks(chain[i - 1], chain[i])
+      or advice.suggestions.has(Priority { first: chain[i - 1], second: chain[i] })
+  }
+
+  claim chain[0] != chain[chain.size - 1]
+
+  chains_carry(advice.combined, chain, chain.size - 1)
+}
+
+proof fn chains_carry(ranking: Priorities, chain: [RuleId], last: Int) {
+  require 1 <= last < chain.size
+  require every i in 1..chain.size { ranking.outranks(chain[i - 1], chain[i]) }
+
+  claim ranking.outranks(chain[0], chain[last])
+
+  if last > 1 { chains_carry(ranking, chain, last - 1) }
+}
