@@ -1,12 +1,39 @@
 // Everything that the command finds out about a set of rules.
+import ./advice { Advice }
+import ./clashes { Clash }
 import ./links { Link }
 import ./loops { Ending }
-import ./rules { RuleSet }
+import ./races
+import ./rules { RuleId, RuleSet }
+import ./together { Cascade }
 
-pub data Analysis { links: List<Link>, ending: Ending }
+// A clash that no priority settles. `leaders` is as in races.Race.
+pub data Competitors { clash: Clash, leaders: (RuleId, RuleId) }
 
-pub fn analyze(set: RuleSet) -> Analysis {
-  Analysis { links: links.find(set.rules), ending: loops.ending(set.rules) }
+pub data Analysis {
+  links: List<Link>,
+  ending: Ending,
+  competitors: List<Competitors>,
+  advice: Advice,
 }
 
-pub fn Analysis.is_clean(self) -> Bool { @ending is :finishes }
+pub fn analyze(set: RuleSet) -> Analysis {
+  claim every pair in result.competitors { pair.clash.shares_a_field(set.rules) }
+  claim result.advice.is_consistent_with(set.priorities)
+
+  linked = links.find(set.rules)
+  cascade = Cascade(set.rules, linked)
+  clashing = clashes.find(set, cascade)
+  unsettled = races.find(cascade, clashing, set.priorities)
+  Analysis {
+    links: linked,
+    ending: loops.ending(set.rules),
+    competitors: unsettled.map(race => Competitors {
+      clash: clashing[race.clash],
+      leaders: race.leaders,
+    }),
+    advice: advice.settle(cascade, clashing, set.priorities),
+  }
+}
+
+pub fn Analysis.is_clean(self) -> Bool { @ending is :finishes and @competitors.is_empty() }

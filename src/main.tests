@@ -26,6 +26,8 @@ test "--links lists the links, and says why some were dropped" with scenarios {
 
     Certified to finish: no cycle of triggers can keep going.
 
+    No competing pairs: the result is the same whichever rule goes first.
+
     """
   with_rules(text, () => {
     expect run_command("shop.rules --links") == CommandResult { stdout }
@@ -45,9 +47,50 @@ test "a possible loop exits with 1" with scenarios {
       fee -> fee
         It may also go through sale.
 
+    1 competing pair:
+
+      fee and sale
+        Starting from: total is 100
+          fee first: total is 98.90
+          sale first: total is 92.15
+
+    These priorities would settle every pair:
+      priority fee before sale
+
     """
   with_rules("", () => {
     expect run_command("", input: text) == CommandResult { exit_code: 1, stdout }
+  })
+}
+
+test "a priority that comes too late is explained, and the suggestion mends it" with scenarios {
+  text = """
+    tags vip, trusted
+    rule trust when vip changes then tag trusted
+    rule warn when vip changes then email warning
+    rule hush when trusted changes then disable warn
+    priority hush before warn
+    """
+  stdout = """
+    3 rules, 1 link kept, 0 dropped.
+
+    Certified to finish: no cycle of triggers can keep going.
+
+    1 competing pair:
+
+      warn and hush
+        Starting from: warn is enabled
+          warn first: email warning is sent once
+          hush first: that doesn't happen
+        Their order depends on whether trust or warn goes first.
+
+    These priorities would settle every pair:
+      priority trust before warn
+
+    """
+  with_rules(text, () => {
+    expect run_command("shop.rules") == CommandResult { exit_code: 1, stdout }
+    expect run_command("", input: "{text}\npriority trust before warn").exit_code == 0
   })
 }
 

@@ -1,13 +1,29 @@
 // Puts an analysis into words for the shop's owner.
-import ./analysis { Analysis }
+import ./analysis { Analysis, Competitors }
 import ./links { Link }
 import ./loops { Ending }
+import ./priorities { Priority }
 import ./rules { RuleId, RuleSet }
+import ./wording
 
 pub fn write(set: RuleSet, found: Analysis, lists_links: Bool) -> Text {
   var sections: List<Text> = [summary(set, found.links)]
   if lists_links and not found.links.is_empty() { sections.push(link_list(set, found.links)) }
   sections.push(loop_list(set, found.ending))
+  if found.competitors.is_empty() {
+    sections.push(
+      if found.ending is :finishes {
+        "No competing pairs: the result is the same whichever rule goes first.\n"
+      } else {
+        "No competing pairs were found, but that's only sure once the rules finish.\n"
+      }
+    )
+  } else {
+    sections.push("{found.competitors.size.with_noun("competing pair", "competing pairs")}:\n")
+    for pair in found.competitors { sections.push(competition(set, pair)) }
+    sections.push(suggestion_list(set, found.advice.suggestions))
+  }
+
   sections.join("\n")
 }
 
@@ -54,6 +70,35 @@ fn loop_list(set: RuleSet, ending: Ending) -> Text {
     text.add("  {names(set, each.cycle).join(" -> ")}\n")
     if each.others.is_empty() { continue }
     text.add("    It may also go through {names(set, each.others).join(", ")}.\n")
+  }
+
+  text
+}
+
+fn competition(set: RuleSet, competitors: Competitors) -> Text {
+  clash = competitors.clash
+  pair = names(set, [clash.first, clash.second])
+  var text = "  {pair.join(" and ")}\n"
+  text.add("    Starting from: {wording.order(set.fields, clash.example.start)}\n")
+
+  // An outcome with nothing of its own is worded by contrast with the other, so it goes last.
+  outcomes = clash.example.outcomes
+  for side in [0, 1].sorted_by(each => outcomes[each].is_empty()) {
+    text.add("      {pair[side]} first: {wording.outcome(set.fields, pair, outcomes[side])}\n")
+  }
+
+  if competitors.leaders != (clash.first, clash.second) {
+    leaders = names(set, [competitors.leaders.0, competitors.leaders.1])
+    text.add("    Their order depends on whether {leaders.join(" or ")} goes first.\n")
+  }
+
+  text
+}
+
+fn suggestion_list(set: RuleSet, suggestions: [Priority]) -> Text {
+  var text = "These priorities would settle every pair:\n"
+  for each in suggestions {
+    text.add("  priority {names(set, [each.first, each.second]).join(" before ")}\n")
   }
 
   text
