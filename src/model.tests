@@ -1,0 +1,79 @@
+// A slow, plain shop, written from README.md's "How rules run". It tries every firing order, and
+// calls nothing of the analyzer's.
+import ./sketches { Sketch, Test }
+
+// Each priority is (first, second).
+pub data Shop { rules: List<Sketch>, priorities: List<(Int, Int)> }
+
+pub data State {
+  values: List<Int>,
+  is_enabled: List<Bool>,
+  is_waiting: List<Bool>,
+  emails: List<Text> = [],
+}
+
+pub fn Shop.outranks(self, first: Int, second: Int) -> Bool {
+  @priorities.any(((a, b)) => a == first and (b == second or @outranks(b, second)))
+}
+
+fn passes(tested: Test, value: Int) -> Bool {
+  match tested.comparison {
+    :equal => value == tested.value
+    :unequal => value != tested.value
+    :below => value < tested.value
+    :above => value > tested.value
+  }
+}
+
+fn Shop.after_turn(self, before: State, id: Int) -> State {
+  var state = before
+  state.is_waiting[id] = false
+  rule = @rules[id]
+  if not state.is_enabled[id] { return state }
+  if not rule.tests.all(tested => passes(tested, state.values[tested.field])) { return state }
+
+  for action in rule.actions {
+    match action {
+      :set(field, value) => state.values[field] = value
+      :add(field, cents) => state.values[field] += cents
+      :discount(field, percent) => {
+        state.values[field] = (state.values[field] * (100 - percent) + 50).floor_div(100)
+      }
+      :switch(other, is_enabled) => state.is_enabled[other] = is_enabled
+      :email(name, none) => state.emails.push("{name}")
+      :email(name, some(field)) => state.emails.push("{name} {field} {state.values[field]}")
+    }
+  }
+
+  state.emails.sort()
+  for other, watcher in @rules {
+    if watcher.watches.any(field => state.values[field] != before.values[field]) {
+      state.is_waiting[other] = true
+    }
+  }
+
+  state
+}
+
+// Far more turns than a few rules take to finish on numbers of a few cents.
+const endless_turns = 300
+
+// Returns every state that a run can end in, or none if one doesn't end.
+pub fn Shop.endings(self, start: State) -> Set<State>? {
+  var endings = Set<State>(), states = Set.of([start])
+  for _ in 0..endless_turns {
+    var next = Set<State>()
+    for state in states {
+      waiting = List.filled_by(@rules.size, id => id).filter(id => state.is_waiting[id])
+      if waiting.is_empty() { endings.add(state) }
+      for id in waiting {
+        if not waiting.any(other => @outranks(other, id)) { next.add(@after_turn(state, id)) }
+      }
+    }
+
+    if next.is_empty() { return endings }
+    states = next
+  }
+
+  none
+}
