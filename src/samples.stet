@@ -4,7 +4,6 @@
 // value adds to a trial is its *signature*: which tests it fails and which comparisons it makes
 // unequal, at each stage. An order's signature is the union of its fields', and orders with the
 // same signature get the same verdict, so one of each is enough.
-import bitset { BitSet }
 import ./effects { Effect, whole }
 import ./rules { Field, FieldId, Kind }
 import ./trial { Order, Pair, Side }
@@ -27,16 +26,15 @@ const later_stages: List<(Int, Side)> = [
 const everyday_numbers: List<Value> = [100_00, 10_00, 1000_00, 19_99, 49_95, 999_99]
 
 pub fn orders(fields: [Field], pair: Pair) -> List<Order> {
-  var by_signature = Map.of_pairs([(List<u64>(), Order())])
+  var by_signature = Map<Signature?, Order>()
+  by_signature[none] = Order()
   for field in Set.of(pair.rules.flat_map(rule => rule.used_fields())) {
     options = distinct_values(pair, field, fields[field].kind)
-    var extended = Map<List<u64>, Order>()
-    for words, order in by_signature {
+    var extended = Map<Signature?, Order>()
+    for so_far, order in by_signature {
       for added, value in options {
-        var union = BitSet.of_words(words)
-        union.add_all(BitSet.of_words(added))
-        if extended.has(union.key()) { continue }
-        extended.get_or_insert(union.key(), order)[field] = value
+        union = so_far?.union(added) else added
+        if not extended.has(union) { extended.get_or_insert(union, order)[field] = value }
       }
     }
 
@@ -47,7 +45,7 @@ pub fn orders(fields: [Field], pair: Pair) -> List<Order> {
 }
 
 // Returns one value for each signature that the field can have.
-fn distinct_values(pair: Pair, field: FieldId, kind: Kind) -> Map<List<u64>, Value> {
+fn distinct_values(pair: Pair, field: FieldId, kind: Kind) -> Map<Signature, Value> {
   candidates: List<Value> = match kind {
     :number => everyday_numbers + boundary_numbers(pair, field)
     :choice(choices) => List.filled_by(choices.size, position => Value(position))
@@ -55,9 +53,9 @@ fn distinct_values(pair: Pair, field: FieldId, kind: Kind) -> Map<List<u64>, Val
     :switch => [values.on, values.off]
   }
 
-  var by_signature = Map<List<u64>, Value>()
+  var by_signature = Map<Signature, Value>()
   for value in candidates {
-    _ = by_signature.get_or_insert(signature(pair, field, value).key(), value)
+    _ = by_signature.get_or_insert(signature(pair, field, value), value)
   }
 
   by_signature
@@ -116,47 +114,92 @@ fn boundary_before(effect: Effect, boundary: Value) -> Value {
   }
 }
 
-data Stage { value: Value, was_changed: Bool }
+// ## Signatures
+
+data Stage { value: Value, was_changed: Bool = false, is_reachable: Bool = true }
 
 fn stages(pair: Pair, field: FieldId, start: Value) -> List<Stage> {
-  var found: List<Stage> = [Stage { value: start, was_changed: false }]
+  var found: List<Stage> = [Stage { value: start }]
   for (earlier, side) in later_stages {
     before = found[earlier]
-    value = pair.rules[side].effects.get(field)?.apply(before.value) else before.value
-    found.push(Stage { value, was_changed: before.was_changed or value != before.value })
+    rule = pair.rules[side]
+    value = rule.effects.get(field)?.apply(before.value) else before.value
+    found.push(Stage {
+      value,
+      was_changed: before.was_changed or value != before.value,
+      is_reachable: before.is_reachable and rule.accepted(field).has(before.value),
+    })
   }
 
   found
 }
 
-// This has to have a bit for everything that trial.stet asks about a field.
-fn signature(pair: Pair, field: FieldId, start: Value) -> BitSet {
-  reached = stages(pair, field, start)
-  is_observed = pair.observed.has(field)
-  var unequal = u64(0), unlike = u64(0)
-  for later, a in reached {
-    for b in reached[..later] {
-      push_bit(edit unequal, a.value != b.value)
-      push_bit(edit unlike, a.value != b.value or (is_observed and a.was_changed != b.was_changed))
-    }
+// `unreachable` and the words of `by_stage` have a bit for each stage, and those of `by_pair` have
+// one for each pair of stages.
+data Signature { unreachable: u64, by_stage: List<u64>, by_pair: List<u64> }
+
+fn stage_bits(holds: fn(Int) -> Bool) -> u64 {
+  var bits = u64(0)
+  for stage in 0..=later_stages.size {
+    if holds(stage) { bits |= 1 << stage }
   }
 
-  var words: List<u64> = [unequal, unlike]
-  for rule in pair.rules {
-    accepted = rule.accepted(field)
-    var failed = u64(0)
-    for stage in reached { push_bit(edit failed, not accepted.has(stage.value)) }
-
-    words.push(failed)
-    words.extend(if rule.watches.has(field) { [failed, unequal] } else { [0, 0] })
-    for email in rule.emails {
-      words.push(if email.quotes.has(field) { unequal } else { 0 })
-    }
-  }
-
-  BitSet.of_words(words)
+  bits
 }
 
-fn push_bit(edit bits: u64, is_set: Bool) {
-  bits = bits * 2 + if is_set { 1 } else { 0 }
+fn pair_bits(holds: fn(Int, Int) -> Bool) -> u64 {
+  var bits = u64(0)
+  for later in 1..=later_stages.size {
+    bits = (bits << later) | stage_bits(earlier => earlier < later and holds(earlier, later))
+  }
+
+  bits
+}
+
+// This has to have a bit for everything that trial.stet asks about a field.
+fn signature(pair: Pair, field: FieldId, start: Value) -> Signature {
+  at = stages(pair, field, start)
+  changed =
+    stage_bits(stage => stage > 0 and at[stage].value != at[later_stages[stage - 1].0].value)
+  unequal = pair_bits((a, b) => at[a].value != at[b].value)
+  is_observed = pair.observed.has(field)
+  seen_apart = pair_bits((a, b) => is_observed and at[a].was_changed != at[b].was_changed)
+
+  var by_stage = List<u64>(), by_pair: List<u64> = [unequal, unequal | seen_apart]
+  for side, rule in pair.rules {
+    accepted = rule.accepted(field)
+    failed = stage_bits(stage => not accepted.has(at[stage].value))
+    by_stage.extend(if rule.watches.has(field) { [failed, changed] } else { [0, 0] })
+
+    // An email that both rules send needs its own word, as one rule's can stand in for the other's.
+    // The rest share one, or each would double the number of samples.
+    var own_quotes = u64(0)
+    for email in rule.emails {
+      quotes = if email.quotes.has(field) { unequal } else { 0 }
+      if pair.rules[1 - side].emails.has(email) {
+        by_pair.push(quotes)
+      } else {
+        own_quotes |= quotes
+      }
+    }
+
+    by_pair.push(own_quotes)
+  }
+
+  Signature { unreachable: stage_bits(stage => not at[stage].is_reachable), by_stage, by_pair }
+}
+
+// What would happen at a stage that's never reached is left out, so that more orders look alike.
+fn Signature.union(self, other: Signature) -> Signature {
+  unreachable = @unreachable | other.unreachable
+  reachable_pairs = pair_bits((a, b) => (unreachable & ((1 << a) | (1 << b))) == 0)
+  Signature {
+    unreachable,
+    by_stage: merged(@by_stage, other.by_stage, ~unreachable),
+    by_pair: merged(@by_pair, other.by_pair, reachable_pairs),
+  }
+}
+
+fn merged(a: [u64], b: [u64], mask: u64) -> List<u64> {
+  List.filled_by(a.size, word => (a[word] | b[word]) & mask)
 }

@@ -1,5 +1,6 @@
 import random
 import ./helpers { shop }
+import ./parser
 import ./sketches
 
 // 0 if the pair gives the same result on all the orders, 1 if that takes a rerun, and otherwise 2.
@@ -46,4 +47,14 @@ test "a difference at one total in all the numbers is found" {
   pair = Pair { rules: [set.rules[0], set.rules[1]], observed: [] }
   differing = orders(set.fields, pair).filter(start => pair.verdict_on(start) is :differs(_))
   expect differing.map(start => start[helpers.total]).sorted() == [7654_32, 9005_08]
+}
+
+test "rules with many fields and emails don't need a sample for each combination" {
+  tags = List.filled_by(40, n => "t{n}")
+  set = parser.parse("""
+    tags {tags.join(", ")}
+    rule a when held changes then {tags.map(tag => "tag {tag}").join(", ")}
+    rule b when held changes then {tags.map(tag => "email {tag} ({tag})").join(", ")}
+    """)
+  expect orders(set.fields, Pair { rules: [set.rules[0], set.rules[1]], observed: [] }).size == 2
 }
