@@ -21,13 +21,12 @@ pub fn settle(cascade: Cascade, found: [Clash], existing: Priorities) -> Advice 
     invariant keeps(combined, existing)
     invariant every each in added { combined.outranks(each.first, each.second) }
 
-    unsettled = races.find(cascade, found, combined)
+    unsettled = races.unordered_leaders(cascade, found, combined)
     if unsettled.is_empty() { break }
-    for race in unsettled {
+    for (a, b) in unsettled {
       invariant keeps(combined, existing)
       invariant every each in added { combined.outranks(each.first, each.second) }
 
-      (a, b) = race.leaders
       (first, second) = if (depths[a], a) < (depths[b], b) { (a, b) } else { (b, a) }
 
       // This is refused if the priorities added so far already put the two the other way round.

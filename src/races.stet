@@ -16,7 +16,45 @@ pub data Race { clash: Size, leaders: (RuleId, RuleId) }
 // Returns one race for each clash that has any.
 pub fn find(cascade: Cascade, found: [Clash], priorities: Priorities) -> List<Race> {
   companions = cascade.companions(priorities)
-  var races = List<Race>(), remaining = Remaining { rivals: List.filled(companions.size, BitSet()) }
+  var remaining = Remaining(companions.size)
+  var races = direct_races(cascade, companions, priorities, found, edit remaining)
+  each_indirect_contest(cascade, companions, priorities, (leaders, ours, theirs) => {
+    for clash in remaining.take_between(ours, theirs) { races.push(Race { clash, leaders }) }
+  })
+
+  races.sorted_by(race => race.clash)
+}
+
+// Returns pairs that need a priority, of which there are some as long as there's a race. Direct
+// races come first and alone, since settling them often ends the others. After that, it gives all
+// the pairs that lead to a clash, as settling one at a time would take a round for each.
+pub fn unordered_leaders(
+  cascade: Cascade,
+  found: [Clash],
+  priorities: Priorities,
+) -> List<(RuleId, RuleId)> {
+  companions = cascade.companions(priorities)
+  var remaining = Remaining(companions.size)
+  direct = direct_races(cascade, companions, priorities, found, edit remaining)
+  if not direct.is_empty() { return direct.map(race => race.leaders) }
+
+  var pairs = List<(RuleId, RuleId)>()
+  each_indirect_contest(cascade, companions, priorities, (leaders, ours, theirs) => {
+    if ours.iter().any(rule => remaining.rivals[rule].has_any(theirs)) { pairs.push(leaders) }
+  })
+
+  pairs
+}
+
+// The clashes that aren't direct races are added to `remaining`.
+fn direct_races(
+  cascade: Cascade,
+  companions: [BitSet],
+  priorities: Priorities,
+  found: [Clash],
+  edit remaining: Remaining,
+) -> List<Race> {
+  var races = List<Race>()
   for position, clash in found {
     if is_direct_race(cascade, companions, priorities, clash) {
       races.push(Race { clash: position, leaders: (clash.first, clash.second) })
@@ -25,18 +63,23 @@ pub fn find(cascade: Cascade, found: [Clash], priorities: Priorities) -> List<Ra
     }
   }
 
+  races
+}
+
+// Visits each pair of leaders whose camps hold more than just themselves.
+fn each_indirect_contest(
+  cascade: Cascade,
+  companions: [BitSet],
+  priorities: Priorities,
+  visit: fn((RuleId, RuleId), BitSet, BitSet),
+) {
   for a, others in companions {
     for b in others.iter_from(a) {
       if priorities.are_ordered(a, b) { continue }
       (ours, theirs) = camps(cascade, priorities, a, b)
-      if ours.count() == 1 and theirs.count() == 1 { continue }
-      for clash in remaining.take_between(ours, theirs) {
-        races.push(Race { clash, leaders: (a, b) })
-      }
+      if ours.count() > 1 or theirs.count() > 1 { visit((a, b), ours, theirs) }
     }
   }
-
-  races.sorted_by(race => race.clash)
 }
 
 fn is_direct_race(
@@ -80,6 +123,10 @@ fn camps(cascade: Cascade, priorities: Priorities, a: RuleId, b: RuleId) -> (Bit
 
 // The clashes that have no race yet.
 data Remaining { rivals: List<BitSet>, positions: Map<(RuleId, RuleId), Size> = Map() }
+
+fn Remaining.new(rule_count: Size) -> Remaining {
+  Remaining { rivals: List.filled(rule_count, BitSet()) }
+}
 
 fn Remaining.add(edit self, clash: Clash, position: Size) {
   @rivals[clash.first].add(clash.second)
