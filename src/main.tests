@@ -1,5 +1,5 @@
 // These tests run the real main on a simulated machine.
-import server/scenarios { CommandResult, run_command, write_file }
+import server/scenarios { CommandResult, run_command, start_command, write_file }
 
 fn with_rules(text: Str, scene: fn()) {
   scenarios.run(main, autostart: false, files: [("shop.rules", text)], scene)
@@ -56,6 +56,7 @@ test "a possible loop exits with 1" with scenarios {
 
     These priorities would settle every pair:
       priority fee before sale
+    Check that each gives the result you want. If not, add the opposite one and run again.
 
     """
   with_rules("", () => {
@@ -86,6 +87,7 @@ test "a priority that comes too late is explained, and the suggestion mends it" 
 
     These priorities would settle every pair:
       priority trust before warn
+    Check that each gives the result you want. If not, add the opposite one and run again.
 
     """
   with_rules(text, () => {
@@ -105,4 +107,23 @@ test "input that can't be used exits with 2" with scenarios {
 
 fn refusal(message: Str) -> CommandResult {
   CommandResult { exit_code: 2, stderr: "automations: {message}\n" }
+}
+
+test "a report that can't be written exits with 3" with scenarios {
+  with_rules("", () => {
+    process = start_command("shop.rules")
+    process.close_output()
+    expect process.wait_for_exit(1m) == 3
+  })
+}
+
+const example_rules: [u8] = embed "../examples/shop.rules"
+const example_report: [u8] = embed "../examples/shop.report"
+
+test "the example shop gets its report" with scenarios {
+  with_rules("", () => {
+    write_file("example.rules", example_rules)
+    expect run_command("example.rules")
+      == CommandResult { exit_code: 1, stdout: example_report.utf8_lossy() }
+  })
 }

@@ -101,7 +101,7 @@ fn suggestion_list(set: RuleSet, suggestions: [Priority]) -> Text {
     text.add("  priority {names(set, [each.first, each.second]).join(" before ")}\n")
   }
 
-  text
+  "{text}Check that each gives the result you want. If not, add the opposite one and run again.\n"
 }
 
 fn names(set: RuleSet, ids: [RuleId]) -> List<Text> { ids.map(id => set.rules[id].name) }
