@@ -1,0 +1,32 @@
+#!/bin/sh
+# Runs the built program, $PROGRAM, on far more rules than a small shop has.
+set -e
+
+# Analyzes the file `rules` into the file `report`, and checks the exit code.
+expect_exit() {
+  code=0
+  "$PROGRAM" rules > report || code=$?
+  [ "$code" = "$1" ] || { echo "expected exit code $1, but got $code"; exit 1; }
+}
+
+expect_line() {
+  grep -qxF -- "$1" report || { echo "the report lacks: $1"; exit 1; }
+}
+
+# A chain of 2,000 rules finishes, until one more rule closes it.
+for n in $(seq 0 2000); do echo "field f$n: number"; done > rules
+for n in $(seq 1 2000); do echo "rule r$n when f$n changes then add 1 to f$((n - 1))"; done >> rules
+expect_exit 0
+
+echo "rule r0 when f0 changes then add 1 to f2000" >> rules
+expect_exit 1
+expect_line "Not certified to finish. 1 possible loop:"
+
+# 200 rules all compete, until the suggested priorities are pasted in.
+echo "field total: number" > rules
+for n in $(seq 1 200); do echo "rule r$n when held changes then set total to $n"; done >> rules
+expect_exit 1
+expect_line "19,900 competing pairs:"
+
+grep '^  priority ' report >> rules
+expect_exit 0
