@@ -23,3 +23,19 @@ SPEC.md doesn't say how the shop runs its rules. These are the answers assumed h
 4. If my rules finish and none compete, an order ends up the same whichever rule goes first.
 5. A suggested priority never contradicts mine, even through a chain of others.
 6. Once I add the suggested priorities, no competing pair is left.
+
+## Other rules
+- A percentage discount rounds the new amount to the nearest cent, and a half goes up. So two
+  different percentages compete, since they can end a cent apart. So does a percentage with an
+  addition or a subtraction.
+- A discount is more than 0, and at most 100%. Nothing stops a number from going below zero.
+- A number in a rule file has to fit 64 bits, counted in hundredths.
+- A rule may write each field only once. Its emails quote the values after all of its writes.
+- Two emails are the same if they have the same name and quote the same values of the same fields.
+- Existing priorities that contradict each other are refused as bad input.
+- A rule whose condition can never hold is pointed out, but doesn't change the exit code.
+- A cycle of kept links isn't a loop if it has to run down: it disables or falsifies one of its own
+  rules for good, only rewrites the same values, or counts toward a limit in a rule's own condition.
+- Rules that can all trigger one another are one loop, shown as one cycle and a list of the rest.
+- A suggestion favors the rule that's earlier in a chain of triggers, and then the one that's
+  earlier in the file. None is given that follows from the others.
