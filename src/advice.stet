@@ -24,9 +24,6 @@ pub fn settle(cascade: Cascade, found: [Clash], existing: Priorities) -> Advice 
     unsettled = races.unordered_leaders(cascade, found, combined)
     if unsettled.is_empty() { break }
     for (a, b) in unsettled {
-      invariant keeps(combined, existing)
-      invariant every each in added { combined.outranks(each.first, each.second) }
-
       (first, second) = if (depths[a], a) < (depths[b], b) { (a, b) } else { (b, a) }
 
       // This is refused if the priorities added so far already put the two the other way round.

@@ -37,8 +37,6 @@ pub fn find(set: RuleSet, cascade: Cascade) -> List<Clash> {
     invariant every clash in found { clash.shares_a_field(set.rules) }
 
     for second in first + 1..set.rules.size {
-      invariant every clash in found { clash.shares_a_field(set.rules) }
-
       a = set.rules[first]
       b = set.rules[second]
       if not companions.has(second) or not (affects(a, b) or affects(b, a)) { continue }

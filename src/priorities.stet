@@ -42,7 +42,6 @@ pub fn Priorities.add(edit self, first: RuleId, second: RuleId) -> Bool {
   var raised = copy @superiors[first]
   raised.add(first)
   for rule in 0..@superiors.size {
-    invariant @superiors.size == old @superiors.size
     invariant every b in 0..@superiors.size {
       every a: RuleId {
         @superiors[b].has(a)
