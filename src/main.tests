@@ -26,7 +26,7 @@ test "--links lists the links, and says why some were dropped" with scenarios {
 
     Certified to finish: no cycle of triggers can keep going.
 
-    No competing pairs: the result is the same whichever rule goes first.
+    No competing pairs: after any one field changes, the firing order doesn't matter.
 
     """
   with_rules(text, () => {

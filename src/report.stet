@@ -13,7 +13,7 @@ pub fn write(set: RuleSet, found: Analysis, lists_links: Bool) -> Text {
   if found.competitors.is_empty() {
     sections.push(
       if found.ending is :finishes {
-        "No competing pairs: the result is the same whichever rule goes first.\n"
+        "No competing pairs: after any one field changes, the firing order doesn't matter.\n"
       } else {
         "No competing pairs were found, but that's only sure once the rules finish.\n"
       }
