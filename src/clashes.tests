@@ -30,3 +30,13 @@ test "two percentages are shown on a total that rounds differently" {
   expect example.outcomes[0].has(:holds(total, 38_22))
   expect example.outcomes[1].has(:holds(total, 38_21))
 }
+
+test "the largest numbers and steepest discounts don't overflow" {
+  most = "92233720368547758.07"
+  other = each("add {most} to total", "discount total by 99.98%", "discount total by 0.01%")
+  found = clashes_in([
+    "total changes if total < {most} and total > -{most} then discount total by 99.99%",
+    "total changes then {other}",
+  ])
+  expect found.size == 1
+}
