@@ -18,10 +18,12 @@ pub fn Shop.outranks(self, first: Int, second: Int) -> Bool {
 
 fn passes(tested: Test, value: Int) -> Bool {
   match tested.comparison {
-    :equal => value == tested.value
-    :unequal => value != tested.value
-    :below => value < tested.value
-    :above => value > tested.value
+    :equal => tested.values.has(value)
+    :unequal => not tested.values.has(value)
+    :below => value < tested.values[0]
+    :above => value > tested.values[0]
+    :at_most => value <= tested.values[0]
+    :at_least => value >= tested.values[0]
   }
 }
 
@@ -36,13 +38,18 @@ fn Shop.after_turn(self, before: State, id: Int) -> State {
     match action {
       :set(field, value) => state.values[field] = value
       :add(field, cents) => state.values[field] += cents
-      :discount(field, percent) => {
-        state.values[field] = (state.values[field] * (100 - percent) + 50).floor_div(100)
+      :subtract(field, cents) | :flat_discount(field, cents) => state.values[field] -= cents
+      :discount(field, rate) => {
+        state.values[field] = (state.values[field] * (100_00 - rate) + 50_00).floor_div(100_00)
       }
       :switch(other, is_enabled) => state.is_enabled[other] = is_enabled
-      :email(name, none) => state.emails.push("{name}")
-      :email(name, some(field)) => state.emails.push("{name} {field} {state.values[field]}")
+      :email(_, _) => {}  // It's sent after all of the writes.
     }
+  }
+
+  for action in rule.actions {
+    :email(name, quoted) = action else continue
+    state.emails.push("{name} {quoted.sorted().map(field => (field, state.values[field]))}")
   }
 
   state.emails.sort()

@@ -6,20 +6,28 @@ import ./helpers { big, held, points, status, total, vip }
 pub const field_names = ["held", "total", "points", "status", "vip", "big"]
 const statuses = ["new", "paid", "shipped"]
 
+// In basis points, which are hundredths of a percent.
+const discounts = [1, 10_00, 12_50, 30_00, 50_00, 60_00, 99_99, 100_00]
+
 pub table Comparison | text: Str {
   equal              | "is"
   unequal            | "is not"
   below              | "<"
   above              | ">"
+  at_most            | "<="
+  at_least           | ">="
 }
 
-pub data Test { field: Int, comparison: Comparison, value: Int }
+// Only a test of the status has several values, which are joined by `or`.
+pub data Test { field: Int, comparison: Comparison, values: List<Int> }
 
 pub type Action =
   | set(field: Int, value: Int)
   | add(field: Int, cents: Int)
-  | discount(field: Int, percent: Int)
-  | email(name: Int, quoted: Int?)
+  | subtract(field: Int, cents: Int)
+  | flat_discount(field: Int, cents: Int)
+  | discount(field: Int, basis_points: Int)
+  | email(name: Int, quoted: List<Int>)
   | switch(rule: Int, is_enabled: Bool)
 
 pub data Sketch { watches: List<Int>, tests: List<Test>, actions: List<Action> }
@@ -30,21 +38,34 @@ pub fn draw_fields(edit rng: Rng) -> List<Int> {
 }
 
 pub fn draw(edit rng: Rng, fields: [Int], rule_count: Int) -> List<Sketch> {
-  List.filled_by(rule_count, _ => {
-    watches = some_of(edit rng, fields, 1)
-    tests = some_of(edit rng, fields, 0).map(field => draw_test(edit rng, field))
-    var actions = some_of(edit rng, fields, 0).map(field => draw_write(edit rng, field))
-    if rng.chance(0.2) {
-      actions.push(:switch(rng.below(rule_count), rng.chance(0.3)))
-    }
-
-    if actions.is_empty() or rng.chance(0.15) {
-      actions.push(:email(rng.below(2), if rng.chance(0.4) { rng.choice(fields) } else { none }))
-    }
-
-    Sketch { watches, tests, actions }
-  })
+  List.filled_by(rule_count, _ => draw_rule(edit rng, fields, rule_count))
 }
+
+fn draw_rule(edit rng: Rng, fields: [Int], rule_count: Int) -> Sketch {
+  watches = some_of(edit rng, fields, 1)
+  var tests = List<Test>()
+  for field in some_of(edit rng, fields, 0) {
+    tests.push(draw_test(edit rng, field))
+    if rng.chance(if is_flag(field) { 0.03 } else { 0.25 }) {
+      tests.push(draw_test(edit rng, field))
+    }
+  }
+
+  var actions = some_of(edit rng, fields, 0).map(field => draw_write(edit rng, field))
+  if rng.chance(0.2) {
+    actions.push(:switch(rng.below(rule_count), rng.chance(0.3)))
+  }
+
+  while actions.is_empty() or rng.chance(0.15) {
+    quoted = if rng.chance(0.5) { some_of(edit rng, fields, 1) } else { [] }
+    actions.push(:email(rng.below(2), quoted))
+  }
+
+  rng.shuffle(edit actions)
+  Sketch { watches, tests, actions }
+}
+
+pub fn one_of(edit rng: Rng, choices: [Int]) -> Int { choices[rng.below(choices.size)] }
 
 fn some_of(edit rng: Rng, fields: [Int], at_least: Int) -> List<Int> {
   count = max(rng.between(0, 2), at_least)
@@ -52,6 +73,7 @@ fn some_of(edit rng: Rng, fields: [Int], at_least: Int) -> List<Int> {
 }
 
 pub fn is_number(field: Int) -> Bool { field == total or field == points }
+fn is_flag(field: Int) -> Bool { value_count(field) == 2 }
 
 fn value_count(field: Int) -> Int {
   if is_number(field) { 4 } else if field == status { 3 } else { 2 }
@@ -64,16 +86,18 @@ pub fn values_of(field: Int, margin: Int) -> List<Int> {
 }
 
 fn draw_test(edit rng: Rng, field: Int) -> Test {
-  comparison = Comparison.all[rng.below(if is_number(field) { 4 } else { 2 })]
-  Test { field, comparison, value: rng.below(value_count(field)) }
+  comparison = Comparison.all[rng.below(if is_number(field) { Comparison.all.size } else { 2 })]
+  count = if field == status { rng.between(1, 2) } else { 1 }
+  Test { field, comparison, values: List.filled_by(count, _ => rng.below(value_count(field))) }
 }
 
 fn draw_write(edit rng: Rng, field: Int) -> Action {
-  if not is_number(field) or rng.chance(0.4) { return :set(field, rng.below(value_count(field))) }
-  if rng.chance(0.7) {
-    :add(field, rng.between(-2, 2))
-  } else {
-    :discount(field, 30 * rng.between(1, 2))
+  if not is_number(field) or rng.chance(0.35) { return :set(field, rng.below(value_count(field))) }
+  match rng.below(6) {
+    0..=1 => :add(field, rng.between(-2, 2))
+    2 => :subtract(field, rng.between(-2, 2))
+    3 => :flat_discount(field, rng.between(1, 2))
+    else => :discount(field, one_of(edit rng, discounts))
   }
 }
 
@@ -85,33 +109,52 @@ pub fn Sketch.text(self) -> Text {
 }
 
 fn value_text(field: Int, value: Int) -> Text {
-  if field == status {
-    statuses[value]
-  } else {
-    "{if value < 0 { "-" } else { "" }}0.0{value.abs()}"
-  }
+  if field == status { statuses[value] } else { number_text(value) }
+}
+
+fn number_text(hundredths: Int) -> Text {
+  sign = if hundredths < 0 { "-" } else { "" }
+  "{sign}{hundredths.abs() / 100}.{(hundredths.abs() % 100).zero_pad(2)}"
 }
 
 fn test_text(tested: Test) -> Text {
   name = field_names[tested.field]
-  if value_count(tested.field) > 2 {
-    return "{name} {tested.comparison.text} {value_text(tested.field, tested.value)}"
+  if not is_flag(tested.field) {
+    listed = tested.values.map(value => value_text(tested.field, value))
+    return "{name} {tested.comparison.text} {listed.join(" or ")}"
   }
 
   flag = if tested.field == held { "held" } else { "tagged {name}" }
-  if (tested.comparison == :equal) == (tested.value == 1) { flag } else { "not {flag}" }
+  if (tested.comparison == :equal) == tested.values.has(1) { flag } else { "not {flag}" }
 }
 
 fn action_text(action: Action) -> Text {
   match action {
     :set(field, value) if field == held => if value == 1 { "hold" } else { "release" }
-    :set(field, value) if value_count(field) == 2 =>
-      "{["untag", "tag"][value]} {field_names[field]}"
+    :set(field, value) if is_flag(field) => "{["untag", "tag"][value]} {field_names[field]}"
     :set(field, value) => "set {field_names[field]} to {value_text(field, value)}"
-    :add(field, cents) => "add {value_text(field, cents)} to {field_names[field]}"
-    :discount(field, percent) => "discount {field_names[field]} by {percent}%"
-    :email(name, none) => "email e{name}"
-    :email(name, some(field)) => "email e{name} ({field_names[field]})"
+    :add(field, cents) => "add {number_text(cents)} to {field_names[field]}"
+    :subtract(field, cents) => "subtract {number_text(cents)} from {field_names[field]}"
+    :flat_discount(field, cents) => "discount {field_names[field]} by {number_text(cents)}"
+    :discount(field, rate) => "discount {field_names[field]} by {number_text(rate)}%"
+    :email(name, []) => "email e{name}"
+    :email(name, quoted) => "email e{name} ({quoted.map(field => field_names[field]).join(", ")})"
     :switch(rule, is_enabled) => "{if is_enabled { "enable" } else { "disable" }} r{rule}"
   }
+}
+
+// The other tests would still pass if one of these were never drawn.
+test "random rules use every form of the language" {
+  var rng = random.new(1)
+  drawn = draw(edit rng, [held, total, status, vip], 2000)
+  text = drawn.map(rule => rule.text()).join("\n")
+  comparisons = ["<", "<=", ">", ">=", "is", "is not"].map(comparison => "total {comparison} 0")
+  conditions = ["is new or paid", "is not new or paid", "if held", "not held", "not tagged vip"]
+  arithmetic = ["add ", "subtract ", "by 0.01,", "by 12.50%", "by 100.00%"]
+  settings = ["set total", "set status", "untag vip", "release", "enable ", "disable "]
+  emails = ["(total)", "(total, vip)", "(vip, total)", "e0, email e1", "), hold"]
+  expect comparisons.all(form => text.contains(form))
+  forms = conditions[..] + arithmetic + settings + emails
+  expect forms.filter(form => not text.contains(form)) == []
+  expect drawn.any(rule => rule.tests.count(tested => tested.field == total) == 2)
 }
