@@ -3,11 +3,11 @@ import random { Rng }
 import ./helpers
 import ./model { Shop, State }
 import ./parser
-import ./sketches
+import ./sketches { Palette }
 
-fn draw_shop(edit rng: Rng, fields: [Int]) -> Shop {
+fn draw_shop(edit rng: Rng, palette: Palette) -> Shop {
   count = rng.between(2, 5)
-  var shop = Shop { rules: sketches.draw(edit rng, fields, count), priorities: [] }
+  var shop = Shop { rules: sketches.draw(edit rng, palette, count), priorities: [] }
   for _ in 0..rng.below(2 * count) {
     (first, second) = (rng.below(count), rng.below(count))
     if first != second and not shop.outranks(second, first) {
@@ -26,14 +26,10 @@ fn file_text(shop: Shop) -> Text {
 }
 
 // An order on which one field has just been changed from outside.
-fn draw_start(edit rng: Rng, shop: Shop, fields: [Int]) -> State {
-  edited = fields[rng.below(fields.size)]
-  values = List.filled_by(sketches.field_names.size, field => {
-    rng.choice(sketches.values_of(field, 2)) else panic("every field has values")
-  })
-
+fn draw_start(edit rng: Rng, shop: Shop, palette: Palette) -> State {
+  edited = sketches.one_of(edit rng, palette.fields)
   State {
-    values,
+    values: sketches.draw_order(edit rng, shop.rules, palette.unit),
     is_enabled: shop.rules.map(_ => rng.chance(0.9)),
     is_waiting: shop.rules.map(rule => rule.watches.has(edited)),
   }
@@ -67,10 +63,10 @@ fn broken_promise(shop: Shop, starts: [State]) -> Text? {
 
 test "what the analysis promises is true of every firing order" (seed: u64) {
   var rng = random.new(seed)
-  for _ in 0..10 {
-    fields = sketches.draw_fields(edit rng)
-    shop = draw_shop(edit rng, fields)
-    starts = List.filled_by(25, _ => draw_start(edit rng, shop, fields))
+  for round in 0..20 {
+    palette = sketches.draw_palette(edit rng, if round < 10 { [1] } else { sketches.larger_units })
+    shop = draw_shop(edit rng, palette)
+    starts = List.filled_by(25, _ => draw_start(edit rng, shop, palette))
     expect broken_promise(shop, starts).map(problem => "{problem}:\n{file_text(shop)}") is none
   }
 }

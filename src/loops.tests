@@ -40,6 +40,7 @@ test "rules that write the same values each time come to rest" {
 test "counting toward a limit ends, unless something winds the count back" {
   count = "points changes if points < 3 then add 1 to points"
   expect finishes([count])
+  expect finishes(["total changes if total <= 1000000 then add 0.01 to total"])
   expect finishes(["points changes if points > 3 then subtract 1 from points"])
   expect not finishes(["points changes if points < 3 then subtract 1 from points"])
   expect not finishes(["points changes if points is not 3 then add 1 to points"])

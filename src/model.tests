@@ -62,7 +62,7 @@ fn Shop.after_turn(self, before: State, id: Int) -> State {
   state
 }
 
-// Far more turns than a few rules take to finish on numbers of a few cents.
+// Far more turns than a few rules take to finish on the amounts that sketches.tests draws.
 const endless_turns = 300
 
 // Returns every state that a run can end in, or none if one doesn't end.

@@ -1,7 +1,7 @@
 import random
 import ./helpers { shop }
 import ./parser
-import ./sketches
+import ./sketches { Palette, Sketch }
 
 // 0 if the pair gives the same result on all the orders, 1 if that takes a rerun, and otherwise 2.
 fn worst_verdict(pair: Pair, starts: [Order]) -> Int? {
@@ -27,15 +27,35 @@ fn every_small_order(pair: Pair) -> List<Order> {
   starts
 }
 
+// Whether one of the orders gets a worse verdict than any of the two rules' samples does.
+fn samples_miss(drawn: [Sketch], palette: Palette, others: fn(Pair) -> List<Order>) -> Bool {
+  texts = drawn.map(sketch => sketch.text())
+  set = shop([texts[0], texts[1]])
+  pair = Pair { rules: [set.rules[0], set.rules[1]], observed: palette.fields[..1] }
+  sampled = orders(set.fields, pair)
+  worst_verdict(pair, sampled) != worst_verdict(pair, sampled + others(pair))
+}
+
 test "no order shows a difference that the samples miss" (seed: u64) {
   var rng = random.new(seed)
   for _ in 0..5 {
-    fields = sketches.draw_fields(edit rng)
-    texts = sketches.draw(edit rng, fields, 2).map(sketch => sketch.text())
-    set = shop([texts[0], texts[1]])
-    pair = Pair { rules: [set.rules[0], set.rules[1]], observed: fields[..1] }
-    sampled = orders(set.fields, pair)
-    expect worst_verdict(pair, sampled) == worst_verdict(pair, sampled + every_small_order(pair))
+    palette = sketches.draw_palette(edit rng, [1])
+    expect not samples_miss(sketches.draw(edit rng, palette, 2), palette, every_small_order)
+  }
+}
+
+test "nor does one with real prices" (seed: u64) {
+  var rng = random.new(seed)
+  for _ in 0..5 {
+    palette = sketches.draw_palette(edit rng, sketches.larger_units)
+    drawn = sketches.draw(edit rng, palette, 2)
+
+    // The last two fields are for the rules' switches.
+    priced = List.filled_by(100, _ => sketches.draw_order(edit rng, drawn, palette.unit) + [1, 1])
+    expect not samples_miss(drawn, palette, pair => {
+      used = pair.rules.flat_map(rule => rule.used_fields())
+      priced.map(order => Map.of(used, field => (field, Value(order[field]))))
+    })
   }
 }
 

@@ -1,4 +1,4 @@
-// Random rules for the shop in helpers.tests. They use few fields and numbers of a few cents, so
+// Random rules and orders for the shop in helpers.tests. They use few fields and few amounts, so
 // that they often meet. Nothing here uses the program's own types.
 import random { Rng }
 import ./helpers { big, held, points, status, total, vip }
@@ -32,26 +32,34 @@ pub type Action =
 
 pub data Sketch { watches: List<Int>, tests: List<Test>, actions: List<Action> }
 
-pub fn draw_fields(edit rng: Rng) -> List<Int> {
+// What one shop's rules are made of. Its amounts are at or beside small multiples of `unit` cents.
+pub data Palette { fields: List<Int>, unit: Int }
+
+// With a unit of one cent, every rounding and every tie comes up often. These are for real prices.
+pub const larger_units = [7, 5_00, 19_99, 250_00, 1_000_000_000_00]
+
+pub fn draw_palette(edit rng: Rng, units: [Int]) -> Palette {
   count = rng.between(2, 4)
-  rng.sample([held, total, points, status, vip, big], count)
+  fields = rng.sample([held, total, points, status, vip, big], count)
+  Palette { fields, unit: one_of(edit rng, units) }
 }
 
-pub fn draw(edit rng: Rng, fields: [Int], rule_count: Int) -> List<Sketch> {
-  List.filled_by(rule_count, _ => draw_rule(edit rng, fields, rule_count))
+pub fn draw(edit rng: Rng, palette: Palette, rule_count: Int) -> List<Sketch> {
+  List.filled_by(rule_count, _ => draw_rule(edit rng, palette, rule_count))
 }
 
-fn draw_rule(edit rng: Rng, fields: [Int], rule_count: Int) -> Sketch {
+fn draw_rule(edit rng: Rng, palette: Palette, rule_count: Int) -> Sketch {
+  Palette { fields, unit } = palette
   watches = some_of(edit rng, fields, 1)
   var tests = List<Test>()
   for field in some_of(edit rng, fields, 0) {
-    tests.push(draw_test(edit rng, field))
+    tests.push(draw_test(edit rng, field, unit))
     if rng.chance(if is_flag(field) { 0.03 } else { 0.25 }) {
-      tests.push(draw_test(edit rng, field))
+      tests.push(draw_test(edit rng, field, unit))
     }
   }
 
-  var actions = some_of(edit rng, fields, 0).map(field => draw_write(edit rng, field))
+  var actions = some_of(edit rng, fields, 0).map(field => draw_write(edit rng, field, unit))
   if rng.chance(0.2) {
     actions.push(:switch(rng.below(rule_count), rng.chance(0.3)))
   }
@@ -85,21 +93,71 @@ pub fn values_of(field: Int, margin: Int) -> List<Int> {
   List.filled_by(value_count(field) + 2 * beyond, value => value - beyond)
 }
 
-fn draw_test(edit rng: Rng, field: Int) -> Test {
-  comparison = Comparison.all[rng.below(if is_number(field) { Comparison.all.size } else { 2 })]
-  count = if field == status { rng.between(1, 2) } else { 1 }
-  Test { field, comparison, values: List.filled_by(count, _ => rng.below(value_count(field))) }
+fn draw_value(edit rng: Rng, field: Int, unit: Int) -> Int {
+  if not is_number(field) { return rng.below(value_count(field)) }
+  draw_amount(edit rng, [-1, 0, 0, 1, 1, 2, 2, 3, 3], unit)
 }
 
-fn draw_write(edit rng: Rng, field: Int) -> Action {
-  if not is_number(field) or rng.chance(0.35) { return :set(field, rng.below(value_count(field))) }
+// Zero stays zero, or a rule could count to a large limit a cent at a time, which no model can wait
+// for. loops.tests has that case.
+fn draw_amount(edit rng: Rng, multiples: [Int], unit: Int) -> Int {
+  amount = one_of(edit rng, multiples) * unit
+  if unit > 1 and amount != 0 and rng.chance(0.3) { amount + rng.between(-1, 1) } else { amount }
+}
+
+fn draw_test(edit rng: Rng, field: Int, unit: Int) -> Test {
+  comparison = Comparison.all[rng.below(if is_number(field) { Comparison.all.size } else { 2 })]
+  count = if field == status { rng.between(1, 2) } else { 1 }
+  Test { field, comparison, values: List.filled_by(count, _ => draw_value(edit rng, field, unit)) }
+}
+
+fn draw_write(edit rng: Rng, field: Int, unit: Int) -> Action {
+  if not is_number(field) or rng.chance(0.35) {
+    return :set(field, draw_value(edit rng, field, unit))
+  }
+
   match rng.below(6) {
-    0..=1 => :add(field, rng.between(-2, 2))
-    2 => :subtract(field, rng.between(-2, 2))
-    3 => :flat_discount(field, rng.between(1, 2))
+    0..=1 => :add(field, draw_amount(edit rng, [-2, -1, 0, 1, 2], unit))
+    2 => :subtract(field, draw_amount(edit rng, [-2, -1, 0, 1, 2], unit))
+    3 => :flat_discount(field, draw_amount(edit rng, [1, 2], unit))
     else => :discount(field, one_of(edit rng, discounts))
   }
 }
+
+// ## Orders
+
+// Returns a value for each field.
+pub fn draw_order(edit rng: Rng, rules: [Sketch], unit: Int) -> List<Int> {
+  List.filled_by(field_names.size, field => {
+    if not is_number(field) { return rng.below(value_count(field)) }
+    aimed = if rng.chance(0.7) { aim_at_a_limit(edit rng, rules, field, unit) } else { none }
+    aimed else rng.between(-2 * unit, 5 * unit)
+  })
+}
+
+// Returns a number that up to two of the rules would take to about an amount that rules name. It
+// gives up on one that's too far out for a model to count back from.
+fn aim_at_a_limit(edit rng: Rng, rules: [Sketch], field: Int, unit: Int) -> Int? {
+  var number = draw_value(edit rng, field, unit)
+  for _ in 0..rng.below(3) {
+    for action in rules[rng.below(rules.size)].actions {
+      number = match action {
+        :add(written, cents) if written == field => number - cents
+        :subtract(written, cents) if written == field => number + cents
+        :flat_discount(written, cents) if written == field => number + cents
+        :discount(written, rate) if written == field and rate < 100_00 =>
+          number * 100_00 / (100_00 - rate)
+        else => number
+      }
+
+      if number.abs() > 8 * unit { return none }
+    }
+  }
+
+  number + one_of(edit rng, [-1, 0, 0, 1])
+}
+
+// ## Text
 
 // Returns the rule as `helpers.shop` takes it.
 pub fn Sketch.text(self) -> Text {
@@ -146,7 +204,7 @@ fn action_text(action: Action) -> Text {
 // The other tests would still pass if one of these were never drawn.
 test "random rules use every form of the language" {
   var rng = random.new(1)
-  drawn = draw(edit rng, [held, total, status, vip], 2000)
+  drawn = draw(edit rng, Palette { fields: [held, total, status, vip], unit: 1 }, 2000)
   text = drawn.map(rule => rule.text()).join("\n")
   comparisons = ["<", "<=", ">", ">=", "is", "is not"].map(comparison => "total {comparison} 0")
   conditions = ["is new or paid", "is not new or paid", "if held", "not held", "not tagged vip"]
