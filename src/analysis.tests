@@ -8,14 +8,13 @@ import ./sketches { Palette }
 fn draw_shop(edit rng: Rng, palette: Palette) -> Shop {
   count = rng.between(2, 5)
   var shop = Shop { rules: sketches.draw(edit rng, palette, count), priorities: [] }
-  for _ in 0..rng.below(2 * count) {
-    (first, second) = (rng.below(count), rng.below(count))
-    if first != second and not shop.outranks(second, first) {
-      shop.priorities.push((first, second))
-    }
-  }
-
+  for _ in 0..rng.below(2 * count) { draw_priority(edit rng, edit shop) }
   shop
+}
+
+fn draw_priority(edit rng: Rng, edit shop: Shop) {
+  (first, second) = (rng.below(shop.rules.size), rng.below(shop.rules.size))
+  if first != second and not shop.outranks(second, first) { shop.priorities.push((first, second)) }
 }
 
 fn file_text(shop: Shop) -> Text {
@@ -24,6 +23,8 @@ fn file_text(shop: Shop) -> Text {
   for (first, second) in shop.priorities { text.add("priority r{first} before r{second}\n") }
   text
 }
+
+fn analysis_of(shop: Shop) -> Analysis { analyze(parser.parse(file_text(shop))) }
 
 // An order on which one field has just been changed from outside.
 fn draw_start(edit rng: Rng, shop: Shop, palette: Palette) -> State {
@@ -37,16 +38,14 @@ fn draw_start(edit rng: Rng, shop: Shop, palette: Palette) -> State {
 
 // Returns the first of NOTES.md's rules that the shop's analysis breaks.
 fn broken_promise(shop: Shop, starts: [State]) -> Text? {
-  found = analyze(parser.parse(file_text(shop)))
+  found = analysis_of(shop)
   var settled = shop
   for each in found.advice.suggestions {
     if settled.outranks(each.second, each.first) { return "a suggestion is a contradiction" }
     settled.priorities.push((each.first, each.second))
   }
 
-  if not analyze(parser.parse(file_text(settled))).competitors.is_empty() {
-    return "the suggestions leave competitors"
-  }
+  if not analysis_of(settled).competitors.is_empty() { return "the suggestions leave competitors" }
 
   if found.ending is :may_loop(reported) {
     return if reported.is_empty() { "there's no certificate and no loop" } else { none }
@@ -61,12 +60,71 @@ fn broken_promise(shop: Shop, starts: [State]) -> Text? {
   none
 }
 
+fn expect_promises_kept(edit rng: Rng, shop: Shop, palette: Palette) {
+  starts = List.filled_by(25, _ => draw_start(edit rng, shop, palette))
+  expect broken_promise(shop, starts).map(problem => "{problem}:\n{file_text(shop)}") is none
+}
+
 test "what the analysis promises is true of every firing order" (seed: u64) {
   var rng = random.new(seed)
   for round in 0..20 {
     palette = sketches.draw_palette(edit rng, if round < 10 { [1] } else { sketches.larger_units })
     shop = draw_shop(edit rng, palette)
-    starts = List.filled_by(25, _ => draw_start(edit rng, shop, palette))
-    expect broken_promise(shop, starts).map(problem => "{problem}:\n{file_text(shop)}") is none
+    expect_promises_kept(edit rng, shop, palette)
   }
+}
+
+// ## Larger shops
+// Nearly all large random shops are flagged, and then little is promised. So these are grown a rule
+// at a time, keeping whatever the analysis lets through, which is where a miss would be.
+
+fn grow_shop(edit rng: Rng, palette: Palette, size: Int, is_kept: fn(Analysis) -> Bool) -> Shop {
+  var shop = Shop { rules: [], priorities: [] }
+  while shop.rules.size < size {
+    var larger = shop
+    larger.rules.push(sketches.draw_rule(edit rng, palette, shop.rules.size + 1))
+    for _ in 0..rng.below(3) { draw_priority(edit rng, edit larger) }
+    if is_kept(analysis_of(larger)) { shop = larger }
+  }
+
+  shop
+}
+
+fn draw_wide_palette(edit rng: Rng) -> Palette {
+  var palette = sketches.draw_palette(edit rng, [1, 1, 19_99])
+  for _ in 0..4 {
+    palette.fields.push_unique(rng.below(sketches.field_names.size))
+  }
+
+  palette
+}
+
+test "a larger shop that gets the all-clear ends alike in every firing order" (seed: u64) {
+  var rng = random.new(seed)
+  palette = draw_wide_palette(edit rng)
+  size = rng.between(6, 12)
+  shop = grow_shop(edit rng, palette, size, found => found.is_clean())
+  expect_promises_kept(edit rng, shop, palette)
+}
+
+test "an owner may take each suggestion or its opposite, and delete what isn't needed" (seed: u64) {
+  var rng = random.new(seed)
+  palette = draw_wide_palette(edit rng)
+  size = rng.between(4, 8)
+  var shop = grow_shop(edit rng, palette, size, found => found.ending is :finishes)
+  expect_promises_kept(edit rng, shop, palette)
+
+  while rng.choice(analysis_of(shop).advice.suggestions) is some(advised) {
+    (first, second) = (advised.first, advised.second)
+    shop.priorities.push(if rng.chance(0.5) { (first, second) } else { (second, first) })
+  }
+
+  for position in reverse 0..shop.priorities.size {
+    var leaner = shop
+    leaner.priorities.remove(position)
+    if analysis_of(leaner).is_clean() { shop = leaner }
+  }
+
+  expect analysis_of(shop).is_clean()
+  expect_promises_kept(edit rng, shop, palette)
 }

@@ -48,7 +48,7 @@ pub fn draw(edit rng: Rng, palette: Palette, rule_count: Int) -> List<Sketch> {
   List.filled_by(rule_count, _ => draw_rule(edit rng, palette, rule_count))
 }
 
-fn draw_rule(edit rng: Rng, palette: Palette, rule_count: Int) -> Sketch {
+pub fn draw_rule(edit rng: Rng, palette: Palette, rule_count: Int) -> Sketch {
   Palette { fields, unit } = palette
   watches = some_of(edit rng, fields, 1)
   var tests = List<Test>()
