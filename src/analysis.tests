@@ -1,6 +1,5 @@
 // Holds the whole analysis of random shops, from their text on, against model.tests.
 import random { Rng }
-import ./helpers
 import ./model { Shop, State }
 import ./parser
 import ./sketches { Palette }
@@ -17,14 +16,7 @@ fn draw_priority(edit rng: Rng, edit shop: Shop) {
   if first != second and not shop.outranks(second, first) { shop.priorities.push((first, second)) }
 }
 
-fn file_text(shop: Shop) -> Text {
-  var text = copy helpers.declarations
-  for id, rule in shop.rules { text.add("rule r{id} when {rule.text()}\n") }
-  for (first, second) in shop.priorities { text.add("priority r{first} before r{second}\n") }
-  text
-}
-
-fn analysis_of(shop: Shop) -> Analysis { analyze(parser.parse(file_text(shop))) }
+fn analysis_of(shop: Shop) -> Analysis { analyze(parser.parse(shop.file_text())) }
 
 // An order on which one field has just been changed from outside.
 fn draw_start(edit rng: Rng, shop: Shop, palette: Palette) -> State {
@@ -62,7 +54,7 @@ fn broken_promise(shop: Shop, starts: [State]) -> Text? {
 
 fn expect_promises_kept(edit rng: Rng, shop: Shop, palette: Palette) {
   starts = List.filled_by(25, _ => draw_start(edit rng, shop, palette))
-  expect broken_promise(shop, starts).map(problem => "{problem}:\n{file_text(shop)}") is none
+  expect broken_promise(shop, starts).map(problem => "{problem}:\n{shop.file_text()}") is none
 }
 
 test "what the analysis promises is true of every firing order" (seed: u64) {

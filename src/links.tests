@@ -1,4 +1,8 @@
+import random
 import ./helpers { shop, status, total, vip }
+import ./model { Shop }
+import ./parser
+import ./sketches
 
 type Fate = unlinked | kept | dropped(FieldId)
 
@@ -50,4 +54,25 @@ test "a contradiction only counts while no other rule can mend it unseen" {
 
 test "a rule doesn't trigger one that it disables" {
   expect fate(["total changes then hold, disable r1", "held changes then tag big"]) is :dropped(_)
+}
+
+test "no rule of a random shop sets off another without a kept link" (seed: u64) {
+  var rng = random.new(seed)
+  palette = sketches.draw_palette(edit rng, [1, 19_99])
+  size = rng.between(2, 8)
+  drawn = Shop { rules: sketches.draw(edit rng, palette, size), priorities: [] }
+  starts = List.filled_by(25, _ => model.State {
+    values: sketches.draw_order(edit rng, drawn.rules, palette.unit),
+    is_enabled: drawn.rules.map(_ => rng.chance(0.9)),
+    is_waiting: drawn.rules.map(_ => true),
+  })
+
+  kept = find(parser.parse(drawn.file_text()).rules).filter(link => link.obstacle is none)
+  for from in 0..size {
+    for to in 0..size {
+      if kept.any(link => link.from == from and link.to == to) { continue }
+      missed = starts.first_where(start => drawn.sets_off(start, from, to))
+      expect missed.map(start => "r{from} -> r{to}, from {start}:\n{drawn.file_text()}") is none
+    }
+  }
 }

@@ -1,5 +1,6 @@
 // A slow, plain shop, written from README.md's "How rules run". It tries every firing order, and
 // calls nothing of the analyzer's.
+import ./helpers
 import ./sketches { Sketch, Test }
 
 // Each priority is (first, second).
@@ -10,6 +11,13 @@ pub data State {
   is_enabled: List<Bool>,
   is_waiting: List<Bool>,
   emails: List<Text> = [],
+}
+
+pub fn Shop.file_text(self) -> Text {
+  var text = copy helpers.declarations
+  for id, rule in @rules { text.add("rule r{id} when {rule.text()}\n") }
+  for (first, second) in @priorities { text.add("priority r{first} before r{second}\n") }
+  text
 }
 
 pub fn Shop.outranks(self, first: Int, second: Int) -> Bool {
@@ -27,13 +35,21 @@ fn passes(tested: Test, value: Int) -> Bool {
   }
 }
 
+fn Shop.would_act(self, state: State, id: Int) -> Bool {
+  state.is_enabled[id]
+    and @rules[id].tests.all(tested => passes(tested, state.values[tested.field]))
+}
+
+fn Shop.is_triggered(self, id: Int, before: State, after: State) -> Bool {
+  @rules[id].watches.any(field => after.values[field] != before.values[field])
+}
+
 fn Shop.after_turn(self, before: State, id: Int) -> State {
   var state = before
   state.is_waiting[id] = false
-  rule = @rules[id]
-  if not state.is_enabled[id] { return state }
-  if not rule.tests.all(tested => passes(tested, state.values[tested.field])) { return state }
+  if not @would_act(state, id) { return state }
 
+  rule = @rules[id]
   for action in rule.actions {
     match action {
       :set(field, value) => state.values[field] = value
@@ -53,10 +69,8 @@ fn Shop.after_turn(self, before: State, id: Int) -> State {
   }
 
   state.emails.sort()
-  for other, watcher in @rules {
-    if watcher.watches.any(field => state.values[field] != before.values[field]) {
-      state.is_waiting[other] = true
-    }
+  for other in 0..@rules.size {
+    if @is_triggered(other, before, state) { state.is_waiting[other] = true }
   }
 
   state
@@ -83,4 +97,18 @@ pub fn Shop.endings(self, start: State) -> Set<State>? {
   }
 
   none
+}
+
+// Whether a turn of `from` triggers `to`, which can then act with no further trigger. Any two turns
+// may come in between, whatever is waiting.
+pub fn Shop.sets_off(self, start: State, from: Int, to: Int) -> Bool {
+  triggered = @after_turn(start, from)
+  @is_triggered(to, start, triggered) and @can_act_within(2, triggered, to)
+}
+
+fn Shop.can_act_within(self, turns: Int, state: State, id: Int) -> Bool {
+  if @would_act(state, id) { return true }
+  turns > 0 and List.filled_by(@rules.size, other => @after_turn(state, other)).any(next => {
+    not @is_triggered(id, state, next) and @can_act_within(turns - 1, next, id)
+  })
 }
