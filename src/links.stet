@@ -1,14 +1,23 @@
 // Which rules can trigger which others.
 import ./rules { FieldId, Rule, RuleId, ids }
-import ./values { Value }
+import ./running { Order, left_by, passes }
+import ./values { Amount }
 
 // Whether some order meets all of the rule's conditions.
 pub fn can_act(rule: Rule) -> Bool {
+  claim every order: Order {
+    if order.suits(rule) { result }
+  }
+
   rule.conditions.all((_, allowed) => allowed.overlaps(values.everything()))
 }
 
 // A write is no change if the rule only acts when the field already has that value.
 pub fn may_change(rule: Rule, field: FieldId) -> Bool {
+  claim every before: Amount {
+    if passes(rule, field, before) and left_by(rule, field, before) != before { result }
+  }
+
   match rule.effects.get(field) else return false {
     :set(written) => rule.accepted(field).overlaps(values.all_but(written))
     :add(amount) => amount != 0
@@ -19,6 +28,12 @@ pub fn may_change(rule: Rule, field: FieldId) -> Bool {
 // Whether the reader's condition on a field is sure to be false just after the writer has acted,
 // because of what the writer wrote there or what it needed to find there.
 pub fn contradicts(writer: Rule, reader: Rule, field: FieldId) -> Bool {
+  claim every before: Amount {
+    if result and passes(writer, field, before) {
+      not passes(reader, field, left_by(writer, field, before))
+    }
+  }
+
   wanted = reader.conditions.get(field) else return false
   found = writer.accepted(field)
   left = if writer.effects.get(field) is some(effect) { effect.image(found) } else { found }
@@ -34,6 +49,13 @@ fn trigger_field(writer: Rule, reader: Rule) -> FieldId? {
 // Whether the writer can be the last rule to trigger the reader before the reader acts. A
 // contradiction in a watched field rules that out, as mending it would trigger the reader again.
 pub fn triggers(writer: Rule, reader: Rule) -> Bool {
+  claim every order: Order {
+    if order.wakes(writer, reader)
+        and every field in reader.watches { passes(reader, field, order.after(writer).at(field)) } {
+      result
+    }
+  }
+
   trigger_field(writer, reader) is not none
     and not reader.watches.any(field => contradicts(writer, reader, field))
 }
@@ -70,46 +92,4 @@ pub fn find(rules: [Rule]) -> List<Link> {
   }
 
   links
-}
-
-// ## What the links mean for an order
-// An order is given here as the value of each field.
-
-spec fn acts(rule: Rule, before: [Value], after: [Value]) -> Bool {
-  after.size == before.size
-    and every field, allowed in rule.conditions {
-      0 <= field < before.size and allowed.has(before[field])
-    }
-    and every field in 0..before.size {
-      if rule.effects.get(field) is some(effect) {
-        effect.turns(before[field], after[field])
-      } else {
-        after[field] == before[field]
-      }
-    }
-}
-
-spec fn passes(rule: Rule, field: FieldId, order: [Value]) -> Bool {
-  0 <= field < order.size
-    and if rule.conditions.get(field) is some(allowed) { allowed.has(order[field]) }
-}
-
-pub proof fn contradictions_are_real(
-  writer: Rule,
-  reader: Rule,
-  field: FieldId,
-  before: [Value],
-  after: [Value],
-) {
-  require acts(writer, before, after), passes(reader, field, after)
-
-  claim not contradicts(writer, reader, field)
-}
-
-pub proof fn no_trigger_is_missed(writer: Rule, reader: Rule, before: [Value], after: [Value]) {
-  require acts(writer, before, after)
-  require every field in reader.watches { passes(reader, field, after) }
-  require any field in reader.watches { before[field] != after[field] }
-
-  claim triggers(writer, reader)
 }

@@ -7,17 +7,26 @@ pub type Value = i128
 pub const off: Value = 0
 pub const on: Value = 1
 
+// A value in a running shop, for claims. It has no limit, or a rule that adds forever would seem
+// to stop.
+pub spec data Amount { value: Int }
+
 // The values from `low` to `high`, inclusive. A missing end is unbounded.
 pub data Span { low: Value? = none, high: Value? = none }
 
 pub fn Span.has(self, value: Value) -> Bool { (@low else value) <= value <= (@high else value) }
 
+pub spec fn Span.admits(self, amount: Amount) -> Bool {
+  (if @low is some(low) { low <= amount.value })
+    and (if @high is some(high) { amount.value <= high })
+}
+
 // Returns one of the span's values, or none if it's empty.
 fn Span.member(self) -> Value? {
   claim if result is some(value) {
-    @has(value)
+    @admits(Amount { value })
   } else {
-    every value: Value { not @has(value) }
+    every amount: Amount { not @admits(amount) }
   }
 
   value = @low else @high else 0
@@ -25,7 +34,9 @@ fn Span.member(self) -> Value? {
 }
 
 fn Span.intersection(self, other: Span) -> Span {
-  claim every value: Value { result.has(value) == (@has(value) and other.has(value)) }
+  claim every amount: Amount {
+    result.admits(amount) == (@admits(amount) and other.admits(amount))
+  }
 
   Span {
     low: if @low is some(low) { max(low, other.low else low) } else { other.low },
@@ -47,14 +58,22 @@ pub fn all_but(value: Value) -> Values {
   Values { spans: [Span { high: value - 1 }, Span { low: value + 1 }] }
 }
 
-pub fn Values.has(self, value: Value) -> Bool { @spans.any(span => span.has(value)) }
+pub spec fn Values.admits(self, amount: Amount) -> Bool {
+  any span in @spans { span.admits(amount) }
+}
+
+pub fn Values.has(self, value: Value) -> Bool {
+  claim result == @admits(Amount { value })
+
+  @spans.any(span => span.has(value))
+}
 
 // Returns a value that's in both sets, if there is one.
 fn Values.common_member(self, other: Values) -> Value? {
   claim if result is some(value) {
-    @has(value) and other.has(value)
+    @admits(Amount { value }) and other.admits(Amount { value })
   } else {
-    every value: Value { not (@has(value) and other.has(value)) }
+    every amount: Amount { not (@admits(amount) and other.admits(amount)) }
   }
 
   for mine in @spans {
@@ -69,6 +88,10 @@ fn Values.common_member(self, other: Values) -> Value? {
 pub fn Values.overlaps(self, other: Values) -> Bool { @common_member(other) is not none }
 
 pub fn Values.intersection(self, other: Values) -> Values {
+  claim every amount: Amount {
+    result.admits(amount) == (@admits(amount) and other.admits(amount))
+  }
+
   spans = @spans.flat_map(mine => other.spans.map(theirs => mine.intersection(theirs)))
   Values { spans: spans.filter(span => span.member() is not none) }
 }

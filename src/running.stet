@@ -1,0 +1,45 @@
+// How a shop runs its rules, as README.md gives it. This is what the claims about links and loops
+// are claims of, so it uses nothing of the analysis. None of it is built.
+import ./rules { FieldId, Rule, RuleId }
+import ./values { Amount }
+
+pub spec data Order { amounts: SpecMap<FieldId, Amount> }
+
+pub spec fn Order.at(self, field: FieldId) -> Amount {
+  @amounts.get(field) else Amount { value: 0 }
+}
+
+pub spec fn passes(rule: Rule, field: FieldId, amount: Amount) -> Bool {
+  if rule.conditions.get(field) is some(allowed) { allowed.admits(amount) } else { true }
+}
+
+// What a field holds once the rule has acted.
+pub spec fn left_by(rule: Rule, field: FieldId, before: Amount) -> Amount {
+  if rule.effects.get(field) is some(effect) { effect.outcome(before) } else { before }
+}
+
+pub spec fn Order.suits(self, rule: Rule) -> Bool {
+  every field, _ in rule.conditions { passes(rule, field, @at(field)) }
+}
+
+// On its turn, a rule does all of its actions at once if its condition holds, and otherwise none.
+pub spec fn Order.after(self, rule: Rule) -> Order {
+  opaque
+
+  claim every field: FieldId {
+    result.at(field) == if @suits(rule) { left_by(rule, field, @at(field)) } else { @at(field) }
+  }
+
+  if not @suits(rule) { return self }
+  var amounts = @amounts
+  for field, effect in rule.effects {
+    amounts = amounts.with_entry(field, effect.outcome(@at(field)))
+  }
+
+  Order { amounts }
+}
+
+// Whether the writer's turn on this order changes a field that the reader watches.
+pub spec fn Order.wakes(self, writer: Rule, reader: Rule) -> Bool {
+  any field in reader.watches { @after(writer).at(field) != @at(field) }
+}
