@@ -18,6 +18,8 @@ pub data Analysis {
 }
 
 pub fn analyze(set: RuleSet) -> Analysis {
+  claim links.misses_nothing(set.rules, result.links)
+  claim every link in result.links { link.is_true_of(set.rules) }
   claim every pair in result.competitors { pair.clash.shares_a_field(set.rules) }
   claim result.advice.is_consistent_with(set.priorities)
 

@@ -1,6 +1,6 @@
 // Which rules can trigger which others.
 import ./rules { FieldId, Rule, RuleId, ids }
-import ./running { Order, left_by, passes }
+import ./running { Order, Turns, can_set_off, left_by, passes }
 import ./values { Amount }
 
 // Whether some order meets all of the rule's conditions.
@@ -28,11 +28,8 @@ pub fn may_change(rule: Rule, field: FieldId) -> Bool {
 // Whether the reader's condition on a field is sure to be false just after the writer has acted,
 // because of what the writer wrote there or what it needed to find there.
 pub fn contradicts(writer: Rule, reader: Rule, field: FieldId) -> Bool {
-  claim every before: Amount {
-    if result and passes(writer, field, before) {
-      not passes(reader, field, left_by(writer, field, before))
-    }
-  }
+  claim if result { spoils(writer, reader, field) }
+  claim if writes_refused_value(writer, reader, field) { result }
 
   wanted = reader.conditions.get(field) else return false
   found = writer.accepted(field)
@@ -42,6 +39,12 @@ pub fn contradicts(writer: Rule, reader: Rule, field: FieldId) -> Bool {
 
 // Returns a field that the writer may change and the reader watches.
 fn trigger_field(writer: Rule, reader: Rule) -> FieldId? {
+  claim if result is some(field) {
+    reader.watches.has(field) and writer.effects.has(field)
+  } else {
+    every order: Order { not order.wakes(writer, reader) }
+  }
+
   field = try reader.watches.first_where(watched => may_change(writer, watched))
   if can_act(writer) { field } else { none }
 }
@@ -62,16 +65,22 @@ pub fn triggers(writer: Rule, reader: Rule) -> Bool {
 
 // Whether a rule can make another's condition on a field come true.
 pub fn restores(rules: [Rule], helper: RuleId, reader: RuleId, field: FieldId) -> Bool {
+  require 0 <= helper < rules.size, 0 <= reader < rules.size
+  claim if can_mend(rules[helper], rules[reader], field) { result }
+
   helper != reader
     and rules[helper].effects.has(field)
     and not contradicts(rules[helper], rules[reader], field)
 }
 
-// Returns the fields on which the reader's condition, once false, stays false as long as only the
-// `active` rules act.
-pub fn stuck_fields(rules: [Rule], active: [RuleId], reader: RuleId) -> List<FieldId> {
+// Returns the fields on which the reader's condition, once false, stays false.
+fn stuck_fields(rules: [Rule], reader: RuleId) -> List<FieldId> {
+  require 0 <= reader < rules.size
+  claim every field in result { is_stuck(rules, rules[reader], field) }
+
+  everyone = ids(rules)
   tested = rules[reader].conditions.keys()
-  tested.filter(field => not active.any(helper => restores(rules, helper, reader, field)))
+  tested.filter(field => not everyone.any(helper => restores(rules, helper, reader, field)))
 }
 
 // `from` changes `field`, which `to` watches. If there's an obstacle, the link is dropped, because
@@ -79,17 +88,112 @@ pub fn stuck_fields(rules: [Rule], active: [RuleId], reader: RuleId) -> List<Fie
 pub data Link { from: RuleId, to: RuleId, field: FieldId, obstacle: FieldId? }
 
 pub fn find(rules: [Rule]) -> List<Link> {
-  everyone = ids(rules)
-  stuck = everyone.map(id => stuck_fields(rules, everyone, id))
+  claim misses_nothing(rules, result)
+  claim every link in result { link.is_true_of(rules) }
+
+  stuck = List.filled_by(rules.size, id => stuck_fields(rules, id))
   var links = List<Link>()
   for from, writer in rules {
+    invariant every link in links { link.is_true_of(rules) }
+    invariant every a in 0..from {
+      every b in 0..rules.size { covers(rules, links, a, b) }
+    }
+
     for to, reader in rules {
+      invariant every link in links { link.is_true_of(rules) }
+      invariant every a in 0..from {
+        every b in 0..rules.size { covers(rules, links, a, b) }
+      }
+
+      invariant every b in 0..to { covers(rules, links, from, b) }
+
       field = trigger_field(writer, reader) else continue
       lasting = reader.watches + stuck[to]
       obstacle = lasting.first_where(tested => contradicts(writer, reader, tested))
+      proof if obstacle is some(tested) { obstacles_last(rules, writer, reader, tested) }
       links.push(Link { from, to, field, obstacle })
     }
   }
 
   links
+}
+
+// ## What the links mean for a running shop
+
+// If one rule can set off another, there's a link for that, and it's kept.
+pub spec fn misses_nothing(rules: [Rule], links: [Link]) -> Bool {
+  every from in 0..rules.size {
+    every to in 0..rules.size { covers(rules, links, from, to) }
+  }
+}
+
+spec fn covers(rules: [Rule], links: [Link], from: RuleId, to: RuleId) -> Bool {
+  require 0 <= from < rules.size, 0 <= to < rules.size
+
+  not can_set_off(rules, rules[from], rules[to]) or any link in links {
+    link.from == from and link.to == to and link.obstacle is none
+  }
+}
+
+// A dropped link is impossible, for the reason that it gives. And a link is never kept if it sets a
+// watched field to a value that the watcher's condition refuses.
+pub spec fn Link.is_true_of(self, rules: [Rule]) -> Bool {
+  writer = rules.get(@from) else return false
+  reader = rules.get(@to) else return false
+  if not (writer.effects.has(@field) and reader.watches.has(@field)) { return false }
+  if @obstacle is some(tested) {
+    spoils(writer, reader, tested) and not can_set_off(rules, writer, reader)
+  } else {
+    every watched in reader.watches { not writes_refused_value(writer, reader, watched) }
+  }
+}
+
+spec fn writes_refused_value(writer: Rule, reader: Rule, field: FieldId) -> Bool {
+  writer.effects.get(field) is some(:set(value)) and not passes(reader, field, Amount { value })
+}
+
+// Whether the reader's test of a field always fails just after the writer has acted.
+pub spec fn spoils(writer: Rule, reader: Rule, field: FieldId) -> Bool {
+  every before: Amount {
+    if passes(writer, field, before) { not passes(reader, field, left_by(writer, field, before)) }
+  }
+}
+
+// Whether the helper's action can take a field from failing the reader's test to passing it.
+pub spec fn can_mend(helper: Rule, reader: Rule, field: FieldId) -> Bool {
+  any before: Amount {
+    passes(helper, field, before)
+      and not passes(reader, field, before)
+      and passes(reader, field, left_by(helper, field, before))
+  }
+}
+
+spec fn is_stuck(rules: [Rule], reader: Rule, field: FieldId) -> Bool {
+  every helper in rules { not can_mend(helper, reader, field) }
+}
+
+proof fn obstacles_last(rules: [Rule], writer: Rule, reader: Rule, field: FieldId) {
+  require reader.watches.has(field) or is_stuck(rules, reader, field)
+  require spoils(writer, reader, field)
+
+  claim not can_set_off(rules, writer, reader)
+
+  prove every order: Order, between: Turns {
+    if order.wakes(writer, reader) {
+      not order.after(writer).leads_to(rules, between.takers, reader)
+    }
+  } by {
+    stays_failed(rules, order.after(writer), between.takers, reader, field)
+  }
+}
+
+proof fn stays_failed(rules: [Rule], order: Order, takers: [RuleId], reader: Rule, field: FieldId) {
+  require reader.watches.has(field) or is_stuck(rules, reader, field)
+  require not passes(reader, field, order.at(field))
+
+  claim not order.leads_to(rules, takers, reader)
+
+  if takers.size > 0 and rules.get(takers[0]) is some(taker) and not order.wakes(taker, reader) {
+    stays_failed(rules, order.after(taker), takers[1..], reader, field)
+  }
 }

@@ -43,3 +43,22 @@ pub spec fn Order.after(self, rule: Rule) -> Order {
 pub spec fn Order.wakes(self, writer: Rule, reader: Rule) -> Bool {
   any field in reader.watches { @after(writer).at(field) != @at(field) }
 }
+
+// ## Setting a rule off
+
+pub spec data Turns { takers: List<RuleId> }
+
+// Whether the reader would act after these turns, none of which triggers it anew.
+pub spec fn Order.leads_to(self, rules: [Rule], takers: [RuleId], reader: Rule) -> Bool {
+  if takers.size == 0 { return @suits(reader) }
+  taker = rules.get(takers[0]) else return false
+  not @wakes(taker, reader) and @after(taker).leads_to(rules, takers[1..], reader)
+}
+
+// Whether there's an order on which the writer is the last to trigger the reader before that acts.
+// Any of the rules may have turns in between, whatever is waiting or has priority.
+pub spec fn can_set_off(rules: [Rule], writer: Rule, reader: Rule) -> Bool {
+  any order: Order, between: Turns {
+    order.wakes(writer, reader) and order.after(writer).leads_to(rules, between.takers, reader)
+  }
+}

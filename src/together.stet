@@ -3,6 +3,7 @@ import bitset { BitSet }
 import ./links { Link }
 import ./priorities { Priorities }
 import ./rules { FieldId, Rule, RuleId }
+import ./running
 
 // Each list has a set of rules for each rule.
 pub type Cascade {
@@ -13,8 +14,21 @@ pub type Cascade {
 }
 
 pub fn Cascade.new(rules: [Rule], found: [Link]) -> Cascade {
+  proved require links.misses_nothing(rules, found)
+  claim result.triggered.size == rules.size
+  claim every from, writer in rules {
+    every to, reader in rules {
+      if running.can_set_off(rules, writer, reader) { result.triggered[from].has(to) }
+    }
+  }
+
   var triggered = List.filled(rules.size, BitSet())
-  for link in found {
+  for done, link in found {
+    invariant triggered.size == rules.size
+    invariant every each in found[..done] {
+      if each.obstacle is none and 0 <= each.from < rules.size { triggered[each.from].has(each.to) }
+    }
+
     if link.obstacle is none { triggered[link.from].add(link.to) }
   }
 
