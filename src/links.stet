@@ -52,12 +52,7 @@ fn trigger_field(writer: Rule, reader: Rule) -> FieldId? {
 // Whether the writer can be the last rule to trigger the reader before the reader acts. A
 // contradiction in a watched field rules that out, as mending it would trigger the reader again.
 pub fn triggers(writer: Rule, reader: Rule) -> Bool {
-  claim every order: Order {
-    if order.wakes(writer, reader)
-        and every field in reader.watches { passes(reader, field, order.after(writer).at(field)) } {
-      result
-    }
-  }
+  claim if can_wake(writer, reader) { result }
 
   trigger_field(writer, reader) is not none
     and not reader.watches.any(field => contradicts(writer, reader, field))
@@ -156,6 +151,15 @@ spec fn writes_refused_value(writer: Rule, reader: Rule, field: FieldId) -> Bool
 pub spec fn spoils(writer: Rule, reader: Rule, field: FieldId) -> Bool {
   every before: Amount {
     if passes(writer, field, before) { not passes(reader, field, left_by(writer, field, before)) }
+  }
+}
+
+// Whether the writer can trigger the reader, and leave the fields that it watches passing its
+// tests.
+pub spec fn can_wake(writer: Rule, reader: Rule) -> Bool {
+  any order: Order {
+    order.wakes(writer, reader)
+      and every field in reader.watches { passes(reader, field, order.after(writer).at(field)) }
   }
 }
 

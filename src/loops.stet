@@ -1,6 +1,7 @@
 // Certifies that a set of rules finishes, or finds the loops that may keep it from finishing.
 import bitset { BitSet }
 import graph { Graph }
+import ./certificate
 import ./effects { Effect }
 import ./endless { Need, Upkeep, Write }
 import ./links
@@ -43,40 +44,78 @@ fn loops_among(upkeeps: [Upkeep], live: BitSet) -> List<Loop> {
 }
 
 fn upkeeps_of(rules: [Rule]) -> List<Upkeep> {
+  claim certificate.is_table_of(rules, result)
+
   List.filled_by(rules.size, id => upkeep_of(rules, id))
 }
 
 fn upkeep_of(rules: [Rule], id: RuleId) -> Upkeep {
+  require 0 <= id < rules.size
+  claim certificate.describes(rules, id, result)
+
   rule = rules[id]
-  var needs = rule.conditions.map((field, _) => condition_need(rules, id, field))
-  for field, effect in rule.effects {
-    if not counts_to_a_limit(rule, field, effect) { continue }
-    menders = writers(rules, field, other => not counts_same_way(effect, other))
-    needs.push(Need { breakers: BitSet.of([id]), menders })
+  writes = rule.effects.map((field, effect) => write_of(rules, id, field, effect))
+  sources = ids(rules).filter(source => links.triggers(rules[source], rule))
+  Upkeep { sources, watches: rule.watches, writes, needs: needs_of(rules, id) }
+}
+
+// Setting a field to one value only goes on changing it if something else goes on undoing that.
+fn write_of(rules: [Rule], id: RuleId, field: FieldId, effect: Effect) -> Write {
+  claim result.field == field and certificate.lists_renewers(rules, id, effect, result)
+
+  if effect is not :set(_) { return Write { field, renewers: [id] } }
+  Write { field, renewers: writers(rules, field, other => other != effect) }
+}
+
+fn needs_of(rules: [Rule], id: RuleId) -> List<Need> {
+  require 0 <= id < rules.size
+  claim every need in result { certificate.is_need_of(rules, id, need) }
+
+  var needs = List<Need>()
+  for field, _ in rules[id].conditions {
+    invariant every need in needs { certificate.is_need_of(rules, id, need) }
+
+    needs.push(condition_need(rules, id, field))
   }
 
-  // Setting a field to one value only goes on changing it if something else goes on undoing that.
-  writes = rule.effects.map((field, effect) => Write {
-    field,
-    renewers: if effect is :set(_) {
-      writers(rules, field, other => other != effect)
-    } else {
-      [id]
-    },
-  })
+  for field, _ in rules[id].effects {
+    invariant every need in needs { certificate.is_need_of(rules, id, need) }
 
-  sources = ids(rules).filter(source => links.triggers(rules[source], rule))
-  Upkeep { sources, watches: rule.watches, writes, needs }
+    if counting_need(rules, id, field) is some(need) { needs.push(need) }
+  }
+
+  needs
 }
 
 fn condition_need(rules: [Rule], id: RuleId, field: FieldId) -> Need {
+  require 0 <= id < rules.size
+  claim certificate.is_need_to_pass(rules, rules[id], field, result)
+
   var need = Need { breakers: BitSet(), menders: [] }
   for other, rule in rules {
+    invariant every each in 0..rules.size {
+      if need.breakers.has(each) { links.spoils(rules[each], rules[id], field) }
+    }
+
+    invariant every each in 0..other {
+      if links.can_mend(rules[each], rules[id], field) { need.menders.has(each) }
+    }
+
     if links.contradicts(rule, rules[id], field) { need.breakers.add(other) }
     if links.restores(rules, other, id, field) { need.menders.push(other) }
   }
 
   need
+}
+
+fn counting_need(rules: [Rule], id: RuleId, field: FieldId) -> Need? {
+  require 0 <= id < rules.size
+  claim if result is some(need) { certificate.is_need_for_room(rules, id, field, need) }
+
+  effect = try rules[id].effects.get(field)
+  if not counts_to_a_limit(rules[id], field, effect) { return none }
+  menders = writers(rules, field, other => not counts_same_way(effect, other))
+  Need { breakers: BitSet.of([id]), menders }
 }
 
 fn writers(rules: [Rule], field: FieldId, is_wanted: fn(Effect) -> Bool) -> List<RuleId> {
@@ -86,6 +125,10 @@ fn writers(rules: [Rule], field: FieldId, is_wanted: fn(Effect) -> Bool) -> List
 // Whether the rule moves a number toward a limit in its own condition, as "if tries < 3 then add 1
 // to tries" does.
 fn counts_to_a_limit(rule: Rule, field: FieldId, effect: Effect) -> Bool {
+  claim if result {
+    effect is :add(step) and certificate.has_limit(rule, field, step)
+  }
+
   :add(amount) = effect else return false
   rule.accepted(field).spans.all(span => {
     (amount > 0 and span.high is not none) or (amount < 0 and span.low is not none)
