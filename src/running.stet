@@ -62,3 +62,40 @@ pub spec fn can_set_off(rules: [Rule], writer: Rule, reader: Rule) -> Bool {
     order.wakes(writer, reader) and order.after(writer).leads_to(rules, between.takers, reader)
   }
 }
+
+// ## Finishing
+
+pub spec data State { order: Order, waiting: List<RuleId> }
+
+// Priorities are left out. They only forbid some turns, so they can't make a run longer.
+pub spec fn State.after_turn(self, rules: [Rule], taker: RuleId) -> State {
+  require 0 <= taker < rules.size
+
+  triggered = range_list(0, rules.size).filter(id => @order.wakes(rules[taker], rules[id]))
+  State {
+    order: @order.after(rules[taker]),
+    waiting: @waiting.filter(id => id != taker) + triggered,
+  }
+}
+
+// Whether no rule is left waiting after this many turns at most, whichever goes next each time.
+pub spec fn State.ends_within(self, rules: [Rule], turns: Int) -> Bool {
+  decreases max(turns, 0)
+
+  every taker in 0..rules.size {
+    if @waiting.has(taker) {
+      turns > 0 and @after_turn(rules, taker).ends_within(rules, turns - 1)
+    }
+  }
+}
+
+pub spec data Time { turns: Int }
+
+pub spec fn State.finishes(self, rules: [Rule]) -> Bool {
+  any limit: Time { @ends_within(rules, limit.turns) }
+}
+
+// What the certificate promises, for any order, and with any of the rules waiting.
+pub spec fn always_finish(rules: [Rule]) -> Bool {
+  every start: State { start.finishes(rules) }
+}
