@@ -5,6 +5,7 @@ import ./links { Link }
 import ./loops { Ending }
 import ./races
 import ./rules { RuleId, RuleSet }
+import ./running
 import ./together { Cascade }
 
 // A clash that no priority settles. `leaders` is as in races.Race.
@@ -18,6 +19,7 @@ pub data Analysis {
 }
 
 pub fn analyze(set: RuleSet) -> Analysis {
+  claim if result.ending is :finishes { running.always_finish(set.rules) }
   claim links.misses_nothing(set.rules, result.links)
   claim every link in result.links { link.is_true_of(set.rules) }
   claim every pair in result.competitors { pair.clash.shares_a_field(set.rules) }

@@ -21,8 +21,16 @@ pub data Write { field: FieldId, renewers: List<RuleId> }
 // can make true again.
 pub data Need { breakers: BitSet, menders: List<RuleId> }
 
+pub spec data Group { members: List<RuleId> }
+
+pub spec fn Group.has(self, rule: RuleId) -> Bool {
+  opaque
+
+  @members.has(rule)
+}
+
 // Whether each rule of the group is triggered from inside it, and has its needs met there.
-pub spec fn keeps_going(upkeeps: [Upkeep], group: BitSet) -> Bool {
+pub spec fn keeps_going(upkeeps: [Upkeep], group: Group) -> Bool {
   every rule: RuleId {
     if group.has(rule) {
       0 <= rule < upkeeps.size
@@ -32,7 +40,7 @@ pub spec fn keeps_going(upkeeps: [Upkeep], group: BitSet) -> Bool {
   }
 }
 
-spec fn is_triggered_from(upkeeps: [Upkeep], group: BitSet, upkeep: Upkeep) -> Bool {
+pub spec fn is_triggered_from(upkeeps: [Upkeep], group: Group, upkeep: Upkeep) -> Bool {
   any source in upkeep.sources {
     0 <= source < upkeeps.size and group.has(source) and any write in upkeeps[source].writes {
       upkeep.watches.has(write.field) and any renewer in write.renewers { group.has(renewer) }
@@ -40,7 +48,7 @@ spec fn is_triggered_from(upkeeps: [Upkeep], group: BitSet, upkeep: Upkeep) -> B
   }
 }
 
-spec fn has_needs_met(group: BitSet, upkeep: Upkeep) -> Bool {
+pub spec fn has_needs_met(group: Group, upkeep: Upkeep) -> Bool {
   every need in upkeep.needs {
     every breaker: RuleId {
       if group.has(breaker) and need.breakers.has(breaker) {
@@ -50,7 +58,7 @@ spec fn has_needs_met(group: BitSet, upkeep: Upkeep) -> Bool {
   }
 }
 
-spec fn is_within(group: BitSet, live: BitSet) -> Bool {
+spec fn is_within(group: Group, live: BitSet) -> Bool {
   every rule: RuleId {
     if group.has(rule) { live.has(rule) }
   }
@@ -69,7 +77,7 @@ pub fn feeds(upkeeps: [Upkeep], live: BitSet, source: RuleId, upkeep: Upkeep) ->
 }
 
 fn is_fed(upkeeps: [Upkeep], live: BitSet, rule: RuleId) -> Bool {
-  claim every group: BitSet {
+  claim every group: Group {
     if keeps_going(upkeeps, group) and is_within(group, live) and group.has(rule) { result }
   }
 
@@ -78,7 +86,7 @@ fn is_fed(upkeeps: [Upkeep], live: BitSet, rule: RuleId) -> Bool {
 }
 
 fn strike_unfed(upkeeps: [Upkeep], edit live: BitSet) {
-  claim every group: BitSet {
+  claim every group: Group {
     if keeps_going(upkeeps, group) and is_within(group, old live) { is_within(group, live) }
   }
 
@@ -96,13 +104,13 @@ fn strike_unfed(upkeeps: [Upkeep], edit live: BitSet) {
 
 // Whether a rule is still fed once all that it shuts off has stopped.
 fn outlasts_itself(upkeeps: [Upkeep], live: BitSet, rule: RuleId) -> Bool {
-  claim every group: BitSet {
+  claim every group: Group {
     if keeps_going(upkeeps, group) and is_within(group, live) and group.has(rule) { result }
   }
 
   var rest = copy live
   for other, upkeep in upkeeps {
-    invariant every group: BitSet {
+    invariant every group: Group {
       if keeps_going(upkeeps, group) and is_within(group, live) and group.has(rule) {
         is_within(group, rest)
       }
@@ -116,7 +124,7 @@ fn outlasts_itself(upkeeps: [Upkeep], live: BitSet, rule: RuleId) -> Bool {
 }
 
 pub fn suspects(upkeeps: [Upkeep]) -> BitSet {
-  claim every group: BitSet {
+  claim every group: Group {
     if keeps_going(upkeeps, group) { is_within(group, result) }
   }
 

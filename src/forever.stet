@@ -4,7 +4,7 @@ import ./rules { Rule, RuleId }
 import ./running { Order, State, Time }
 
 // The run that always gives the turn to a rule that keeps it from finishing.
-pub spec data Run { rules: List<Rule>, start: State }
+pub spec data Run { rules: List<Rule>, start: State } where rules.size <= Size.max_items()
 
 pub spec fn Run.is_endless(self) -> Bool {
   opaque

@@ -6,6 +6,8 @@ import ./effects { Effect }
 import ./endless { Need, Upkeep, Write }
 import ./links
 import ./rules { FieldId, Rule, RuleId, ids }
+import ./running
+import ./soundness
 
 // Rules that can all trigger one another. `cycle` is a shortest way from the first of them back to
 // itself, with that rule at both ends, and `others` are the rest.
@@ -14,15 +16,14 @@ pub data Loop { cycle: List<RuleId>, others: List<RuleId> }
 pub type Ending = finishes | may_loop(List<Loop>)
 
 pub fn ending(rules: [Rule]) -> Ending {
-  claim if result is :finishes and upkeeps_of(rules) returns upkeeps {
-    every group: BitSet, rule: RuleId {
-      if endless.keeps_going(upkeeps, group) { not group.has(rule) }
-    }
-  }
+  claim if result is :finishes { running.always_finish(rules) }
 
   upkeeps = upkeeps_of(rules)
   live = endless.suspects(upkeeps)
-  if live.list().is_empty() { :finishes } else { :may_loop(loops_among(upkeeps, live)) }
+  if not live.list().is_empty() { return :may_loop(loops_among(upkeeps, live)) }
+
+  proof soundness.no_group_means_finishing(rules, upkeeps)
+  :finishes
 }
 
 fn loops_among(upkeeps: [Upkeep], live: BitSet) -> List<Loop> {
