@@ -99,3 +99,32 @@ pub spec fn State.finishes(self, rules: [Rule]) -> Bool {
 pub spec fn always_finish(rules: [Rule]) -> Bool {
   every start: State { start.finishes(rules) }
 }
+
+// A check on the definitions above: a rule that keeps adding to what it watches doesn't finish,
+// although it never comes back to the same state.
+pub proof fn adding_forever_is_endless(rule: Rule, field: FieldId, start: State) {
+  require keeps_adding(rule, field), start.waiting.has(0)
+
+  claim not start.finishes([rule])
+
+  prove every limit: Time { not start.ends_within([rule], limit.turns) } by {
+    outlasts_limit(rule, field, start, limit.turns)
+  }
+}
+
+spec fn keeps_adding(rule: Rule, field: FieldId) -> Bool {
+  rule.watches.has(field) and rule.conditions.is_empty() and rule.effects.get(field) == :add(1)
+}
+
+proof fn outlasts_limit(rule: Rule, field: FieldId, state: State, turns: Int) {
+  require keeps_adding(rule, field), state.waiting.has(0)
+  decreases max(turns, 0)
+
+  claim not state.ends_within([rule], turns)
+
+  prove state.order.wakes(rule, rule)
+
+  if turns > 0 {
+    outlasts_limit(rule, field, state.after_turn([rule], 0), turns - 1)
+  }
+}
