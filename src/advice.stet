@@ -11,29 +11,57 @@ pub data Advice { suggestions: List<Priority>, combined: Priorities }
 
 pub fn settle(cascade: Cascade, found: [Clash], existing: Priorities) -> Advice {
   claim result.is_consistent_with(existing)
+  claim terminates
 
   // Favoring the rule that's earlier in a chain saves reruns, and seldom needs further priorities.
   depths = chain_depths(cascade)
-  var combined = existing, added = List<Priority>()
+  var advice = Advice { suggestions: [], combined: existing }
 
   // A new priority can move a race up to the rules that trigger its own, so look again each time.
   loop {
-    invariant keeps(combined, existing)
-    invariant every each in added { combined.outranks(each.first, each.second) }
+    invariant advice.is_consistent_with(existing)
+    decreases advice.combined.room()
 
-    unsettled = races.unordered_leaders(cascade, found, combined)
+    unsettled = races.unordered_leaders(cascade, found, advice.combined)
     if unsettled.is_empty() { break }
-    for (a, b) in unsettled {
-      (first, second) = if (depths[a], a) < (depths[b], b) { (a, b) } else { (b, a) }
-
-      // This is refused if the priorities added so far already put the two the other way round.
-      if not combined.outranks(first, second) and combined.add(first, second) {
-        added.push(Priority { first, second })
-      }
-    }
+    advice.rank(unsettled, depths)
   }
 
-  Advice { suggestions: added.filter(each => not is_implied(combined, each)), combined }
+  Advice { suggestions, combined } = take advice
+  Advice { suggestions: suggestions.filter(each => not is_implied(combined, each)), combined }
+}
+
+// Puts each pair in order, with the rule that has the lesser depth first.
+fn Advice.rank(edit self, pairs: [(RuleId, RuleId)], depths: [Int]) {
+  claim every existing: Priorities {
+    if (old self).is_consistent_with(existing) { @is_consistent_with(existing) }
+  }
+
+  // So each round of `settle` gets somewhere.
+  claim if pairs.first() is some(pair) and (old @combined).leaves_open(pair) {
+    @combined.room() < (old @combined).room()
+  }
+
+  for done, (a, b) in pairs {
+    invariant @combined.keeps(old @combined)
+    invariant every each in @suggestions {
+      (old @suggestions).has(each) or @combined.outranks(each.first, each.second)
+    }
+
+    invariant if done == 0 { identical(@combined, old @combined) }
+    invariant if done > 0 and (old @combined).leaves_open(pairs[0]) {
+      @combined.room() < (old @combined).room()
+    }
+
+    (first, second) = if (depths[a], a) < (depths[b], b) { (a, b) } else { (b, a) }
+    spec before = @combined
+
+    // This is refused if the priorities added so far already put the two the other way round.
+    if not @combined.outranks(first, second) and @combined.add(first, second) {
+      proof priorities.room_shrinks(before, @combined, first, second)
+      @suggestions.push(Priority { first, second })
+    }
+  }
 }
 
 fn is_implied(combined: Priorities, priority: Priority) -> Bool {
@@ -62,15 +90,9 @@ fn chain_depths(cascade: Cascade) -> List<Int> {
 
 // ## Why suggestions never contradict the owner
 
-spec fn keeps(combined: Priorities, existing: Priorities) -> Bool {
-  every a: RuleId, b: RuleId {
-    if existing.outranks(a, b) { combined.outranks(a, b) }
-  }
-}
-
 // One set of Priorities, which by its type has no contradiction, holds both the old and the new.
 pub spec fn Advice.is_consistent_with(self, existing: Priorities) -> Bool {
-  keeps(@combined, existing)
+  @combined.keeps(existing)
     and every each in @suggestions { @combined.outranks(each.first, each.second) }
 }
 

@@ -1,5 +1,6 @@
 // Which rules go ahead of which others when both are waiting, including through chains.
 import bitset { BitSet }
+import ./growth
 import ./rules { RuleId }
 
 pub data Priority { first: RuleId, second: RuleId }
@@ -54,4 +55,34 @@ pub fn Priorities.add(edit self, first: RuleId, second: RuleId) -> Bool {
   }
 
   true
+}
+
+// ## There are only so many priorities to add
+
+// Whether these are two rules that could still be put either way round.
+pub spec fn Priorities.leaves_open(self, pair: (RuleId, RuleId)) -> Bool {
+  pair.0 != pair.1 and not @are_ordered(pair.0, pair.1)
+}
+
+pub spec fn Priorities.room(self) -> Int { growth.total_room(@superiors) }
+
+pub spec fn Priorities.keeps(self, earlier: Priorities) -> Bool {
+  @superiors.size == earlier.superiors.size and every a: RuleId, b: RuleId {
+    if earlier.outranks(a, b) { @outranks(a, b) }
+  }
+}
+
+pub proof fn room_shrinks(before: Priorities, after: Priorities, first: RuleId, second: RuleId) {
+  require after.keeps(before), 0 <= first < before.superiors.size
+  require after.outranks(first, second), not before.outranks(first, second)
+
+  claim after.room() < before.room()
+
+  prove every rule in 0..after.superiors.size {
+    every id: RuleId {
+      if before.superiors[rule].has(id) { before.outranks(id, rule) and after.outranks(id, rule) }
+    }
+  }
+
+  growth.total_room_shrinks(before.superiors, after.superiors, second, Size(first))
 }

@@ -5,6 +5,7 @@
 // Widom and Hellerstein, "Behavior of Database Production Rules" (1992).
 import bitset { BitSet }
 import ./clashes { Clash }
+import ./growth { room }
 import ./priorities { Priorities }
 import ./rules { RuleId }
 import ./together { Cascade }
@@ -33,6 +34,8 @@ pub fn unordered_leaders(
   found: [Clash],
   priorities: Priorities,
 ) -> List<(RuleId, RuleId)> {
+  claim every pair in result { priorities.leaves_open(pair) }
+
   companions = cascade.companions(priorities)
   var remaining = Remaining(companions.size)
   direct = direct_races(cascade, companions, priorities, found, edit remaining)
@@ -40,6 +43,8 @@ pub fn unordered_leaders(
 
   var pairs = List<(RuleId, RuleId)>()
   each_indirect_contest(cascade, companions, priorities, (leaders, ours, theirs) => {
+    invariant every pair in pairs { priorities.leaves_open(pair) }
+
     if ours.iter().any(rule => remaining.rivals[rule].has_any(theirs)) { pairs.push(leaders) }
   })
 
@@ -54,6 +59,9 @@ fn direct_races(
   found: [Clash],
   edit remaining: Remaining,
 ) -> List<Race> {
+  proved require together.is_irreflexive(companions)
+  claim every race in result { priorities.leaves_open(race.leaders) }
+
   var races = List<Race>()
   for position, clash in found {
     if is_direct_race(cascade, companions, priorities, clash) {
@@ -100,16 +108,33 @@ fn is_direct_race(
 // A leader, and the rules that it may set off which priorities put ahead of the other camp's.
 data Camp { members: BitSet = BitSet(), triggered: BitSet = BitSet(), superiors: BitSet = BitSet() }
 
+fn Camp.enlist(edit self, recruits: BitSet, cascade: Cascade, priorities: Priorities) {
+  proved require are_new(recruits, @members)
+  claim room(@members) <= room(old @members)
+  claim if has_someone(recruits) { room(@members) < room(old @members) }
+
+  @members.add_all(recruits)
+  proof growth.room_shrinks(old @members, @members)
+  for rule in recruits.iter() {
+    @triggered.add_all(cascade.triggered[rule])
+    @superiors.add_all(priorities.superiors[rule])
+  }
+}
+
+spec fn are_new(recruits: BitSet, members: BitSet) -> Bool {
+  every rule: RuleId { not (recruits.has(rule) and members.has(rule)) }
+}
+
+// Unlike `is_empty`, this names a member for proofs.
+fn has_someone(rules: BitSet) -> Bool { rules.first_from(0) is not none }
+
 fn camps(cascade: Cascade, priorities: Priorities, a: RuleId, b: RuleId) -> (BitSet, BitSet) {
   var sides = [Camp {}, Camp {}], recruits = [BitSet.of([a]), BitSet.of([b])]
-  while recruits.any(rules => not rules.is_empty()) {
-    for side in 0..2 {
-      for rule in recruits[side].iter() {
-        sides[side].members.add(rule)
-        sides[side].triggered.add_all(cascade.triggered[rule])
-        sides[side].superiors.add_all(priorities.superiors[rule])
-      }
-    }
+  while has_someone(recruits[0]) or has_someone(recruits[1]) {
+    invariant are_new(recruits[0], sides[0].members) and are_new(recruits[1], sides[1].members)
+    decreases room(sides[0].members) + room(sides[1].members)
+
+    for side in 0..2 { sides[side].enlist(recruits[side], cascade, priorities) }
 
     for side in 0..2 {
       recruits[side] = sides[side].triggered

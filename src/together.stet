@@ -1,5 +1,6 @@
 // Which rules can be waiting for a turn at the same time, after one field is changed from outside.
 import bitset { BitSet }
+import ./growth { total_room }
 import ./links { Link }
 import ./priorities { Priorities }
 import ./rules { FieldId, Rule, RuleId }
@@ -11,6 +12,12 @@ pub type Cascade {
   compatible: List<BitSet>,  // those whose conditions let them wait beside it
   spared: List<BitSet>,  // those that can wait both before and after it acts
   peers: List<BitSet>,  // those that the same edit or action can trigger along with it
+}
+  claim is_irreflexive(@compatible)
+
+// Whether no rule is in its own set.
+pub spec fn is_irreflexive(related: [BitSet]) -> Bool {
+  every rule in 0..related.size { not related[rule].has(rule) }
 }
 
 pub fn Cascade.new(rules: [Rule], found: [Link]) -> Cascade {
@@ -46,6 +53,8 @@ pub fn Cascade.new(rules: [Rule], found: [Link]) -> Cascade {
 }
 
 fn relation(rules: [Rule], holds: fn(Rule, Rule) -> Bool) -> List<BitSet> {
+  claim is_irreflexive(result)
+
   var related = List.filled(rules.size, BitSet())
   for a, first in rules {
     for b, second in rules {
@@ -73,10 +82,15 @@ fn spares(actor: Rule, waiter: Rule) -> Bool {
 
 // Returns, for each rule, the others that may be waiting when it is.
 pub fn Cascade.companions(self, priorities: Priorities) -> List<BitSet> {
+  claim is_irreflexive(result)
+
   var search = Search { companions: List.filled(@peers.size, BitSet()) }
   for rule, peers in @peers { search.meet(rule, peers, @compatible[rule]) }
 
   while search.unexplored.pop() is some((actor, waiter)) {
+    invariant is_irreflexive(search.companions)
+    decreases (total_room(search.companions), search.unexplored.size)
+
     if @spared[actor].has(waiter) and not priorities.outranks(waiter, actor) {
       search.meet(waiter, @triggered[actor], @compatible[waiter])
     }
@@ -88,11 +102,21 @@ pub fn Cascade.companions(self, priorities: Priorities) -> List<BitSet> {
 data Search { companions: List<BitSet>, unexplored: List<(RuleId, RuleId)> = [] }
 
 fn Search.meet(edit self, rule: RuleId, take others: BitSet, compatible: BitSet) {
+  claim if is_irreflexive(old @companions) and not compatible.has(rule) {
+    is_irreflexive(@companions)
+  }
+
+  claim total_room(@companions) < total_room(old @companions) or identical(self, old self)
+
   others.retain_all(compatible)
   others.remove_all(@companions[rule])
   for other in others.iter() {
+    invariant growth.all_include(@companions, old @companions)
+    invariant total_room(@companions) < total_room(old @companions) or identical(self, old self)
+
     @companions[rule].add(other)
     @companions[other].add(rule)
+    proof growth.total_room_shrinks(old @companions, @companions, rule, other)
     @unexplored.extend([(rule, other), (other, rule)])
   }
 }
