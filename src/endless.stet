@@ -4,6 +4,7 @@
 // So the group has to keep itself going with no help. Rules that can't be in such a group are
 // struck out until no more can be, and if none are left, every run ends.
 import bitset { BitSet }
+import ./growth { size }
 import ./rules { FieldId, RuleId }
 
 // What it takes for one rule to go on acting. `sources` are the rules that can trigger it.
@@ -85,17 +86,32 @@ fn is_fed(upkeeps: [Upkeep], live: BitSet, rule: RuleId) -> Bool {
   upkeep.sources.any(source => feeds(upkeeps, live, source, upkeep))
 }
 
+fn strike(edit live: BitSet, rule: Size) {
+  proved require live.has(rule)
+  claim size(live) < size(old live)
+
+  live.remove(rule)
+  proof growth.room_shrinks(live, old live)
+}
+
 fn strike_unfed(upkeeps: [Upkeep], edit live: BitSet) {
   claim every group: Group {
     if keeps_going(upkeeps, group) and is_within(group, old live) { is_within(group, live) }
   }
 
+  claim size(live) <= size(old live)
+
   var is_settled = false
   while not is_settled {
+    decreases size(live) + Int(not is_settled)
+
+    spec before = live
     is_settled = true
     for rule in 0..upkeeps.size {
+      invariant size(live) + Int(not is_settled) <= size(before)
+
       if live.has(rule) and not is_fed(upkeeps, live, rule) {
-        live.remove(rule)
+        strike(edit live, rule)
         is_settled = false
       }
     }
@@ -131,11 +147,16 @@ pub fn suspects(upkeeps: [Upkeep]) -> BitSet {
   var live = BitSet(), is_settled = false
   for rule in 0..upkeeps.size { live.add(rule) }
   while not is_settled {
+    decreases size(live) + Int(not is_settled)
+
+    spec before = live
     strike_unfed(upkeeps, edit live)
     is_settled = true
     for rule in 0..upkeeps.size {
+      invariant size(live) + Int(not is_settled) <= size(before)
+
       if live.has(rule) and not outlasts_itself(upkeeps, live, rule) {
-        live.remove(rule)
+        strike(edit live, rule)
         is_settled = false
       }
     }

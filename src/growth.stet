@@ -1,5 +1,5 @@
-// Why a loop that only adds to sets has to end: each addition leaves less room for more. A list of
-// sets here is a relation, with one set for each rule. None of this is built.
+// Why a loop that only adds to sets, or only takes from them, has to end. Proofs don't know what
+// BitSet.count returns, so this counts for itself. None of it is built.
 import bitset { BitSet }
 
 pub spec fn includes(later: BitSet, earlier: BitSet) -> Bool {
@@ -16,13 +16,15 @@ pub spec fn all_include(later: [BitSet], earlier: [BitSet]) -> Bool {
 pub spec fn room(set: BitSet) -> Int {
   opaque
 
-  claim result >= 0
+  claim 0 <= result <= Int.max_value()
 
   room_below(set, Int.max_value())
 }
 
+pub spec fn size(set: BitSet) -> Int { Int.max_value() - room(set) }
+
 spec fn room_below(set: BitSet, end: Int) -> Int {
-  claim result >= 0
+  claim 0 <= result <= max(end, 0)
 
   if not (0 < end <= Int.max_value()) { return 0 }
   room_below(set, end - 1) + if set.has(end - 1) { 0 } else { 1 }
