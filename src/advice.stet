@@ -1,6 +1,7 @@
 // Suggests priorities that leave no competitors.
 import graph { Graph }
 import ./clashes { Clash }
+import ./growth
 import ./priorities { Priorities, Priority }
 import ./races
 import ./rules { RuleId }
@@ -11,6 +12,8 @@ pub data Advice { suggestions: List<Priority>, combined: Priorities }
 
 pub fn settle(cascade: Cascade, found: [Clash], existing: Priorities) -> Advice {
   claim result.is_consistent_with(existing)
+  claim result.leaves_nothing_out(existing)
+  claim races.unordered_leaders(cascade, found, result.combined).is_empty()
   claim terminates
 
   // Favoring the rule that's earlier in a chain saves reruns, and seldom needs further priorities.
@@ -20,6 +23,7 @@ pub fn settle(cascade: Cascade, found: [Clash], existing: Priorities) -> Advice 
   // A new priority can move a race up to the rules that trigger its own, so look again each time.
   loop {
     invariant advice.is_consistent_with(existing)
+    invariant advice.accounts_for_all(existing)
     decreases advice.combined.room()
 
     unsettled = races.unordered_leaders(cascade, found, advice.combined)
@@ -27,14 +31,19 @@ pub fn settle(cascade: Cascade, found: [Clash], existing: Priorities) -> Advice 
     advice.rank(unsettled, depths)
   }
 
-  Advice { suggestions, combined } = take advice
-  Advice { suggestions: suggestions.filter(each => not is_implied(combined, each)), combined }
+  advice.suggestions = advice.suggestions.filter(each => not is_implied(advice.combined, each))
+  proof pasting_restores_all(advice, existing)
+  advice
 }
 
 // Puts each pair in order, with the rule that has the lesser depth first.
 fn Advice.rank(edit self, pairs: [(RuleId, RuleId)], depths: [Int]) {
   claim every existing: Priorities {
     if (old self).is_consistent_with(existing) { @is_consistent_with(existing) }
+  }
+
+  claim every existing: Priorities {
+    if (old self).accounts_for_all(existing) { @accounts_for_all(existing) }
   }
 
   // So each round of `settle` gets somewhere.
@@ -46,6 +55,10 @@ fn Advice.rank(edit self, pairs: [(RuleId, RuleId)], depths: [Int]) {
     invariant @combined.keeps(old @combined)
     invariant every each in @suggestions {
       (old @suggestions).has(each) or @combined.outranks(each.first, each.second)
+    }
+
+    invariant every existing: Priorities {
+      if (old self).accounts_for_all(existing) { @accounts_for_all(existing) }
     }
 
     invariant if done == 0 { identical(@combined, old @combined) }
@@ -65,6 +78,8 @@ fn Advice.rank(edit self, pairs: [(RuleId, RuleId)], depths: [Int]) {
 }
 
 fn is_implied(combined: Priorities, priority: Priority) -> Bool {
+  claim if result { has_between(combined, priority.first, priority.second) }
+
   combined.superiors[priority.second].iter()
     .any(between => combined.outranks(priority.first, between))
 }
@@ -116,4 +131,91 @@ proof fn chains_carry(ranking: Priorities, chain: [RuleId], last: Int) {
   claim ranking.outranks(chain[0], chain[last])
 
   if last > 1 { chains_carry(ranking, chain, last - 1) }
+}
+
+// ## Why the suggestions that are left out aren't missed
+
+// Any priorities that have the existing and the suggested ones have all of `combined`.
+pub spec fn Advice.leaves_nothing_out(self, existing: Priorities) -> Bool {
+  every pasted: Priorities {
+    if @is_taken_in(pasted, existing) { pasted.keeps(@combined) }
+  }
+}
+
+spec fn Advice.is_taken_in(self, pasted: Priorities, existing: Priorities) -> Bool {
+  pasted.keeps(existing) and every each in @suggestions { pasted.outranks(each.first, each.second) }
+}
+
+spec fn has_between(ranking: Priorities, first: RuleId, second: RuleId) -> Bool {
+  any between: RuleId {
+    ranking.outranks(first, between) and ranking.outranks(between, second)
+  }
+}
+
+spec fn Advice.accounts_for_all(self, existing: Priorities) -> Bool {
+  every first: RuleId, second: RuleId {
+    if @combined.outranks(first, second) {
+      existing.outranks(first, second)
+        or @suggestions.has(Priority { first, second })
+        or has_between(@combined, first, second)
+    }
+  }
+}
+
+proof fn pasting_restores_all(advice: Advice, existing: Priorities) {
+  require advice.is_consistent_with(existing), advice.accounts_for_all(existing)
+
+  claim advice.leaves_nothing_out(existing)
+
+  prove every pasted: Priorities, a: RuleId, b: RuleId {
+    if advice.is_taken_in(pasted, existing) and advice.combined.outranks(a, b) {
+      pasted.outranks(a, b)
+    }
+  } by {
+    pasting_restores(advice, existing, pasted, a, b)
+  }
+}
+
+// How many rules outrank this one.
+spec fn place(ranking: Priorities, rule: RuleId) -> Int {
+  if ranking.superiors.get(rule) is some(superiors) { growth.size(superiors) } else { -1 }
+}
+
+proof fn outranked_is_later(ranking: Priorities, a: RuleId, b: RuleId) {
+  require ranking.outranks(a, b)
+
+  claim place(ranking, a) < place(ranking, b)
+
+  if not (0 <= a < ranking.superiors.size) { return }
+  prove every id: RuleId {
+    if ranking.superiors[a].has(id) { ranking.outranks(id, a) and ranking.outranks(id, b) }
+  }
+
+  growth.room_shrinks(ranking.superiors[a], ranking.superiors[b])
+}
+
+proof fn pasting_restores(
+  advice: Advice,
+  existing: Priorities,
+  pasted: Priorities,
+  a: RuleId,
+  b: RuleId,
+) {
+  spec combined = advice.combined
+
+  require advice.accounts_for_all(existing),
+    advice.is_taken_in(pasted, existing),
+    combined.outranks(a, b)
+  decreases max(place(combined, b) - place(combined, a), 0)
+
+  claim pasted.outranks(a, b)
+
+  prove every between: RuleId {
+    if combined.outranks(a, between) and combined.outranks(between, b) { pasted.outranks(a, b) }
+  } by {
+    outranked_is_later(combined, a, between)
+    outranked_is_later(combined, between, b)
+    pasting_restores(advice, existing, pasted, a, between)
+    pasting_restores(advice, existing, pasted, between, b)
+  }
 }

@@ -24,6 +24,7 @@ pub fn analyze(set: RuleSet) -> Analysis {
   claim every link in result.links { link.is_true_of(set.rules) }
   claim every pair in result.competitors { pair.clash.shares_a_field(set.rules) }
   claim result.advice.is_consistent_with(set.priorities)
+  claim result.advice.leaves_nothing_out(set.priorities)
   claim terminates
 
   linked = links.find(set.rules)
