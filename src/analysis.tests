@@ -28,6 +28,12 @@ fn draw_start(edit rng: Rng, shop: Shop, palette: Palette) -> State {
   }
 }
 
+fn is_cycle_of_kept_links(found: Analysis, cycle: [RuleId]) -> Bool {
+  kept = found.links.filter(link => link.obstacle is none).map(link => (link.from, link.to))
+  steps = List.filled_by(cycle.size - 1, at => (cycle[at], cycle[at + 1]))
+  cycle.size > 1 and cycle.first() == cycle.last() and steps.all(step => kept.has(step))
+}
+
 // Returns the first of NOTES.md's rules that the shop's analysis breaks.
 fn broken_promise(shop: Shop, starts: [State]) -> Text? {
   found = analysis_of(shop)
@@ -40,7 +46,9 @@ fn broken_promise(shop: Shop, starts: [State]) -> Text? {
   if not analysis_of(settled).competitors.is_empty() { return "the suggestions leave competitors" }
 
   if found.ending is :may_loop(reported) {
-    return if reported.is_empty() { "there's no certificate and no loop" } else { none }
+    if reported.is_empty() { return "there's no certificate and no loop" }
+    if reported.all(each => is_cycle_of_kept_links(found, each.cycle)) { return none }
+    return "a reported loop isn't a cycle of kept links"
   }
 
   for start in starts {

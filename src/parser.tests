@@ -72,6 +72,11 @@ fn mistake(text: Str) -> Text {
 
 test mistake {
   "tags total"                                   => "6: 'total' is already a field or a tag"
+  "rules a"                                      => "1: expected 'field', 'tags', 'rule' or 'priority', but found 'rules'"
+  "tags ,"                                       => "6: expected a tag's name, but found ','"
+  "field size number"                            => "12: expected ':', but found 'number'"
+  "rule a when vip changes if not big"           => "32: expected 'tagged' or 'held', but found 'big'"
+  "rule a when vip changes if total = 1"         => "34: expected 'is', '<', '<=', '>' or '>=', but found '='"
   "tags not"                                     => "6: 'not' is a reserved word"
   "field size: s, m, s"                          => "19: 's' is listed twice"
   "rule a when totl changes"                     => "13: 'totl' isn't declared above"

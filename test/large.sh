@@ -30,3 +30,16 @@ expect_line "19,900 competing pairs:"
 
 grep '^  priority ' report >> rules
 expect_exit 0
+
+# 300 tangled rules take several rounds to settle, and then only their loops are left.
+for n in $(seq 0 100); do echo "field f$n: number"; done > rules
+for n in $(seq 1 300); do
+  echo "rule r$n when f$((n * 7 % 101)) changes if f$((n * n % 97)) >= $((n % 4))"
+  echo "  then set f$((n * n * n % 89)) to $((n % 5))"
+done >> rules
+expect_exit 1
+expect_line "These priorities would settle every pair:"
+
+grep '^  priority ' report >> rules
+expect_exit 1
+expect_line "No competing pairs were found, but that's only sure once the rules finish."
