@@ -1,6 +1,7 @@
 import random
-import ./helpers { shop }
+import ./helpers { big, held, shop, total, vip }
 import ./parser
+import ./rules { RuleSet }
 import ./sketches { Palette, Sketch }
 
 // 0 if the pair gives the same result on all the orders, 1 if that takes a rerun, and otherwise 2.
@@ -27,11 +28,14 @@ fn every_small_order(pair: Pair) -> List<Order> {
   starts
 }
 
+fn pair_of(set: RuleSet, palette: Palette) -> Pair {
+  Pair { rules: [set.rules[0], set.rules[1]], observed: palette.fields[..1] }
+}
+
 // Whether one of the orders gets a worse verdict than any of the two rules' samples does.
 fn samples_miss(drawn: [Sketch], palette: Palette, others: fn(Pair) -> List<Order>) -> Bool {
-  texts = drawn.map(sketch => sketch.text())
-  set = shop([texts[0], texts[1]])
-  pair = Pair { rules: [set.rules[0], set.rules[1]], observed: palette.fields[..1] }
+  set = shop([drawn[0].text(), drawn[1].text()])
+  pair = pair_of(set, palette)
   sampled = orders(set.fields, pair)
   worst_verdict(pair, sampled) != worst_verdict(pair, sampled + others(pair))
 }
@@ -59,6 +63,60 @@ test "nor does one with real prices" (seed: u64) {
   }
 }
 
+// A missing sample seldom changes a pair's worst verdict. So the next two test each half of the
+// argument at the top of samples.stet.
+test "every number has the signature of one of the samples" (seed: u64) {
+  var rng = random.new(seed)
+  for _ in 0..40 {
+    palette = Palette { fields: [total], unit: sketches.one_of(edit rng, [1, 7]) }
+    drawn = sketches.draw(edit rng, palette, 2)
+    pair = pair_of(shop([drawn[0].text(), drawn[1].text()]), palette)
+    sampled = distinct_values(pair, total, :number).keys()
+    for number in -10 * palette.unit..=10 * palette.unit {
+      own = signature(pair, total, number)
+
+      // Where rounding is mixed, a trial goes by the steps taken, and not by which results tie.
+      expect sampled.has(own)
+        or (pair.mixes_rounding(total)
+          and sampled.any(each => Signature { ..each, by_pair: own.by_pair } == own))
+    }
+  }
+}
+
+fn order_signature(pair: Pair, order: Order) -> Signature? {
+  var so_far: Signature? = none
+  for field, value in order {
+    added = signature(pair, field, value)
+    so_far = so_far?.union(added) else added
+  }
+
+  so_far
+}
+
+fn signatures_decide(pair: Pair) -> Bool {
+  alike = every_small_order(pair).group_by(order => order_signature(pair, order))
+  alike.all((_, starts) => Set.of(starts.map(start => worst_verdict(pair, [start]))).size == 1)
+}
+
+test "orders with the same signature get the same verdict" (seed: u64) {
+  var rng = random.new(seed)
+  for _ in 0..40 {
+    palette = Palette { fields: rng.sample([held, vip, big, total], 3), unit: 1 }
+    drawn = sketches.draw(edit rng, palette, 2)
+    expect signatures_decide(pair_of(shop([drawn[0].text(), drawn[1].text()]), palette))
+  }
+}
+
+test "so do they if a change is undone, or one rule's email can stand in for the other's" {
+  bill = "add 1 to total, email bill (total)"
+  (a, b) = each(
+    ("if not tagged vip then hold, tag big", "then tag vip, release, untag big"),
+    ("then {bill}, email note (vip)", "then {bill}, tag vip"),
+  )
+  set = shop(["status changes {a}", "status changes {b}"])
+  expect signatures_decide(pair_of(set, Palette { fields: [held], unit: 1 }))
+}
+
 test "a difference at one total in all the numbers is found" {
   set = shop([
     "vip changes then discount total by 15%",
@@ -66,7 +124,7 @@ test "a difference at one total in all the numbers is found" {
   ])
   pair = Pair { rules: [set.rules[0], set.rules[1]], observed: [] }
   differing = orders(set.fields, pair).filter(start => pair.verdict_on(start) is :differs(_))
-  expect differing.map(start => start[helpers.total]).sorted() == [7654_32, 9005_08]
+  expect differing.map(start => start[total]).sorted() == [7654_32, 9005_08]
 }
 
 test "rules with many fields and emails don't need a sample for each combination" {

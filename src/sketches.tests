@@ -77,7 +77,7 @@ pub fn one_of(edit rng: Rng, choices: [Int]) -> Int { choices[rng.below(choices.
 
 fn some_of(edit rng: Rng, fields: [Int], at_least: Int) -> List<Int> {
   count = max(rng.between(0, 2), at_least)
-  rng.sample(fields, count)
+  rng.sample(fields, min(count, fields.size))
 }
 
 pub fn is_number(field: Int) -> Bool { field == total or field == points }

@@ -56,4 +56,6 @@ test "different percentages don't pass just because one total rounds alike" {
   sale = "vip changes then discount total by 10%"
   expect verdict(sale, sale) == :same
   expect verdict(sale, "vip changes then discount total by 20%") is :differs(_)
+  expect verdict(sale, "vip changes then add 0.01 to total") is :differs(_)
+  expect verdict(sale, "vip changes then discount total by 0.01") is :differs(_)
 }
