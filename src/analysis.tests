@@ -67,10 +67,33 @@ fn expect_promises_kept(edit rng: Rng, shop: Shop, palette: Palette) {
 
 test "what the analysis promises is true of every firing order" (seed: u64) {
   var rng = random.new(seed)
-  for round in 0..20 {
-    palette = sketches.draw_palette(edit rng, if round < 10 { [1] } else { sketches.larger_units })
+  for round in 0..100 {
+    palette = sketches.draw_palette(edit rng, if round < 50 { [1] } else { sketches.larger_units })
     shop = draw_shop(edit rng, palette)
     expect_promises_kept(edit rng, shop, palette)
+  }
+}
+
+test "rules that wait together in a run, and may still act, are known to meet" (seed: u64) {
+  var rng = random.new(seed)
+  for _ in 0..20 {
+    palette = sketches.draw_palette(edit rng, [1, 19_99])
+    shop = draw_shop(edit rng, palette)
+    set = parser.parse(shop.file_text())
+    companions = Cascade(set.rules, links.find(set.rules)).companions(set.priorities)
+
+    var state = draw_start(edit rng, shop, palette)
+    for _ in 0..60 {
+      live = rules.ids(set.rules)
+        .filter(id => state.is_waiting[id] and shop.can_act_within(2, state, id))
+      expect live.all(a => live.all(b => a == b or companions[a].has(b)))
+
+      state = if rng.chance(0.9) and rng.choice(shop.ready(state)) is some(id) {
+        shop.after_turn(state, id)
+      } else {
+        draw_start(edit rng, shop, palette)
+      }
+    }
   }
 }
 

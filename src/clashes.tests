@@ -1,5 +1,7 @@
+import random
 import ./helpers { shop, total }
 import ./links
+import ./sketches
 
 fn clashes_in(written: [Str]) -> List<Clash> {
   set = shop(written)
@@ -20,6 +22,33 @@ test "a rule clashes with one that it disables" {
   [clash] =
     clashes_in(["vip changes then hold", "vip changes then disable r0"]) else panic("no clash")
   expect (clash.first, clash.second, clash.heals) == (0, 1, false)
+}
+
+test "a change that's undone is a clash once a third rule watches it, whichever rule is first" {
+  pair = ["total changes if not tagged vip then hold", "total changes then tag vip, release"]
+  (a, b) = each((0, 1), (1, 0))
+  expect clashes_in([pair[a], pair[b]]).is_empty()
+  expect clashes_in([pair[a], pair[b], "held changes then email note"])
+    .any(clash => (clash.first, clash.second, clash.heals) == (0, 1, false))
+}
+
+test "the writes of both rules are observed, but not by those two" {
+  rules = shop(["big changes then hold, tag big", "held changes then add 1 to total"]).rules
+  expect observed_fields(rules[0], rules[1], [2, 1, 1, 1, 1, 1]) == [helpers.held, total]
+}
+
+test "a pair gets the worst of its samples' verdicts, wherever that comes" (seed: u64) {
+  var rng = random.new(seed)
+  for _ in 0..40 {
+    palette = sketches.draw_palette(edit rng, [1, 19_99])
+    drawn = sketches.draw(edit rng, palette, 2)
+    set = shop([drawn[0].text(), drawn[1].text()])
+    pair = Pair { rules: [set.rules[0], set.rules[1]], observed: palette.fields }
+    verdicts = samples.orders(set.fields, pair).map(start => pair.verdict_on(start))
+    worst = worst_verdict(set, pair)
+    expect (worst is :same) == verdicts.all(verdict => verdict is :same)
+    expect (worst is :differs(_)) == verdicts.any(verdict => verdict is :differs(_))
+  }
 }
 
 test "two percentages are shown on a total that rounds differently" {

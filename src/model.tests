@@ -44,7 +44,7 @@ fn Shop.is_triggered(self, id: Int, before: State, after: State) -> Bool {
   @rules[id].watches.any(field => after.values[field] != before.values[field])
 }
 
-fn Shop.after_turn(self, before: State, id: Int) -> State {
+pub fn Shop.after_turn(self, before: State, id: Int) -> State {
   var state = before
   state.is_waiting[id] = false
   if not @would_act(state, id) { return state }
@@ -76,6 +76,12 @@ fn Shop.after_turn(self, before: State, id: Int) -> State {
   state
 }
 
+// Returns the rules that may go next.
+pub fn Shop.ready(self, state: State) -> List<Int> {
+  waiting = List.filled_by(@rules.size, id => id).filter(id => state.is_waiting[id])
+  waiting.filter(id => not waiting.any(other => @outranks(other, id)))
+}
+
 // Far more turns than a few rules take to finish on the amounts that sketches.tests draws.
 const endless_turns = 300
 
@@ -85,11 +91,9 @@ pub fn Shop.endings(self, start: State) -> Set<State>? {
   for _ in 0..endless_turns {
     var next = Set<State>()
     for state in states {
-      waiting = List.filled_by(@rules.size, id => id).filter(id => state.is_waiting[id])
-      if waiting.is_empty() { endings.add(state) }
-      for id in waiting {
-        if not waiting.any(other => @outranks(other, id)) { next.add(@after_turn(state, id)) }
-      }
+      ready = @ready(state)
+      if ready.is_empty() { endings.add(state) }
+      for id in ready { next.add(@after_turn(state, id)) }
     }
 
     if next.is_empty() { return endings }
@@ -106,7 +110,7 @@ pub fn Shop.sets_off(self, start: State, from: Int, to: Int) -> Bool {
   @is_triggered(to, start, triggered) and @can_act_within(2, triggered, to)
 }
 
-fn Shop.can_act_within(self, turns: Int, state: State, id: Int) -> Bool {
+pub fn Shop.can_act_within(self, turns: Int, state: State, id: Int) -> Bool {
   if @would_act(state, id) { return true }
   turns > 0 and List.filled_by(@rules.size, other => @after_turn(state, other)).any(next => {
     not @is_triggered(id, state, next) and @can_act_within(turns - 1, next, id)

@@ -27,6 +27,26 @@ test "a priority doesn't settle a clash if the favored rule may be triggered too
   expect races_in(rules, [(2, 1), (0, 1)]).is_empty()
 }
 
+test "the favored rule may be at the end of a longer chain" {
+  rules = [
+    "vip changes then tag big",
+    "vip changes then hold",
+    "big changes then set points to 1",
+    "points changes then release",
+  ]
+  expect races_in(rules, [(2, 1), (3, 1)]) == ["1 and 3, led by (0, 1)"]
+}
+
+test "both rules of a clash may be triggered by leaders that don't clash" {
+  rules = [
+    "vip changes then tag big",
+    "vip changes then set points to 1",
+    "big changes then hold",
+    "points changes then release",
+  ]
+  expect races_in(rules, [(2, 1), (3, 2)]) == ["2 and 3, led by (0, 1)"]
+}
+
 test "a clash that heals is no race, unless another rule can cut in" {
   rules = [
     "vip changes then tag big",
@@ -35,4 +55,5 @@ test "a clash that heals is no race, unless another rule can cut in" {
   ]
   expect races_in(rules, []).is_empty()
   expect races_in(rules, [(2, 1)]) == ["0 and 1, led by (0, 1)"]
+  expect races_in(rules, [(2, 0)]) == ["0 and 1, led by (0, 1)"]
 }
