@@ -53,18 +53,7 @@ fn Advice.rank(edit self, pairs: [(RuleId, RuleId)], depths: [Int]) {
 
   for done, (a, b) in pairs {
     invariant @combined.keeps(old @combined)
-    invariant every each in @suggestions {
-      (old @suggestions).has(each) or @combined.outranks(each.first, each.second)
-    }
-
-    invariant every existing: Priorities {
-      if (old self).accounts_for_all(existing) { @accounts_for_all(existing) }
-    }
-
     invariant if done == 0 { identical(@combined, old @combined) }
-    invariant if done > 0 and (old @combined).leaves_open(pairs[0]) {
-      @combined.room() < (old @combined).room()
-    }
 
     (first, second) = if (depths[a], a) < (depths[b], b) { (a, b) } else { (b, a) }
     spec before = @combined
@@ -191,6 +180,7 @@ proof fn outranked_is_later(ranking: Priorities, a: RuleId, b: RuleId) {
     if ranking.superiors[a].has(id) { ranking.outranks(id, a) and ranking.outranks(id, b) }
   }
 
+  // So `b` has all of `a`'s superiors, and `a` as well.
   growth.room_shrinks(ranking.superiors[a], ranking.superiors[b])
 }
 
@@ -214,7 +204,7 @@ proof fn pasting_restores(
     if combined.outranks(a, between) and combined.outranks(between, b) { pasted.outranks(a, b) }
   } by {
     outranked_is_later(combined, a, between)
-    outranked_is_later(combined, between, b)
+    outranked_is_later(combined, between, b)  // So each half is shorter than the whole.
     pasting_restores(advice, existing, pasted, a, between)
     pasting_restores(advice, existing, pasted, between, b)
   }

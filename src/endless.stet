@@ -91,7 +91,6 @@ fn strike(edit live: BitSet, rule: Size) {
   claim size(live) < size(old live)
 
   live.remove(rule)
-  proof growth.room_shrinks(live, old live)
 }
 
 fn strike_unfed(upkeeps: [Upkeep], edit live: BitSet) {

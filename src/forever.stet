@@ -96,10 +96,7 @@ proof fn one_limit_does(rules: [Rule], state: State, count: Int) {
 
   claim any limit: Time { choices_end(rules, state, count, limit) }
 
-  if count == 0 {
-    prove choices_end(rules, state, 0, Time { turns: 0 })
-    return
-  }
+  if count == 0 { return }
 
   one_limit_does(rules, state, count - 1)
   if not state.waiting.has(count - 1) { return }
@@ -113,11 +110,6 @@ proof fn one_limit_does(rules: [Rule], state: State, count: Int) {
   } by {
     most = max(ours.turns, theirs.turns)
     more_turns_do(rules, next, ours.turns, most)
-    prove every id in 0..count - 1 {
-      if state.waiting.has(id) { state.after_turn(rules, id).ends_within(rules, most) }
-    } by {
-      more_turns_do(rules, state.after_turn(rules, id), theirs.turns, most)
-    }
   }
 }
 
@@ -144,14 +136,7 @@ proof fn never_finishes(run: Run, turn: Int) {
 
   claim prolongs(run.rules, run.state(turn), run.taker(turn))
 
-  unfold run.is_endless()
-  unfold run.state(turn)
-  unfold run.taker(turn)
-  if turn > 0 {
-    never_finishes(run, turn - 1)
-    unfold run.taker(turn - 1)
-    unfold prolongs(run.rules, run.state(turn - 1), run.taker(turn - 1))
-  }
+  if turn > 0 { never_finishes(run, turn - 1) }
 
   some_rule_prolongs(run.rules, run.state(turn))
 }
@@ -163,9 +148,6 @@ pub proof fn takes_turn(run: Run, turn: Int) {
   claim identical(run.state(turn + 1), run.state(turn).after_turn(run.rules, run.taker(turn)))
 
   never_finishes(run, turn)
-  unfold prolongs(run.rules, run.state(turn), run.taker(turn))
-  unfold run.state(turn + 1)
-  unfold run.taker(turn)
 }
 
 // ## It settles into a group of rules that never stop
@@ -174,14 +156,6 @@ pub proof fn acts_again(run: Run, id: RuleId, time: Time) {
   require run.recurs(id)
 
   claim run.acts_from(id, time.turns)
-
-  unfold run.recurs(id)
-}
-
-pub proof fn actor_recurs(run: Run, steady: Int, time: Time) {
-  require run.is_steady(steady), steady <= time.turns, run.acts(run.taker(time.turns), time.turns)
-
-  claim run.recurs(run.taker(time.turns))
 }
 
 spec fn have_stopped(run: Run, count: Int, time: Time) -> Bool {
@@ -191,15 +165,12 @@ spec fn have_stopped(run: Run, count: Int, time: Time) -> Bool {
 proof fn stoppers_stop(run: Run, count: Int) {
   claim any time: Time { have_stopped(run, count, time) }
 
-  if count <= 0 {
-    prove have_stopped(run, count, Time { turns: 0 })
-    return
-  }
+  if count <= 0 { return }
 
   stoppers_stop(run, count - 1)
   if run.recurs(count - 1) { return }
 
-  unfold run.recurs(count - 1)
+  // The later of the two times does for this rule and for those before it.
   prove every ours: Time, theirs: Time {
     if not run.acts_from(count - 1, ours.turns) and have_stopped(run, count - 1, theirs) {
       have_stopped(run, count, Time { turns: max(ours.turns, theirs.turns) })
@@ -223,9 +194,7 @@ pub proof fn some_rule_recurs(run: Run, steady: Int, turn: Int) {
   claim any id in 0..run.rules.size { run.recurs(id) }
 
   takes_turn(run, turn)
-  if run.acts(run.taker(turn), turn) {
-    actor_recurs(run, steady, Time { turns: turn })
-  } else {
+  if not run.acts(run.taker(turn), turn) {
     idle_turn_leaves_fewer(run.rules, run.state(turn), run.taker(turn))
     some_rule_recurs(run, steady, turn + 1)
   }
@@ -235,6 +204,4 @@ proof fn idle_turn_leaves_fewer(rules: [Rule], state: State, taker: RuleId) {
   require 0 <= taker < rules.size, state.waiting.has(taker), not state.order.suits(rules[taker])
 
   claim state.after_turn(rules, taker).waiting.size < state.waiting.size
-
-  prove every id in 0..rules.size { not state.order.wakes(rules[taker], rules[id]) }
 }

@@ -45,21 +45,6 @@ pub proof fn room_shrinks(earlier: BitSet, later: BitSet) {
   claim every id: Size {
     if later.has(id) and not earlier.has(id) { room(later) < room(earlier) }
   }
-
-  room_below_shrinks(earlier, later, Int.max_value())
-  unfold room(later)
-  unfold room(earlier)
-}
-
-proof fn room_below_shrinks(earlier: BitSet, later: BitSet, end: Int) {
-  require includes(later, earlier), 0 <= end <= Int.max_value()
-
-  claim room_below(later, end) <= room_below(earlier, end)
-  claim every id in 0..end {
-    if later.has(id) and not earlier.has(id) { room_below(later, end) < room_below(earlier, end) }
-  }
-
-  if end > 0 { room_below_shrinks(earlier, later, end - 1) }
 }
 
 pub proof fn total_room_shrinks(earlier: [BitSet], later: [BitSet], at: Int, id: Size) {
@@ -70,12 +55,8 @@ pub proof fn total_room_shrinks(earlier: [BitSet], later: [BitSet], at: Int, id:
     total_room(later) < total_room(earlier)
   }
 
-  unfold total_room(later)
-  unfold total_room(earlier)
   if later.size == 0 { return }
   last = later.size - 1
   room_shrinks(earlier[last], later[last])
   total_room_shrinks(earlier[..last], later[..last], at, id)
-  unfold total_room(later[..last])
-  unfold total_room(earlier[..last])
 }

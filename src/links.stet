@@ -89,11 +89,6 @@ pub fn find(rules: [Rule]) -> List<Link> {
   stuck = List.filled_by(rules.size, id => stuck_fields(rules, id))
   var links = List<Link>()
   for from, writer in rules {
-    invariant every link in links { link.is_true_of(rules) }
-    invariant every a in 0..from {
-      every b in 0..rules.size { covers(rules, links, a, b) }
-    }
-
     for to, reader in rules {
       invariant every link in links { link.is_true_of(rules) }
       invariant every a in 0..from {

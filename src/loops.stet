@@ -73,15 +73,9 @@ fn needs_of(rules: [Rule], id: RuleId) -> List<Need> {
   claim every need in result { certificate.is_need_of(rules, id, need) }
 
   var needs = List<Need>()
-  for field, _ in rules[id].conditions {
-    invariant every need in needs { certificate.is_need_of(rules, id, need) }
-
-    needs.push(condition_need(rules, id, field))
-  }
+  for field, _ in rules[id].conditions { needs.push(condition_need(rules, id, field)) }
 
   for field, _ in rules[id].effects {
-    invariant every need in needs { certificate.is_need_of(rules, id, need) }
-
     if counting_need(rules, id, field) is some(need) { needs.push(need) }
   }
 
@@ -96,10 +90,6 @@ fn condition_need(rules: [Rule], id: RuleId, field: FieldId) -> Need {
   for other, rule in rules {
     invariant every each in 0..rules.size {
       if need.breakers.has(each) { links.spoils(rules[each], rules[id], field) }
-    }
-
-    invariant every each in 0..other {
-      if links.can_mend(rules[each], rules[id], field) { need.menders.has(each) }
     }
 
     if links.contradicts(rule, rules[id], field) { need.breakers.add(other) }

@@ -78,11 +78,5 @@ pub proof fn room_shrinks(before: Priorities, after: Priorities, first: RuleId, 
 
   claim after.room() < before.room()
 
-  prove every rule in 0..after.superiors.size {
-    every id: RuleId {
-      if before.superiors[rule].has(id) { before.outranks(id, rule) and after.outranks(id, rule) }
-    }
-  }
-
   growth.total_room_shrinks(before.superiors, after.superiors, second, Size(first))
 }

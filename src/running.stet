@@ -122,8 +122,6 @@ proof fn outlasts_limit(rule: Rule, field: FieldId, state: State, turns: Int) {
 
   claim not state.ends_within([rule], turns)
 
-  prove state.order.wakes(rule, rule)
-
   if turns > 0 {
     outlasts_limit(rule, field, state.after_turn([rule], 0), turns - 1)
   }

@@ -3,7 +3,7 @@
 // built.
 import ./certificate { is_need_for_room, is_need_to_pass, is_table_of }
 import ./endless { Group, Need, Upkeep, Write, keeps_going }
-import ./forever { Run, actor_recurs, acts_again, takes_turn }
+import ./forever { Run, acts_again, takes_turn }
 import ./links
 import ./rules { FieldId, Rule, RuleId }
 import ./running { State, Time, left_by, passes }
@@ -19,12 +19,10 @@ pub proof fn no_group_means_finishing(rules: [Rule], upkeeps: [Upkeep]) {
 
   prove every start: State { start.finishes(rules) } by {
     run = Run { rules, start }
-    unfold run.is_endless()
     forever.becomes_steady(run)
     prove every time: Time { not run.is_steady(time.turns) } by {
       forever.some_rule_recurs(run, time.turns, time.turns)
       recurring_rules_keep_going(run, time.turns, upkeeps)
-      prove every id in 0..rules.size { not run.recurs(id) } by { prove not recurring(run).has(id) }
     }
   }
 }
@@ -90,7 +88,6 @@ proof fn steps(run: Run, steady: Int, field: FieldId, turn: Int) {
   }
 
   takes_turn(run, turn)
-  if run.acts(taker, turn) { actor_recurs(run, steady, Time { turns: turn }) }
 }
 
 // ## Each is triggered by another
@@ -116,14 +113,7 @@ proof fn has_last_trigger(run: Run, id: RuleId, first: Int, end: Int) {
 
   takes_turn(run, first)
   takes_turn(run, end - 1)
-  if wakes(run, id, end - 1) {
-    prove is_last_trigger(run, id, end - 1, end)
-  } else {
-    has_last_trigger(run, id, first, end - 1)
-    prove every turn in first..end - 1 {
-      if is_last_trigger(run, id, turn, end - 1) { is_last_trigger(run, id, turn, end) }
-    }
-  }
+  if not wakes(run, id, end - 1) { has_last_trigger(run, id, first, end - 1) }
 }
 
 spec fn all_have_acted(run: Run, steady: Int, count: Int, time: Time) -> Bool {
@@ -216,7 +206,6 @@ proof fn trigger_is_listed(
     if value(run, field, turn + 1) != value(run, field, turn) { is_so }
   } by {
     steps(run, steady, field, turn)
-    prove run.rules[source].effects.has(field)
     effect = run.rules[source].effects[field]
     prove certificate.lists_writes(run.rules, source, upkeeps[source].writes)
     prove every write in upkeeps[source].writes {

@@ -31,7 +31,6 @@ pub fn Cascade.new(rules: [Rule], found: [Link]) -> Cascade {
 
   var triggered = List.filled(rules.size, BitSet())
   for done, link in found {
-    invariant triggered.size == rules.size
     invariant every each in found[..done] {
       if each.obstacle is none and 0 <= each.from < rules.size { triggered[each.from].has(each.to) }
     }
@@ -111,7 +110,6 @@ fn Search.meet(edit self, rule: RuleId, take others: BitSet, compatible: BitSet)
   others.retain_all(compatible)
   others.remove_all(@companions[rule])
   for other in others.iter() {
-    invariant growth.all_include(@companions, old @companions)
     invariant total_room(@companions) < total_room(old @companions) or identical(self, old self)
 
     @companions[rule].add(other)
