@@ -73,21 +73,31 @@ The report is about a shop that works like this. NOTES.md says what was assumed.
 The analysis errs toward warning. A reported loop may stop for a reason that it doesn't see, and a
 pair's example may start from an order that never arises while both rules are waiting.
 
-**Proved**
-- A condition is only called contradicted if no order passes it just after the other rule has acted.
-  If a rule can change a field that another watches, and leave that one's watched fields passing its
-  tests, the test for a trigger says so.
-- The certificate is only given if no group of rules can keep itself going, going by a table of what
-  triggers, blocks and unblocks each rule. Filling in that table is only tested.
+**Proved,** of the rules once they've been read. src/running.stet defines a turn and a run for these
+proofs, with no limit on an order's numbers.
+- Certified rules finish: on every order, whichever rules are waiting, and whichever goes next.
+- A link is only dropped, or left off the list, if the one rule can't set off the other. That is, on
+  no order can it be the last to trigger the other before that acts, whatever turns come in between.
+  The test that a dropped link names does fail, and the search for competitors is given every link
+  that can set a rule off.
+- A link is always dropped if it sets a watched field to a value that the watcher's condition refuses.
 - Two rules are only called competitors if one writes a field that the other watches, tests, writes
   or quotes. Whether a rule is enabled counts as a field that it tests.
 - No chain of existing and suggested priorities leads from a rule back to itself.
+- Priorities are suggested until the search finds no pair that needs one. One is only left off the
+  list if it follows from yours and the listed ones. That the search misses no pair is only tested.
+- The analysis never runs forever. That doesn't limit its time, or rule out a crash.
 
-**Only tested,** on random small shops, against a separate model that tries every firing order:
-- Certified rules finish, and if none compete, every firing order ends alike.
-- With the suggested priorities added, no competitors are left, and certified rules end alike.
+**Only tested,** against a separate model that tries every firing order, on sampled orders. The random
+shops have up to twelve rules, every form of the language, and amounts from a cent to billions.
+- If rules are certified and none compete, every firing order ends alike.
+- With the suggested priorities added, no competitors are left, and certified rules end alike. So do
+  they if you keep adding a suggestion or its opposite until none are left.
+- Rules are only refused the certificate if there's a cycle of kept links to show for it.
 
-Reading the file, the `--links` list and the report's wording are tested by examples.
+Reading the file, which includes turning `disable` into a test, is covered by those shops and by
+examples. The report's wording and the exit codes are tested by examples. Indexes and overflow are
+checked at run time, and would stop the command.
 
 Measured by hand, 300 tangled rules take under a second and 1,000 take 3 s. 1,000 that nearly all
 compete with each other take 15 s and 500 MB.
@@ -103,3 +113,5 @@ src/analysis.stet ties the parts together.
 | together, samples, trial, clashes | which rules meet, and whether their order matters |
 | races, advice | what the priorities leave open, and what would settle it |
 | report, wording, main | the command |
+| running, certificate | for proofs: how a shop runs, and what the table in endless has to say of it |
+| forever, soundness; growth | for proofs: why certified rules finish, and why the analysis does |
