@@ -64,6 +64,25 @@ test "a possible loop exits with 1" with scenarios {
   })
 }
 
+test "a discount that keeps triggering itself is a loop, though it has a floor" with scenarios {
+  text = """
+    field total: number
+    rule five-off when total changes if total > 50 then discount total by 5, email saved
+    """
+  stdout = """
+    1 rule, 1 link kept, 0 dropped.
+
+    Not certified to finish. 1 possible loop:
+      five-off -> five-off
+
+    No competing pairs were found, but that's only sure once the rules finish.
+
+    """
+  with_rules(text, () => {
+    expect run_command("shop.rules") == CommandResult { exit_code: 1, stdout }
+  })
+}
+
 test "a priority that comes too late is explained, and the suggestion mends it" with scenarios {
   text = """
     tags vip, trusted
