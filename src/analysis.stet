@@ -20,6 +20,7 @@ pub data Analysis {
 
 pub fn analyze(set: RuleSet) -> Analysis {
   claim if result.ending is :finishes { running.always_finish(set.rules) }
+  claim if result.ending is :finishes { running.have_no_feasible_cycle(set.rules) }
   claim links.misses_nothing(set.rules, result.links)
   claim every link in result.links { link.is_true_of(set.rules) }
   claim every pair in result.competitors { pair.clash.shares_a_field(set.rules) }

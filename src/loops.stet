@@ -17,6 +17,7 @@ pub type Ending = finishes | may_loop(List<Loop>)
 
 pub fn ending(rules: [Rule]) -> Ending {
   claim if result is :finishes { running.always_finish(rules) }
+  claim if result is :finishes { running.have_no_feasible_cycle(rules) }
 
   upkeeps = upkeeps_of(rules)
   live = endless.suspects(upkeeps)

@@ -63,6 +63,43 @@ pub spec fn can_set_off(rules: [Rule], writer: Rule, reader: Rule) -> Bool {
   }
 }
 
+// ## Going round a cycle
+
+// The rules of a cycle take turns on an order, round and round, with no others in between.
+pub spec data Circuit { start: Order, cycle: List<RuleId> }
+
+pub spec fn Circuit.taker(self, turn: Int) -> RuleId {
+  opaque
+
+  if 0 < @cycle.size <= turn { @taker(turn - @cycle.size) } else { @cycle.get(turn) else -1 }
+}
+
+// The order just before a turn.
+pub spec fn Circuit.order(self, rules: [Rule], turn: Int) -> Order {
+  opaque
+
+  if turn <= 0 { return @start }
+  before = @order(rules, turn - 1)
+  if rules.get(@taker(turn - 1)) is some(rule) { before.after(rule) } else { before }
+}
+
+pub spec fn Circuit.triggers_next(self, rules: [Rule], turn: Int) -> Bool {
+  opaque
+
+  writer = rules.get(@taker(turn)) else return false
+  reader = rules.get(@taker(turn + 1)) else return false
+  @order(rules, turn).wakes(writer, reader)
+}
+
+// A cycle is feasible if one whole lap of it can set off another.
+pub spec fn Circuit.goes_round_twice(self, rules: [Rule]) -> Bool {
+  @cycle.size > 0 and every turn in 0..2 * @cycle.size { @triggers_next(rules, turn) }
+}
+
+pub spec fn have_no_feasible_cycle(rules: [Rule]) -> Bool {
+  every circuit: Circuit { not circuit.goes_round_twice(rules) }
+}
+
 // ## Finishing
 
 pub spec data State { order: Order, waiting: List<RuleId> }

@@ -98,11 +98,9 @@ fn draw_value(edit rng: Rng, field: Int, unit: Int) -> Int {
   draw_amount(edit rng, [-1, 0, 0, 1, 1, 2, 2, 3, 3], unit)
 }
 
-// Zero stays zero, or a rule could count to a large limit a cent at a time, which no model can wait
-// for. loops.tests has that case.
 fn draw_amount(edit rng: Rng, multiples: [Int], unit: Int) -> Int {
   amount = one_of(edit rng, multiples) * unit
-  if unit > 1 and amount != 0 and rng.chance(0.3) { amount + rng.between(-1, 1) } else { amount }
+  if unit > 1 and rng.chance(0.3) { amount + rng.between(-1, 1) } else { amount }
 }
 
 fn draw_test(edit rng: Rng, field: Int, unit: Int) -> Test {
@@ -136,7 +134,7 @@ pub fn draw_order(edit rng: Rng, rules: [Sketch], unit: Int) -> List<Int> {
 }
 
 // Returns a number that up to two of the rules would take to about an amount that rules name. It
-// gives up on one that's too far out for a model to count back from.
+// gives up on one that's far out, which could overflow the model.
 fn aim_at_a_limit(edit rng: Rng, rules: [Sketch], field: Int, unit: Int) -> Int? {
   var number = draw_value(edit rng, field, unit)
   for _ in 0..rng.below(3) {
