@@ -3,6 +3,10 @@
 ## Open questions
 SPEC.md doesn't say how the shop runs its rules. These are the answers assumed here.
 
+- **Which cycles are "feasible"?** Any where one whole lap can set off another. So
+  `if tries < 3 then add 1 to tries` isn't certified if it watches `tries`, although it ends. One that
+  runs down before a second lap is certified, although a rule of it may act, and email, twice. The
+  alternatives are to certify whatever ends, or to refuse every cycle of kept links.
 - **When is a rule's condition tested?** When its turn comes, which may be after other rules have
   run. So a link that a written value contradicts is still kept if a third rule could put the value
   right in between, unseen by the waiting rule. Dropping that link could certify a real loop.
@@ -16,7 +20,8 @@ SPEC.md doesn't say how the shop runs its rules. These are the answers assumed h
   disables or enables may start out either way, but only this order's rules switch it meanwhile.
 
 ## Rules that must always hold
-1. If I'm told that my rules finish, no order can keep them running forever.
+1. If I'm told that my rules finish, no order can keep them running forever, and no cycle can keep
+   itself going for two laps.
 2. A link is only dropped if that rule really can't set off the other.
 3. Rules that touch separate fields, and can't trigger each other's inputs, are never called
    competitors.
@@ -34,8 +39,8 @@ SPEC.md doesn't say how the shop runs its rules. These are the answers assumed h
 - Two emails are the same if they have the same name and quote the same values of the same fields.
 - Existing priorities that contradict each other are refused as bad input.
 - A rule whose condition can never hold is pointed out, but doesn't change the exit code.
-- A cycle of kept links isn't a loop if it has to run down: it disables or falsifies one of its own
-  rules for good, only rewrites the same values, or counts toward a limit in a rule's own condition.
+- A cycle of kept links isn't a loop if it disables or falsifies one of its own rules for good, or
+  only rewrites the same values.
 - Rules that can all trigger one another are one loop, shown as one cycle and a list of the rest.
 - A suggestion favors the rule that's earlier in a chain of triggers, and then the one that's
   earlier in the file. None is given that follows from the others.

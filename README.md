@@ -76,6 +76,8 @@ pair's example may start from an order that never arises while both rules are wa
 **Proved,** of the rules once they've been read. src/running.stet defines a turn and a run for these
 proofs, with no limit on an order's numbers.
 - Certified rules finish: on every order, whichever rules are waiting, and whichever goes next.
+- Certified rules have no feasible cycle: on no order can the rules of a cycle, each triggering the
+  next with no others in between, go round twice. So counting toward a limit is reported as a loop.
 - A link is only dropped, or left off the list, if the one rule can't set off the other. That is, on
   no order can it be the last to trigger the other before that acts, whatever turns come in between.
   The test that a dropped link names does fail, and the search for competitors is given every link
@@ -114,4 +116,4 @@ src/analysis.stet ties the parts together.
 | races, advice | what the priorities leave open, and what would settle it |
 | report, wording, main | the command |
 | running, certificate | for proofs: how a shop runs, and what the table in endless has to say of it |
-| forever, soundness; growth | for proofs: why certified rules finish, and why the analysis does |
+| forever, soundness; laps; growth | for proofs: why certified rules finish and have no feasible cycle, and why the analysis ends |

@@ -46,9 +46,7 @@ pub spec fn lists_renewers(rules: [Rule], id: RuleId, effect: Effect, write: Wri
 pub spec fn is_need_of(rules: [Rule], id: RuleId, need: Need) -> Bool {
   require 0 <= id < rules.size
 
-  any field: FieldId {
-    is_need_to_pass(rules, rules[id], field, need) or is_need_for_room(rules, id, field, need)
-  }
+  any field: FieldId { is_need_to_pass(rules, rules[id], field, need) }
 }
 
 // The rule's test of a field has to pass.
@@ -56,31 +54,5 @@ pub spec fn is_need_to_pass(rules: [Rule], rule: Rule, field: FieldId, need: Nee
   every other in 0..rules.size {
     (if need.breakers.has(other) { links.spoils(rules[other], rule, field) })
       and (if links.can_mend(rules[other], rule, field) { need.menders.has(other) })
-  }
-}
-
-// The rule counts a field toward a limit of its own, so something has to wind it back.
-pub spec fn is_need_for_room(rules: [Rule], id: RuleId, field: FieldId, need: Need) -> Bool {
-  require 0 <= id < rules.size
-
-  some(:add(step)) = rules[id].effects.get(field) else return false
-  has_limit(rules[id], field, step) and every other in 0..rules.size {
-    (if need.breakers.has(other) { other == id })
-      and (if may_wind_back(rules[other], field, step) { need.menders.has(other) })
-  }
-}
-
-pub spec fn has_limit(rule: Rule, field: FieldId, step: Int) -> Bool {
-  allowed = rule.conditions.get(field) else return false
-  every span in allowed.spans {
-    (step > 0 and span.high is not none) or (step < 0 and span.low is not none)
-  }
-}
-
-spec fn may_wind_back(rule: Rule, field: FieldId, step: Int) -> Bool {
-  match rule.effects.get(field) {
-    none => false
-    some(:add(amount)) => if step > 0 { amount < 0 } else { amount > 0 }
-    some(_) => true
   }
 }

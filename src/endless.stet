@@ -18,8 +18,7 @@ pub data Upkeep {
 // A write only goes on changing its field while one of the `renewers` goes on acting.
 pub data Write { field: FieldId, renewers: List<RuleId> }
 
-// A condition that each of the `breakers` makes false sooner or later, and that only the `menders`
-// can make true again.
+// A condition that each of the `breakers` leaves false, and only the `menders` can make true again.
 pub data Need { breakers: BitSet, menders: List<RuleId> }
 
 pub spec data Group { members: List<RuleId> }

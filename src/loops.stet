@@ -4,6 +4,7 @@ import graph { Graph }
 import ./certificate
 import ./effects { Effect }
 import ./endless { Need, Upkeep, Write }
+import ./laps
 import ./links
 import ./rules { FieldId, Rule, RuleId, ids }
 import ./running
@@ -24,6 +25,7 @@ pub fn ending(rules: [Rule]) -> Ending {
   if not live.list().is_empty() { return :may_loop(loops_among(upkeeps, live)) }
 
   proof soundness.no_group_means_finishing(rules, upkeeps)
+  proof laps.no_group_means_no_cycle(rules, upkeeps)
   :finishes
 }
 
@@ -58,7 +60,8 @@ fn upkeep_of(rules: [Rule], id: RuleId) -> Upkeep {
   rule = rules[id]
   writes = rule.effects.map((field, effect) => write_of(rules, id, field, effect))
   sources = ids(rules).filter(source => links.triggers(rules[source], rule))
-  Upkeep { sources, watches: rule.watches, writes, needs: needs_of(rules, id) }
+  needs = rule.conditions.map((field, _) => need_of(rules, id, field))
+  Upkeep { sources, watches: rule.watches, writes, needs }
 }
 
 // Setting a field to one value only goes on changing it if something else goes on undoing that.
@@ -66,24 +69,12 @@ fn write_of(rules: [Rule], id: RuleId, field: FieldId, effect: Effect) -> Write 
   claim result.field == field and certificate.lists_renewers(rules, id, effect, result)
 
   if effect is not :set(_) { return Write { field, renewers: [id] } }
-  Write { field, renewers: writers(rules, field, other => other != effect) }
+  renewers =
+    ids(rules).filter(other => rules[other].effects.get(field) is some(theirs) and theirs != effect)
+  Write { field, renewers }
 }
 
-fn needs_of(rules: [Rule], id: RuleId) -> List<Need> {
-  require 0 <= id < rules.size
-  claim every need in result { certificate.is_need_of(rules, id, need) }
-
-  var needs = List<Need>()
-  for field, _ in rules[id].conditions { needs.push(condition_need(rules, id, field)) }
-
-  for field, _ in rules[id].effects {
-    if counting_need(rules, id, field) is some(need) { needs.push(need) }
-  }
-
-  needs
-}
-
-fn condition_need(rules: [Rule], id: RuleId, field: FieldId) -> Need {
+fn need_of(rules: [Rule], id: RuleId, field: FieldId) -> Need {
   require 0 <= id < rules.size
   claim certificate.is_need_to_pass(rules, rules[id], field, result)
 
@@ -98,35 +89,4 @@ fn condition_need(rules: [Rule], id: RuleId, field: FieldId) -> Need {
   }
 
   need
-}
-
-fn counting_need(rules: [Rule], id: RuleId, field: FieldId) -> Need? {
-  require 0 <= id < rules.size
-  claim if result is some(need) { certificate.is_need_for_room(rules, id, field, need) }
-
-  effect = try rules[id].effects.get(field)
-  if not counts_to_a_limit(rules[id], field, effect) { return none }
-  menders = writers(rules, field, other => not counts_same_way(effect, other))
-  Need { breakers: BitSet.of([id]), menders }
-}
-
-fn writers(rules: [Rule], field: FieldId, is_wanted: fn(Effect) -> Bool) -> List<RuleId> {
-  ids(rules).filter(id => rules[id].effects.get(field) is some(effect) and is_wanted(effect))
-}
-
-// Whether the rule moves a number toward a limit in its own condition, as "if tries < 3 then add 1
-// to tries" does.
-fn counts_to_a_limit(rule: Rule, field: FieldId, effect: Effect) -> Bool {
-  claim if result {
-    effect is :add(step) and certificate.has_limit(rule, field, step)
-  }
-
-  :add(amount) = effect else return false
-  rule.accepted(field).spans.all(span => {
-    (amount > 0 and span.high is not none) or (amount < 0 and span.low is not none)
-  })
-}
-
-fn counts_same_way(a: Effect, b: Effect) -> Bool {
-  a is :add(first) and b is :add(second) and (first > 0) == (second > 0)
 }

@@ -37,14 +37,15 @@ test "rules that write the same values each time come to rest" {
   expect finishes(["vip changes then tag big", "big changes then tag vip"])
 }
 
-test "counting toward a limit ends, unless something winds the count back" {
+test "counting is a loop even toward a limit, unless there's only room for one step" {
   count = "points changes if points < 3 then add 1 to points"
-  expect finishes([count])
-  expect finishes(["total changes if total <= 1000000 then add 0.01 to total"])
-  expect finishes(["points changes if points > 3 then subtract 1 from points"])
+  expect not finishes([count])
+  expect not finishes(["total changes if total <= 1000000 then add 0.01 to total"])
+  expect not finishes(["points changes if points > 3 then subtract 1 from points"])
   expect not finishes(["points changes if points < 3 then subtract 1 from points"])
   expect not finishes(["points changes if points is not 3 then add 1 to points"])
   expect not finishes([count, "points changes if points is 3 then set points to 0"])
+  expect finishes(["points changes if points >= 2 and points < 3 then add 1 to points"])
 }
 
 test "separate loops are reported apart, with all their rules" {

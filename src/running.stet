@@ -100,6 +100,20 @@ pub spec fn have_no_feasible_cycle(rules: [Rule]) -> Bool {
   every circuit: Circuit { not circuit.goes_round_twice(rules) }
 }
 
+// A check on the definitions above: a rule that adds to what it watches is a feasible cycle,
+// whatever its limit, if that leaves room for two steps.
+pub proof fn counting_is_a_cycle(rule: Rule, field: FieldId, start: Order) {
+  require rule.watches.has(field), rule.effects.get(field) == :add(1)
+  require start.suits(rule), start.after(rule).suits(rule)
+
+  claim not have_no_feasible_cycle([rule])
+
+  circuit = Circuit { start, cycle: [0] }
+  prove circuit.taker(0) == 0 and circuit.taker(1) == 0 and circuit.taker(2) == 0
+  prove circuit.triggers_next([rule], 0) and circuit.triggers_next([rule], 1)
+  prove circuit.goes_round_twice([rule])
+}
+
 // ## Finishing
 
 pub spec data State { order: Order, waiting: List<RuleId> }

@@ -1,7 +1,7 @@
 // Why the certificate can be trusted. In an endless run, the rules that never stop are a group that
 // keeps going by the table. So if the table has no such group, every run ends. None of this is
 // built.
-import ./certificate { is_need_for_room, is_need_to_pass, is_table_of }
+import ./certificate { is_need_to_pass, is_table_of }
 import ./endless { Group, Need, Upkeep, Write, keeps_going }
 import ./forever { Run, acts_again, takes_turn }
 import ./links
@@ -279,12 +279,6 @@ proof fn need_is_met(run: Run, steady: Int, id: RuleId, need: Need) {
   } by {
     test_is_mended(run, steady, id, field, need, breaker)
   }
-
-  prove every field: FieldId {
-    if is_need_for_room(run.rules, id, field, need) { has_recurring(run, need.menders) }
-  } by {
-    count_is_wound_back(run, steady, id, field, need)
-  }
 }
 
 proof fn test_is_mended(
@@ -335,71 +329,5 @@ proof fn stays_failed(
 
   if end == first { return }
   stays_failed(run, steady, rule, field, need, first, end - 1)
-  steps(run, steady, field, end - 1)
-}
-
-// How far a count has gone, in the direction of its step.
-spec fn progress(step: Int, amount: Amount) -> Int {
-  if step > 0 { amount.value } else { -amount.value }
-}
-
-proof fn count_is_wound_back(run: Run, steady: Int, id: RuleId, field: FieldId, need: Need) {
-  require run.is_steady(steady), 0 <= id < run.rules.size, run.recurs(id), is_field(field)
-  require is_need_for_room(run.rules, id, field, need)
-
-  claim has_recurring(run, need.menders)
-
-  if run.rules[id].effects.get(field) is some(:add(step)) {
-    runs_out_of_room(run, steady, id, field, need, step, steady)
-  }
-}
-
-// Each time that it acts it's nearer to its limit, which fits 128 bits.
-proof fn runs_out_of_room(
-  run: Run,
-  steady: Int,
-  id: RuleId,
-  field: FieldId,
-  need: Need,
-  step: Int,
-  turn: Int,
-) {
-  require run.is_steady(steady), 0 <= id < run.rules.size, run.recurs(id), is_field(field)
-  require is_need_for_room(run.rules, id, field, need), steady <= turn
-  require run.rules[id].effects.get(field) is some(:add(amount)) and amount == step
-  decreases max((1 << 128) - progress(step, value(run, field, turn)), 0)
-
-  spec is_so = has_recurring(run, need.menders)
-  claim is_so
-
-  acts_again(run, id, Time { turns: turn })
-  prove every next: Time {
-    if turn <= next.turns and run.acts(id, next.turns) { is_so }
-  } by {
-    never_goes_back(run, steady, id, field, need, step, turn, next.turns)
-    steps(run, steady, field, next.turns)
-    runs_out_of_room(run, steady, id, field, need, step, next.turns + 1)
-  }
-}
-
-proof fn never_goes_back(
-  run: Run,
-  steady: Int,
-  id: RuleId,
-  field: FieldId,
-  need: Need,
-  step: Int,
-  first: Int,
-  end: Int,
-) {
-  require run.is_steady(steady), steady <= first <= end, 0 <= id < run.rules.size, is_field(field)
-  require is_need_for_room(run.rules, id, field, need), not has_recurring(run, need.menders)
-  require run.rules[id].effects.get(field) is some(:add(amount)) and amount == step
-  decreases end - first
-
-  claim progress(step, value(run, field, first)) <= progress(step, value(run, field, end))
-
-  if end == first { return }
-  never_goes_back(run, steady, id, field, need, step, first, end - 1)
   steps(run, steady, field, end - 1)
 }
