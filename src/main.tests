@@ -83,6 +83,13 @@ test "a discount that keeps triggering itself is a loop, though it has a floor" 
   })
 }
 
+test "a comment doesn't hide the rules in a file whose lines end in CR" with scenarios {
+  text = "# Fees\rfield total: number\rrule fee when total changes then add 2 to total\r"
+  with_rules(text, () => {
+    expect run_command("shop.rules").stdout.contains("1 possible loop:\n  fee -> fee")
+  })
+}
+
 test "a priority that comes too late is explained, and the suggestion mends it" with scenarios {
   text = """
     tags vip, trusted
