@@ -1,4 +1,7 @@
+import random
 import ./helpers { points, shop, status, total, vip }
+import ./model { Shop }
+import ./sketches
 
 fn accepted(condition: Str, field: FieldId) -> Values {
   shop(["total changes if {condition} then hold"]).rules[0].accepted(field)
@@ -63,6 +66,30 @@ test "priorities may name later rules, but may not contradict each other" {
   expect mistake(chain + "priority a before d") == "19: 'd' isn't a rule"
   expect mistake(chain + "priority c before a")
     == "10: 'c' would come before itself, so the priorities contradict each other"
+}
+
+// All that Unicode says must end a line.
+const line_ends = ["\n", "\r\n", "\r", "\u{b}", "\u{c}", "\u{85}", "\u{2028}", "\u{2029}"]
+
+test "comments and line breaks between the words don't change what's read" (seed: u64) {
+  var rng = random.new(seed)
+  palette = sketches.draw_palette(edit rng, [19_99])
+  plain = Shop { rules: sketches.draw(edit rng, palette, 3), priorities: [(2, 0)] }.file_text()
+  fillers = ["", " \t", "#", " # é # rule r9 when held changes then hold"]
+
+  var spread = ""
+  for word in plain.words() {
+    spread.add("{word}{fillers[rng.below(fillers.size)]}{line_ends[rng.below(line_ends.size)]}")
+  }
+
+  (wanted, found) = (parse(plain), parse(spread))
+  expect found.fields == wanted.fields and found.rules == wanted.rules
+  expect found.priorities.outranks(2, 0)
+}
+
+test "each line break counts as one line" {
+  end = each(line_ends)
+  expect parse("# Tags{end}tags vip{end} oops") fails ParseError { line: 3, column: 2, .. }
 }
 
 fn mistake(text: Str) -> Text {
