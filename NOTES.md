@@ -34,6 +34,7 @@ SPEC.md doesn't say how the shop runs its rules. These are the answers assumed h
   different percentages compete, since they can end a cent apart. So does a percentage with an
   addition or a subtraction.
 - A discount is more than 0, and at most 100%. Nothing stops a number from going below zero.
+- A line, and so a comment, ends at LF, CR, CR LF or any other of Unicode's line breaks.
 - A number in a rule file has to fit 64 bits, counted in hundredths.
 - A rule may write each field only once. Its emails quote the values after all of its writes.
 - Two emails are the same if they have the same name and quote the same values of the same fields.

@@ -23,7 +23,8 @@ type Parser {
 data Switch { rule: Name, field: FieldId }
 
 pub fn parse(text: Str) -> RuleSet fails ParseError {
-  var parser = Parser { tokens: Tokens(text) }
+  plain = tokens.with_lf_line_ends(text)
+  var parser = Parser { tokens: Tokens(plain) }
   while not parser.tokens.is_at_end() { parser.declaration() }
 
   var rules = parser.rules

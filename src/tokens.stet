@@ -12,6 +12,15 @@ pub data Name { text: Text, offset: Size }
 
 pub type Tokens { scanner: Scanner }
 
+// The scanner only ends a comment, or counts a line, at LF. CR LF has to come ahead of CR here.
+const other_line_ends = ["\r\n", "\r", "\u{b}", "\u{c}", "\u{85}", "\u{2028}", "\u{2029}"]
+
+pub fn with_lf_line_ends(text: Str) -> Text {
+  var plain = copy text
+  for end in other_line_ends { plain = plain.replace(end, "\n") }
+  plain
+}
+
 pub fn Tokens.new(text: Str) -> Tokens {
   Tokens { scanner: scan.new(text.trim_prefix("\u{feff}"), scan.Comments { line: "#" }) }
 }
