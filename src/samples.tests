@@ -136,3 +136,14 @@ test "rules with many fields and emails don't need a sample for each combination
     """)
   expect orders(set.fields, Pair { rules: [set.rules[0], set.rules[1]], observed: [] }).size == 2
 }
+
+test "nor do they if both rules send the emails" {
+  tags = List.filled_by(12, n => "t{n}")
+  emails = tags.map(tag => "email {tag} ({tag})").join(", ")
+  set = parser.parse("""
+    tags {tags.join(", ")}
+    rule a when held changes then {tags.map(tag => "tag {tag}").join(", ")}, {emails}
+    rule b when held changes then {emails}
+    """)
+  expect orders(set.fields, Pair { rules: [set.rules[0], set.rules[1]], observed: [] }).size == 2
+}
