@@ -1,4 +1,4 @@
-import random
+import random { Rng }
 import ./helpers { big, held, shop, total, vip }
 import ./parser
 import ./rules { RuleSet }
@@ -146,4 +146,38 @@ test "nor do they if both rules send the emails" {
     rule b when held changes then {emails}
     """)
   expect orders(set.fields, Pair { rules: [set.rules[0], set.rules[1]], observed: [] }).size == 2
+}
+
+// Two rules over the numbers f0, f1 and so on. Each number has an email that quotes it, which each
+// rule sends up to twice.
+fn draw_mailers(edit rng: Rng, field_count: Int) -> RuleSet {
+  names = List.filled_by(field_count, n => "f{n}")
+  var text = names.map(name => "field {name}: number\n").join("")
+  var times = names.map(_ => rng.below(3))
+  for rule in ["a", "b"] {
+    var watches = "held", tests = "not held", actions = "email note"
+    for at, name in names {
+      if rng.chance(0.3) { watches.add(" or {name}") }
+      if rng.chance(0.2) { tests.add(" and {name} is not 0.0{rng.below(3)}") }
+      writes = ["", ", set {name} to 0.0{rng.below(2)}", ", add 0.01 to {name}"]
+      actions.add(writes[rng.below(writes.size)])
+      actions.add(", email {name} ({name})".repeat(times[at]))
+      if rng.chance(0.3) { times[at] = rng.below(3) }
+    }
+
+    text.add("rule {rule} when {watches} changes if {tests} then {actions}\n")
+  }
+
+  parser.parse(text)
+}
+
+test "the samples stay few, however two rules share many fields and emails" (seed: u64) {
+  var rng = random.new(seed)
+  for field_count in 4..=40 by 4 {
+    set = draw_mailers(edit rng, field_count)
+    pair = Pair { rules: [set.rules[0], set.rules[1]], observed: [1, 2] }
+
+    // Most pairs need about 40, and the worst of thousands needed 2,000.
+    expect orders(set.fields, pair).size <= 20_000
+  }
 }
