@@ -5,7 +5,7 @@
 // unequal, at each stage. An order's signature is the union of its fields', and orders with the
 // same signature get the same verdict, so one of each is enough.
 import ./effects { Effect, whole }
-import ./rules { Field, FieldId, Kind }
+import ./rules { Email, Field, FieldId, Kind }
 import ./trial { Order, Pair, Side }
 import ./values { Value }
 
@@ -166,27 +166,27 @@ fn signature(pair: Pair, field: FieldId, start: Value) -> Signature {
   seen_apart = pair_bits((a, b) => is_observed and at[a].was_changed != at[b].was_changed)
 
   var by_stage = List<u64>(), by_pair: List<u64> = [unequal, unequal | seen_apart]
-  for side, rule in pair.rules {
+  for rule in pair.rules {
     accepted = rule.accepted(field)
     failed = stage_bits(stage => not accepted.has(at[stage].value))
     by_stage.extend(if rule.watches.has(field) { [failed, changed] } else { [0, 0] })
 
-    // An email that both rules send needs its own word, as one rule's can stand in for the other's.
-    // The rest share one, or each would double the number of samples.
-    var own_quotes = u64(0)
-    for email in rule.emails {
-      quotes = if email.quotes.has(field) { unequal } else { 0 }
-      if pair.rules[1 - side].emails.has(email) {
-        by_pair.push(quotes)
-      } else {
-        own_quotes |= quotes
-      }
+    // Emails that need the same stages to agree share a word, or each would double the number of
+    // samples. The exception is one that both rules send equally often, as then either's can stand
+    // in for the other's, so those have a second word.
+    quoting = rule.emails.filter(email => email.quotes.has(field))
+    for is_even in [false, true] {
+      is_quoted = quoting.any(email => is_sent_evenly(pair, email) == is_even)
+      by_pair.push(if is_quoted { unequal } else { 0 })
     }
-
-    by_pair.push(own_quotes)
   }
 
   Signature { unreachable: stage_bits(stage => not at[stage].is_reachable), by_stage, by_pair }
+}
+
+fn is_sent_evenly(pair: Pair, email: Email) -> Bool {
+  times = pair.rules.map(rule => rule.emails.count(each => each == email))
+  times[0] == times[1]
 }
 
 // What would happen at a stage that's never reached is left out, so that more orders look alike.

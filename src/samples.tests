@@ -93,8 +93,8 @@ fn order_signature(pair: Pair, order: Order) -> Signature? {
   so_far
 }
 
-fn signatures_decide(pair: Pair) -> Bool {
-  alike = every_small_order(pair).group_by(order => order_signature(pair, order))
+fn signatures_decide(pair: Pair, tried: [Order]) -> Bool {
+  alike = tried.group_by(order => order_signature(pair, order))
   alike.all((_, starts) => Set.of(starts.map(start => worst_verdict(pair, [start]))).size == 1)
 }
 
@@ -103,7 +103,8 @@ test "orders with the same signature get the same verdict" (seed: u64) {
   for _ in 0..40 {
     palette = Palette { fields: rng.sample([held, vip, big, total], 3), unit: 1 }
     drawn = sketches.draw(edit rng, palette, 2)
-    expect signatures_decide(pair_of(shop([drawn[0].text(), drawn[1].text()]), palette))
+    pair = pair_of(shop([drawn[0].text(), drawn[1].text()]), palette)
+    expect signatures_decide(pair, every_small_order(pair))
   }
 }
 
@@ -112,9 +113,11 @@ test "so do they if a change is undone, or one rule's email can stand in for the
   (a, b) = each(
     ("if not tagged vip then hold, tag big", "then tag vip, release, untag big"),
     ("then {bill}, email note (vip)", "then {bill}, tag vip"),
+    ("then {bill}, add 1 to points, email note (points, vip)", "then {bill}, untag vip"),
   )
   set = shop(["status changes {a}", "status changes {b}"])
-  expect signatures_decide(pair_of(set, Palette { fields: [held], unit: 1 }))
+  pair = pair_of(set, Palette { fields: [held], unit: 1 })
+  expect signatures_decide(pair, every_small_order(pair))
 }
 
 test "a difference at one total in all the numbers is found" {
@@ -179,5 +182,20 @@ test "the samples stay few, however two rules share many fields and emails" (see
 
     // Most pairs need about 40, and the worst of thousands needed 2,000.
     expect orders(set.fields, pair).size <= 20_000
+  }
+}
+
+test "and emails that share a word of the signature don't hide each other" (seed: u64) {
+  var rng = random.new(seed)
+  for _ in 0..10 {
+    field_count = rng.between(2, 5)
+    set = draw_mailers(edit rng, field_count)
+    tried = List.filled_by(60, _ => {
+      var order = Map.of_pairs([(held, values.off)])
+      for field in 1..=field_count { order[field] = rng.between(-2, 2) }
+      order
+    })
+
+    expect signatures_decide(Pair { rules: [set.rules[0], set.rules[1]], observed: [1] }, tried)
   }
 }
