@@ -2,10 +2,10 @@
 # Runs the built program, $PROGRAM, on far more rules than a small shop has.
 set -e
 
-# Analyzes the file `rules` into the file `report`, and checks the exit code.
+# Analyzes the file `rules` into the file `report`, and checks the exit code. 124 is too slow.
 expect_exit() {
   code=0
-  "$PROGRAM" rules > report || code=$?
+  timeout 60 "$PROGRAM" rules > report || code=$?
   [ "$code" = "$1" ] || { echo "expected exit code $1, but got $code"; exit 1; }
 }
 
@@ -43,3 +43,10 @@ expect_line "These priorities would settle every pair:"
 grep '^  priority ' report >> rules
 expect_exit 1
 expect_line "No competing pairs were found, but that's only sure once the rules finish."
+
+# A field may have thousands of values, of which the rules only name a few.
+echo "field points: number field sku: $(seq -f 's%g' -s ', ' 1 5000)" > rules
+for n in $(seq 1 30); do
+  echo "rule r$n when sku changes if sku is not s$n and sku is not s$((n * 99)) then add 1 to points"
+done >> rules
+expect_exit 0
