@@ -23,6 +23,26 @@ test accepted {
   "held", total                             => values.everything()
 }
 
+test "a test of a long list only takes room for the values that it names" (seed: u64) {
+  var rng = random.new(seed)
+  skus = List.filled_by(100, n => "s{n}")
+  var text = "field sku: {skus.join(", ")} rule a when sku changes if held"
+  var wanted = List.filled_by(skus.size, n => n), named_count = 0
+  for _ in 0..rng.between(1, 3) {
+    named =
+      List.filled_by(rng.between(1, 4), _ => sketches.one_of(edit rng, [0, 1, 40, 41, 70, 99]))
+    is_negated = rng.chance(0.7)
+    comparison = if is_negated { "is not" } else { "is" }
+    text.add(" and sku {comparison} {named.map(n => skus[n]).join(" or ")}")
+    wanted.retain(n => named.has(n) != is_negated)
+    named_count += named.size
+  }
+
+  allowed = parse("{text} then release").rules[0].accepted(1)
+  for n in -1..=skus.size { expect allowed.has(n) == wanted.has(n) }
+  expect allowed.spans.size <= named_count + 1
+}
+
 fn effect(action: Str, field: FieldId) -> Effect? {
   shop(["total changes then {action}"]).rules[0].effects.get(field)
 }

@@ -46,19 +46,21 @@ pub fn orders(fields: [Field], pair: Pair) -> List<Order> {
 
 // Returns one value for each signature that the field can have.
 fn distinct_values(pair: Pair, field: FieldId, kind: Kind) -> Map<Signature, Value> {
-  candidates: List<Value> = match kind {
+  var by_signature = Map<Signature, Value>()
+  for value in candidates(pair, field, kind) {
+    _ = by_signature.get_or_insert(signature(pair, field, value), value)
+  }
+
+  by_signature
+}
+
+fn candidates(pair: Pair, field: FieldId, kind: Kind) -> List<Value> {
+  match kind {
     :number => everyday_numbers + boundary_numbers(pair, field)
     :choice(choices) => List.filled_by(choices.size, position => Value(position))
     :tag | :hold => [values.off, values.on]
     :switch => [values.on, values.off]
   }
-
-  var by_signature = Map<Signature, Value>()
-  for value in candidates {
-    _ = by_signature.get_or_insert(signature(pair, field, value), value)
-  }
-
-  by_signature
 }
 
 // Returns the numbers on each side of every point where a signature can change. Here a boundary is

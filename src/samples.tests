@@ -199,3 +199,30 @@ test "and emails that share a word of the signature don't hide each other" (seed
     expect signatures_decide(Pair { rules: [set.rules[0], set.rules[1]], observed: [1] }, tried)
   }
 }
+
+test "a few of a long list's values stand for all of them" (seed: u64) {
+  var rng = random.new(seed)
+  skus = List.filled_by(100, n => "s{n}")
+  var text = "field sku: {skus.join(", ")}\n"
+  for rule in ["a", "b"] {
+    named = List.filled_by(3, _ => skus[sketches.one_of(edit rng, [0, 1, 2, 40, 41, 70, 98, 99])])
+    text.add("rule {rule} when {if rng.chance(0.5) { "sku" } else { "held" }} changes ")
+    if rng.chance(0.8) {
+      text.add("if sku {if rng.chance(0.5) { "is" } else { "is not" }} {named[0]} or {named[1]} ")
+    }
+
+    text.add(
+      if rng.chance(0.6) { "then set sku to {named[2]}\n" } else { "then email note (sku)\n" }
+    )
+  }
+
+  set = parser.parse(text)
+  (sku, kind) = (1, set.fields[1].kind)
+  pair = Pair { rules: [set.rules[0], set.rules[1]], observed: [sku] }
+  every_signature = Set.of(List.filled_by(skus.size, value => signature(pair, sku, value)))
+  expect Set.of(distinct_values(pair, sku, kind).keys()) == every_signature
+
+  tried = candidates(pair, sku, kind)
+  expect tried.all(value => 0 <= value < skus.size)
+  expect tried.size <= 30
+}
