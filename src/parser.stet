@@ -138,10 +138,12 @@ fn Parser.choice_test(edit self, field: FieldId, choice_count: Size) -> Values {
   @tokens.expect_word("is")
   is_negated = @tokens.eat_word("not")
   var listed: List<Value> = [@value(field)]
-  while @tokens.eat_word("or") { listed.push(@value(field)) }
+  while @tokens.eat_word("or") { listed.push_unique(@value(field)) }
+  if not is_negated { return values.one_of(listed.sorted()) }
 
-  choices = List.filled_by(choice_count, position => Value(position))
-  values.one_of(choices.filter(choice => listed.has(choice) != is_negated))
+  var rest = values.between(0, choice_count - 1)
+  for value in listed { rest = rest.intersection(values.all_but(value)) }
+  rest
 }
 
 // Numbers are whole hundredths, so "below 5" is "at most 4.99".

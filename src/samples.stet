@@ -57,7 +57,10 @@ fn distinct_values(pair: Pair, field: FieldId, kind: Kind) -> Map<Signature, Val
 fn candidates(pair: Pair, field: FieldId, kind: Kind) -> List<Value> {
   match kind {
     :number => everyday_numbers + boundary_numbers(pair, field)
-    :choice(choices) => List.filled_by(choices.size, position => Value(position))
+    :choice(choices) => {
+      later = boundary_numbers(pair, field).filter(position => 0 < position < choices.size)
+      [0] + later.sorted()
+    }
     :tag | :hold => [values.off, values.on]
     :switch => [values.on, values.off]
   }

@@ -49,6 +49,7 @@ pub data Values { spans: List<Span> }
 pub fn everything() -> Values { Values { spans: [Span {}] } }
 pub fn at_least(low: Value) -> Values { Values { spans: [Span { low }] } }
 pub fn at_most(high: Value) -> Values { Values { spans: [Span { high }] } }
+pub fn between(low: Value, high: Value) -> Values { Values { spans: [Span { low, high }] } }
 
 pub fn one_of(listed: [Value]) -> Values {
   Values { spans: listed.map(value => Span { low: value, high: value }) }
@@ -92,6 +93,9 @@ pub fn Values.intersection(self, other: Values) -> Values {
     result.admits(amount) == (@admits(amount) and other.admits(amount))
   }
 
-  spans = @spans.flat_map(mine => other.spans.map(theirs => mine.intersection(theirs)))
-  Values { spans: spans.filter(span => span.member() is not none) }
+  spans = @spans.flat_map(mine => {
+    other.spans.map(theirs => mine.intersection(theirs)).filter(span => span.member() is not none)
+  })
+
+  Values { spans }
 }
