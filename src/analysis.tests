@@ -1,5 +1,6 @@
 // Holds the whole analysis of random shops, from their text on, against model.tests.
 import random { Rng }
+import ./helpers
 import ./model { Shop, State }
 import ./parser
 import ./sketches { Palette }
@@ -95,6 +96,16 @@ test "rules that wait together in a run, and may still act, are known to meet" (
       }
     }
   }
+}
+
+test "rules on separate fields aren't competitors by way of a dropped link" {
+  found = analyze(helpers.shop([
+    "status changes then hold",
+    "status or held changes if total > 500 and total < 100 then tag big",
+    "held changes then email note priority r2 before r1",
+  ]))
+  expect found.links.any(link => link.from == 0 and link.to == 1 and link.obstacle is not none)
+  expect found.competitors.is_empty()
 }
 
 // ## Larger shops
