@@ -23,7 +23,11 @@ pub fn analyze(set: RuleSet) -> Analysis {
   claim if result.ending is :finishes { running.have_no_feasible_cycle(set.rules) }
   claim links.misses_nothing(set.rules, result.links)
   claim every link in result.links { link.is_true_of(set.rules) }
-  claim every pair in result.competitors { pair.clash.shares_a_field(set.rules) }
+  claim every pair in result.competitors {
+    pair.clash.shares_a_field(set.rules)
+      or links.joins(result.links, pair.clash.first, pair.clash.second)
+  }
+
   claim result.advice.is_consistent_with(set.priorities)
   claim result.advice.leaves_nothing_out(set.priorities)
   claim terminates

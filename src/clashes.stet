@@ -9,11 +9,10 @@ import ./trial { Example, Pair }
 // alike once the rule that went first has had another turn.
 pub data Clash { first: RuleId, second: RuleId, heals: Bool, example: Example }
 
-// Whether the writer writes a field that the other rule watches, tests, writes or quotes.
+// Whether the writer writes a field that the other rule tests, writes or quotes.
 pub spec fn touches(writer: Rule, other: Rule) -> Bool {
   any field, _ in writer.effects {
-    other.watches.has(field)
-      or other.conditions.has(field)
+    other.conditions.has(field)
       or other.effects.has(field)
       or any email in other.emails { email.quotes.has(field) }
   }
@@ -24,8 +23,12 @@ pub spec fn Clash.shares_a_field(self, rules: [Rule]) -> Bool {
     and (touches(rules[@first], rules[@second]) or touches(rules[@second], rules[@first]))
 }
 
+spec fn Clash.has_a_cause(self, rules: [Rule], cascade: Cascade) -> Bool {
+  @shares_a_field(rules) or cascade.are_linked(@first, @second)
+}
+
 pub fn find(set: RuleSet, cascade: Cascade) -> List<Clash> {
-  claim every clash in result { clash.shares_a_field(set.rules) }
+  claim every clash in result { clash.has_a_cause(set.rules, cascade) }
 
   var watcher_counts = List.filled(set.fields.size, 0)
   for rule in set.rules {
@@ -34,7 +37,7 @@ pub fn find(set: RuleSet, cascade: Cascade) -> List<Clash> {
 
   var found = List<Clash>()
   for first, companions in cascade.companions(Priorities(set.rules.size)) {
-    invariant every clash in found { clash.shares_a_field(set.rules) }
+    invariant every clash in found { clash.has_a_cause(set.rules, cascade) }
 
     for second in first + 1..set.rules.size {
       a = set.rules[first]

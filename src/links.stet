@@ -125,6 +125,14 @@ spec fn covers(rules: [Rule], links: [Link], from: RuleId, to: RuleId) -> Bool {
   }
 }
 
+// Whether there's a kept link between two rules, either way.
+pub spec fn joins(links: [Link], a: RuleId, b: RuleId) -> Bool {
+  any link in links {
+    link.obstacle is none
+      and ((link.from == a and link.to == b) or (link.from == b and link.to == a))
+  }
+}
+
 // A dropped link is impossible, for the reason that it gives. And a link is never kept if it sets a
 // watched field to a value that the watcher's condition refuses.
 pub spec fn Link.is_true_of(self, rules: [Rule]) -> Bool {

@@ -29,6 +29,10 @@ pub fn Cascade.new(rules: [Rule], found: [Link]) -> Cascade {
     }
   }
 
+  claim every a: RuleId, b: RuleId {
+    if result.are_linked(a, b) { links.joins(found, a, b) }
+  }
+
   var triggered = List.filled(rules.size, BitSet())
   for done, link in found {
     invariant every each in found[..done] {
@@ -49,6 +53,11 @@ pub fn Cascade.new(rules: [Rule], found: [Link]) -> Cascade {
     spared: relation(rules, spares),
     peers,
   }
+}
+
+// Whether either rule can trigger the other.
+pub fn Cascade.are_linked(self, a: RuleId, b: RuleId) -> Bool {
+  @triggered.get(a)?.has(b) == true or @triggered.get(b)?.has(a) == true
 }
 
 fn relation(rules: [Rule], holds: fn(Rule, Rule) -> Bool) -> List<BitSet> {
