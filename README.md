@@ -83,8 +83,8 @@ proofs, with no limit on an order's numbers.
   The test that a dropped link names does fail, and the search for competitors is given every link
   that can set a rule off.
 - A link is always dropped if it sets a watched field to a value that the watcher's condition refuses.
-- Two rules are only called competitors if one writes a field that the other watches, tests, writes
-  or quotes. Whether a rule is enabled counts as a field that it tests.
+- Two rules are only called competitors if there's a kept link between them, or one writes a field
+  that the other tests, writes or quotes. Whether a rule is enabled counts as a field that it tests.
 - No chain of existing and suggested priorities leads from a rule back to itself.
 - Priorities are suggested until the search finds no pair that needs one. One is only left off the
   list if it follows from yours and the listed ones. That the search misses no pair is only tested.

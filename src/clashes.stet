@@ -42,7 +42,8 @@ pub fn find(set: RuleSet, cascade: Cascade) -> List<Clash> {
     for second in first + 1..set.rules.size {
       a = set.rules[first]
       b = set.rules[second]
-      if not companions.has(second) or not (affects(a, b) or affects(b, a)) { continue }
+      if not companions.has(second) { continue }
+      if not (affects(a, b) or affects(b, a) or cascade.are_linked(first, second)) { continue }
 
       pair = Pair { rules: [a, b], observed: observed_fields(a, b, watcher_counts) }
       match worst_verdict(set, pair) {
@@ -59,7 +60,7 @@ pub fn find(set: RuleSet, cascade: Cascade) -> List<Clash> {
 fn affects(writer: Rule, other: Rule) -> Bool {
   claim result == touches(writer, other)
 
-  (other.watches + other.used_fields()).any(field => writer.effects.has(field))
+  other.used_fields().any(field => writer.effects.has(field))
 }
 
 // Returns the fields that two rules write and a third watches.
