@@ -16,7 +16,6 @@ pub proof fn no_group_means_no_cycle(rules: [Rule], upkeeps: [Upkeep]) {
   claim running.have_no_feasible_cycle(rules)
 
   prove every circuit: Circuit { not circuit.goes_round_twice(rules) } by {
-    takes_turn(rules, circuit, 0)
     cycle_keeps_going(rules, circuit, upkeeps)
   }
 }
@@ -46,9 +45,6 @@ proof fn takes_turn(rules: [Rule], circuit: Circuit, turn: Int) {
   claim 0 <= taker < rules.size and 0 <= next < rules.size and group_of(circuit).has(taker)
   claim order.suits(rules[taker]) and order.wakes(rules[taker], rules[next])
   claim identical(circuit.order(rules, turn + 1), order.after(rules[taker]))
-
-  prove circuit.triggers_next(rules, turn)
-  repeats(circuit, if turn < circuit.cycle.size { turn } else { turn - circuit.cycle.size })
 }
 
 proof fn repeats(circuit: Circuit, turn: Int) {
@@ -69,15 +65,8 @@ proof fn cycle_keeps_going(rules: [Rule], circuit: Circuit, upkeeps: [Upkeep]) {
       and endless.is_triggered_from(upkeeps, group_of(circuit), upkeeps[id])
       and endless.has_needs_met(group_of(circuit), upkeeps[id])
   } by {
-    repeats(circuit, turn)
-    takes_turn(rules, circuit, turn)
-    is_triggered(
-      rules,
-      circuit,
-      upkeeps,
-      id,
-      if turn > 0 { turn - 1 } else { circuit.cycle.size - 1 },
-    )
+    previous = if turn > 0 { turn - 1 } else { circuit.cycle.size - 1 }
+    is_triggered(rules, circuit, upkeeps, id, previous)
     needs_are_met(rules, circuit, upkeeps[id], turn)
   }
 }
@@ -96,10 +85,8 @@ proof fn is_triggered(rules: [Rule], circuit: Circuit, upkeeps: [Upkeep], id: Ru
   repeats(circuit, turn)
   takes_turn(rules, circuit, turn)
   takes_turn(rules, circuit, turn + 1)
-  prove every field in rules[id].watches {
-    passes(rules[id], field, circuit.order(rules, turn).after(rules[source]).at(field))
-  }
 
+  // The first lap shows that the link is real, and the second that its write is renewed.
   prove links.can_wake(rules[source], rules[id])
   prove upkeeps[id].sources.has(source)
 
@@ -133,8 +120,6 @@ proof fn write_is_renewed(rules: [Rule], circuit: Circuit, write: Write, turn: I
 
   claim has_any(circuit, write.renewers)
 
-  repeats(circuit, turn)
-  takes_turn(rules, circuit, turn)
   takes_turn(rules, circuit, again)
   if not has_any(circuit, write.renewers) { stays_set(rules, circuit, write, turn, again) }
 }
@@ -162,7 +147,6 @@ proof fn needs_are_met(rules: [Rule], circuit: Circuit, upkeep: Upkeep, turn: In
   claim endless.has_needs_met(group_of(circuit), upkeep)
 
   again = turn + circuit.cycle.size
-  repeats(circuit, turn)
   takes_turn(rules, circuit, again)
   prove every need: Need, field: FieldId, breaker: RuleId {
     if is_need_to_pass(rules, rules[id], field, need)
@@ -173,7 +157,6 @@ proof fn needs_are_met(rules: [Rule], circuit: Circuit, upkeep: Upkeep, turn: In
   } by {
     spoiled = circuit.cycle.find(breaker) else 0
     repeats(circuit, spoiled)
-    takes_turn(rules, circuit, spoiled)
     stays_failed(rules, circuit, rules[id], field, need, spoiled, again)
   }
 }

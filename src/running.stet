@@ -109,9 +109,7 @@ pub proof fn counting_is_a_cycle(rule: Rule, field: FieldId, start: Order) {
   claim not have_no_feasible_cycle([rule])
 
   circuit = Circuit { start, cycle: [0] }
-  prove circuit.taker(0) == 0 and circuit.taker(1) == 0 and circuit.taker(2) == 0
   prove circuit.triggers_next([rule], 0) and circuit.triggers_next([rule], 1)
-  prove circuit.goes_round_twice([rule])
 }
 
 // ## Finishing
