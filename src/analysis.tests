@@ -108,6 +108,15 @@ test "rules on separate fields aren't competitors by way of a dropped link" {
   expect found.competitors.is_empty()
 }
 
+test "a rule that never acts competes with nothing, even on a shared field" {
+  found = analyze(helpers.shop([
+    "status changes then hold",
+    "status or held changes if total > 500 and total < 100 then release",
+    "held changes then email note priority r2 before r1",
+  ]))
+  expect found.is_clean()
+}
+
 // ## Larger shops
 // Nearly all large random shops are flagged, and then little is promised. So these are grown a rule
 // at a time, keeping whatever the analysis lets through, which is where a miss would be.
