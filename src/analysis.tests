@@ -3,7 +3,7 @@ import random { Rng }
 import ./helpers
 import ./model { Shop, State }
 import ./parser
-import ./sketches { Palette }
+import ./sketches { Palette, Test }
 
 fn draw_shop(edit rng: Rng, palette: Palette) -> Shop {
   count = rng.between(2, 5)
@@ -115,6 +115,20 @@ test "a rule that never acts competes with nothing, even on a shared field" {
     "held changes then email note priority r2 before r1",
   ]))
   expect found.is_clean()
+}
+
+test "nor does one in a random shop" (seed: u64) {
+  var rng = random.new(seed)
+  for _ in 0..20 {
+    palette = sketches.draw_palette(edit rng, [1])
+    var shop = draw_shop(edit rng, palette)
+    (idle, field) = (rng.below(shop.rules.size), rng.below(sketches.field_names.size))
+    shop.rules[idle].tests.push(Test { field, comparison: :equal, values: [1] })
+    shop.rules[idle].tests.push(Test { field, comparison: :unequal, values: [1] })
+
+    pairs = analysis_of(shop).competitors
+    expect pairs.all(pair => pair.clash.first != idle and pair.clash.second != idle)
+  }
 }
 
 // ## Larger shops
