@@ -77,9 +77,12 @@ fn agree_on(a: Rule, b: Rule, field: FieldId) -> Bool {
   a.accepted(field).overlaps(b.accepted(field))
 }
 
-// As in trial.stet, a rule only counts as waiting while its watched fields pass its tests.
+// As in trial.stet, a rule only counts as waiting while its watched fields pass its tests. One
+// that can never act doesn't count at all.
 fn can_both_wait(a: Rule, b: Rule) -> Bool {
-  a.watches.all(field => not b.watches.has(field) or agree_on(a, b, field))
+  links.can_act(a)
+    and links.can_act(b)
+    and a.watches.all(field => not b.watches.has(field) or agree_on(a, b, field))
 }
 
 fn spares(actor: Rule, waiter: Rule) -> Bool {
