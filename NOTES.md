@@ -1,7 +1,7 @@
 # Notes
 
 ## Open questions
-SPEC.md doesn't say how the shop runs its rules. These are the answers assumed here.
+SPEC.md leaves these open. Each has the answer that's assumed here.
 
 - **Which cycles are "feasible"?** Any where one whole lap can set off another. So
   `if tries < 3 then add 1 to tries` isn't certified if it watches `tries`, although it ends. One that
@@ -14,10 +14,16 @@ SPEC.md doesn't say how the shop runs its rules. These are the answers assumed h
   shop where every write triggers, the certificate doesn't hold.
 - **Can one edit from outside change several fields?** No: one field changes, and the rules finish
   before the next edit. This decides which rules are triggered together. Loops don't depend on it.
+  If one save can change two tags, then a rule that holds on one and a rule that releases on the
+  other compete, and that isn't reported.
 - **Is the order in which emails leave part of the result?** No. Which emails are sent, how often,
   and the values that they quote are.
 - **Does disabling a rule reach other orders?** Each order is analyzed alone. A rule that anything
   disables or enables may start out either way, but only this order's rules switch it meanwhile.
+- **Should input with no rules be refused?** It's certified, with exit code 0. So is an empty pipe
+  from a command that failed.
+- **Should names allow combining marks?** They're refused, which rules out most Hindi and Thai words,
+  and an é that's stored as two characters. So are digits other than 0 to 9.
 
 ## Rules that must always hold
 1. If I'm told that my rules finish, no order can keep them running forever, and no cycle can keep

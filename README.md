@@ -71,13 +71,14 @@ The report is about a shop that works like this. NOTES.md says what was assumed.
 ## What you can rely on
 
 The analysis errs toward warning. A reported loop may stop for a reason that it doesn't see, and a
-pair's example may start from an order that never arises while both rules are waiting.
+pair's example may start from an order that never arises while both rules are waiting. So a suggested
+priority may not be needed.
 
 **Proved,** of the rules once they've been read. src/running.stet defines a turn and a run for these
 proofs, with no limit on an order's numbers.
 - Certified rules finish: on every order, whichever rules are waiting, and whichever goes next.
 - Certified rules have no feasible cycle: on no order can the rules of a cycle, each triggering the
-  next with no others in between, go round twice. So counting toward a limit is reported as a loop.
+  next with no others in between, go round twice. One that can is refused, even if it has a limit.
 - A link is only dropped, or left off the list, if the one rule can't set off the other. That is, on
   no order can it be the last to trigger the other before that acts, whatever turns come in between.
   The test that a dropped link names does fail, and the search for competitors is given every link
@@ -102,7 +103,8 @@ examples. The report's wording and the exit codes are tested by examples. Indexe
 checked at run time, and would stop the command.
 
 Measured by hand, 300 tangled rules take under a second and 1,000 take 3 s. 1,000 that nearly all
-compete with each other take 15 s and 500 MB.
+compete with each other take 15 s and 500 MB. Two chains of triggers whose last rules compete are
+slower: 300 rules take a second, and 1,000 take 40 s.
 
 ## The code
 
