@@ -1,41 +1,40 @@
 # Notes
 
 ## Open questions
-SPEC.md leaves these open. Each has the answer that's assumed here.
-
-- **Which cycles are "feasible"?** Any where one whole lap can set off another. So
-  `if tries < 3 then add 1 to tries` isn't certified if it watches `tries`, although it ends. One that
-  runs down before a second lap is certified, although a rule of it may act, and email, twice. The
-  alternatives are to certify whatever ends, or to refuse every cycle of kept links.
-- **When is a rule's condition tested?** When its turn comes, which may be after other rules have
-  run. So a link that a written value contradicts is still kept if a third rule could put the value
-  right in between, unseen by the waiting rule. Dropping that link could certify a real loop.
-- **Does writing the value that a field already has trigger anything?** No, only a change does. In a
-  shop where every write triggers, the certificate doesn't hold.
-- **Can one edit from outside change several fields?** No: one field changes, and the rules finish
-  before the next edit. This decides which rules are triggered together. Loops don't depend on it.
-  If one save can change two tags, then a rule that holds on one and a rule that releases on the
-  other compete, and that isn't reported.
-- **Is the order in which emails leave part of the result?** No. Which emails are sent, how often,
-  and the values that they quote are.
-- **Does disabling a rule reach other orders?** Each order is analyzed alone. A rule that anything
-  disables or enables may start out either way, but only this order's rules switch it meanwhile.
-- **Should input with no rules be refused?** It's certified, with exit code 0. So is an empty pipe
-  from a command that failed.
-- **Should names allow combining marks?** They're refused, which rules out most Hindi and Thai words,
-  and an é that's stored as two characters. So are digits other than 0 to 9.
+None. The owner's answers to the earlier ones come first under "Other rules".
 
 ## Rules that must always hold
 1. If I'm told that my rules finish, no order can keep them running forever, and no cycle can keep
    itself going for two laps.
 2. A link is only dropped if that rule really can't set off the other.
 3. Rules that touch separate fields, and can't trigger each other's inputs, are never called
-   competitors.
-4. If my rules finish and none compete, an order ends up the same whichever rule goes first.
+   competitors, even if one save triggers both.
+4. If my rules finish and none compete, an order ends up the same whichever rule goes first, after
+   any save that my file allows.
 5. A suggested priority never contradicts mine, even through a chain of others.
-6. Once I add the suggested priorities, no competing pair is left.
+6. Once I add the suggested priorities, no competing pair is left for any such save.
 
 ## Other rules
+The owner has decided these:
+- A cycle is feasible if one whole lap can set off another. So `if tries < 3 then add 1 to tries` is
+  a possible loop if it watches `tries`, although it ends. A cycle that runs down before a second lap
+  is certified, although a rule of it may act, and email, twice.
+- A condition is tested on the rule's turn, which may be after other rules have run. So a link that a
+  written value contradicts is still kept if a third rule could put the value right in between,
+  unseen by the waiting rule.
+- Only a real change triggers. Writing the value that a field already has doesn't.
+- One save from outside changes any one field, or some or all of those on one `together` line. The
+  rules finish before the next save. Links and loops don't depend on these lines.
+- The order in which emails leave doesn't count. Which are sent, how often, and the values that they
+  quote do.
+- Each order is analyzed alone. A rule that anything disables or enables may start out either way,
+  but only this order's rules switch it meanwhile.
+- Input with no rules is refused as bad input, even if it has comments or declarations.
+- A name may have combining marks anywhere but at its start, and its digits are only 0 to 9. Names
+  are compared exactly as typed, so é as one character and as two are different.
+- A list of values may have one named `number`, but none named `not`.
+
+These are the program's own:
 - A percentage discount rounds the new amount to the nearest cent, and a half goes up. So two
   different percentages compete, since they can end a cent apart. So does a percentage with an
   addition or a subtraction.
