@@ -2,7 +2,7 @@
 import scan { ParseError }
 import ./effects { Effect, Share }
 import ./priorities { Priorities }
-import ./rules { Email, Field, FieldId, Kind, Rule, RuleId, RuleSet }
+import ./rules { Email, Field, FieldId, Kind, Rule, RuleId, RuleSet, Save }
 import ./tokens { Name, Tokens }
 import ./values { Value, Values }
 
@@ -18,6 +18,7 @@ type Parser {
   rule_ids: Map<Text, RuleId> = Map(),
   switches: Map<Text, Switch> = Map(),
   priorities: List<(Name, Name)> = [],
+  saves: List<Save> = [],
 }
 
 data Switch { rule: Name, field: FieldId }
@@ -32,7 +33,7 @@ pub fn parse(text: Str) -> RuleSet fails ParseError {
     rules[parser.rule_id(switch.rule)].add_condition(switch.field, values.one_of([values.on]))
   }
 
-  RuleSet { fields: parser.fields, rules, priorities: parser.ranking() }
+  RuleSet { fields: parser.fields, rules, priorities: parser.ranking(), saves: parser.saves }
 }
 
 fn Parser.ranking(self) -> Priorities {
@@ -49,6 +50,7 @@ fn Parser.ranking(self) -> Priorities {
 // ## Declarations
 
 fn Parser.declaration(edit self) {
+  start = @tokens.offset()
   if @tokens.eat_word("field") {
     name = @tokens.name("a field's name")
     @tokens.expect_symbol(":")
@@ -62,8 +64,10 @@ fn Parser.declaration(edit self) {
     first = @tokens.name("a rule's name")
     @tokens.expect_word("before")
     @priorities.push((first, @tokens.name("a rule's name")))
+  } else if @tokens.eat_word("together") {
+    @save(start)
   } else {
-    fail @tokens.expected("'field', 'tags', 'rule' or 'priority'")
+    fail @tokens.expected("'field', 'tags', 'rule', 'priority' or 'together'")
   }
 }
 
@@ -87,6 +91,20 @@ fn Parser.declare(edit self, name: Name, take kind: Kind) {
   if @field_ids.has(name.text) { fail @error(name, "is already a field or a tag") }
   @field_ids[name.text] = @fields.size
   @fields.push(Field { name: name.text, kind })
+}
+
+fn Parser.save(edit self, start: Size) {
+  names = @names("a field or a tag")
+  if names.size < 2 {
+    fail @tokens.error_at(start, "'together' needs two or more fields or tags")
+  }
+
+  var fields = Set<FieldId>()
+  for name in names {
+    if not fields.add(@field_id(name)) { fail @error(name, "is listed twice") }
+  }
+
+  @saves.push(Save { fields })
 }
 
 fn Parser.rule(edit self) {
@@ -249,7 +267,7 @@ fn Parser.declared_field(edit self) -> FieldId {
 
 fn Parser.field_where(edit self, wanted: Str, is_wanted: fn(Kind) -> Bool) -> FieldId {
   name = @tokens.name(wanted)
-  field = @field_ids.get(name.text) else fail @error(name, "isn't declared above")
+  field = @field_id(name)
   if not is_wanted(@fields[field].kind) { fail @error(name, "isn't {wanted}") }
   field
 }
@@ -269,6 +287,10 @@ fn Parser.switch(edit self) -> FieldId {
   @fields.push(Field { name: rule.text, kind: :switch })
   @switches[rule.text] = Switch { rule, field }
   field
+}
+
+fn Parser.field_id(self, name: Name) -> FieldId {
+  @field_ids.get(name.text) else fail @error(name, "isn't declared above")
 }
 
 fn Parser.rule_id(self, name: Name) -> RuleId {

@@ -88,6 +88,28 @@ test "priorities may name later rules, but may not contradict each other" {
     == "10: 'c' would come before itself, so the priorities contradict each other"
 }
 
+test "each `together` line is a save of its own, above or below the rules" {
+  set = parse("""
+    {helpers.declarations}
+    together vip, total
+    rule a when vip changes then hold
+    together total, held, status
+    """)
+  expect set.saves.map(save => save.fields.keys()) == [[vip, total], [total, held, status]]
+}
+
+test "`together` can still be a name" {
+  set = parse("""
+    tags together
+    field packed: apart, together
+    together together, packed
+    rule together when together changes if packed is together then email together
+    together held, together
+    """)
+  expect set.saves.map(save => save.fields.keys()) == [[1, 2], [held, 1]]
+  expect set.rules.map(rule => rule.name) == ["together"]
+}
+
 // All that Unicode says must end a line.
 const line_ends = ["\n", "\r\n", "\r", "\u{b}", "\u{c}", "\u{85}", "\u{2028}", "\u{2029}"]
 
@@ -119,13 +141,20 @@ fn mistake(text: Str) -> Text {
 
 test mistake {
   "tags total"                                   => "6: 'total' is already a field or a tag"
-  "rules a"                                      => "1: expected 'field', 'tags', 'rule' or 'priority', but found 'rules'"
+  "rules a"                                      => "1: expected 'field', 'tags', 'rule', 'priority' or 'together', but found 'rules'"
   "tags ,"                                       => "6: expected a tag's name, but found ','"
   "field size number"                            => "12: expected ':', but found 'number'"
   "rule a when vip changes if not big"           => "32: expected 'tagged' or 'held', but found 'big'"
   "rule a when vip changes if total = 1"         => "34: expected 'is', '<', '<=', '>' or '>=', but found '='"
   "tags not"                                     => "6: 'not' is a reserved word"
   "field size: s, m, s"                          => "19: 's' is listed twice"
+  "together"                                     => "9: expected a field or a tag, but found the end"
+  "together\nrule a when vip changes then hold"  => "1: 'together' needs two or more fields or tags"
+  "tags gift together vip"                       => "11: 'together' needs two or more fields or tags"
+  "together vip, big,"                           => "19: expected a field or a tag, but found the end"
+  "together vip, gift tags gift"                 => "15: 'gift' isn't declared above"
+  "together vip, big, vip"                       => "20: 'vip' is listed twice"
+  "rule a when vip changes then disable a together vip, a" => "54: 'a' isn't declared above"
   "rule a when totl changes"                     => "13: 'totl' isn't declared above"
   "rule a when vip changes"                      => "24: expected 'then', but found the end"
   "rule a when vip changes if status is lost"    => "38: 'lost' isn't one of new, paid, shipped"

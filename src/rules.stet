@@ -25,7 +25,15 @@ pub data Rule {
   emails: List<Email> = [],
 }
 
-pub data RuleSet { fields: List<Field>, rules: List<Rule>, priorities: Priorities }
+// One save from outside can change some or all of these fields. Any field can also change alone.
+pub data Save { fields: Set<FieldId> }
+
+pub data RuleSet {
+  fields: List<Field>,
+  rules: List<Rule>,
+  priorities: Priorities,
+  saves: List<Save>,
+}
 
 pub fn ids(rules: [Rule]) -> List<RuleId> { List.filled_by(rules.size, id => RuleId(id)) }
 
