@@ -122,6 +122,90 @@ test "a priority that comes too late is explained, and the suggestion mends it" 
   })
 }
 
+const hold_and_release = """
+  tags risky, vip, gift
+  rule hold-risky when risky changes if tagged risky then hold
+  rule free-vip when vip changes if tagged vip then release
+
+  """
+
+test "rules compete if one save changes the fields that they watch" with scenarios {
+  stdout = """
+    2 rules, 0 links kept, 0 dropped.
+
+    Certified to finish: no cycle of triggers can keep going.
+
+    1 competing pair:
+
+      hold-risky and free-vip
+        Starting from: not held, tagged risky, tagged vip
+          hold-risky first: not held
+          free-vip first: held
+
+    These priorities would settle every pair:
+      priority hold-risky before free-vip
+    Check that each gives the result you want. If not, add the opposite one and run again.
+
+    """
+  with_rules(hold_and_release + "together risky, vip", () => {
+    expect run_command("shop.rules") == CommandResult { exit_code: 1, stdout }
+  })
+}
+
+test "a priority, or separate saves, earn the all-clear for any one save" with scenarios {
+  lines = each(
+    "priority free-vip before hold-risky\ntogether vip, held, risky",
+    "together risky, gift\ntogether gift, vip",
+  )
+  stdout = """
+    2 rules, 0 links kept, 0 dropped.
+
+    Certified to finish: no cycle of triggers can keep going.
+
+    No competing pairs: after any one save, the firing order doesn't matter.
+
+    """
+  with_rules(hold_and_release + lines, () => {
+    expect run_command("shop.rules") == CommandResult { stdout }
+  })
+}
+
+test "the rules of one save may only meet further down a chain" with scenarios {
+  text = """
+    field total: number
+    field buyer: retail, trade
+    tags coupon, wholesale, gift
+    together coupon, buyer, gift
+    rule redeem when coupon changes if tagged coupon then discount total by 10
+    rule mark-trade when buyer changes if buyer is trade then tag wholesale
+    rule trade-price when wholesale changes if tagged wholesale then discount total by 20%
+    rule wrap when gift changes if tagged gift then email packers
+    """
+  stdout = """
+    4 rules, 1 link kept, 0 dropped.
+
+    Links:
+      mark-trade -> trade-price, by wholesale
+
+    Certified to finish: no cycle of triggers can keep going.
+
+    1 competing pair:
+
+      redeem and trade-price
+        Starting from: total is 100, tagged coupon, tagged wholesale
+          redeem first: total is 72
+          trade-price first: total is 70
+
+    These priorities would settle every pair:
+      priority redeem before trade-price
+    Check that each gives the result you want. If not, add the opposite one and run again.
+
+    """
+  with_rules(text, () => {
+    expect run_command("shop.rules --links") == CommandResult { exit_code: 1, stdout }
+  })
+}
+
 test "input that can't be used exits with 2" with scenarios {
   with_rules("tags vip\nrule a when vpi changes then hold", () => {
     expect run_command("shop.rules") == refusal("line 2, column 13: 'vpi' isn't declared above")
