@@ -5,10 +5,11 @@ import ./model { Shop, State }
 import ./parser
 import ./sketches { Palette, Test }
 
-fn draw_shop(edit rng: Rng, palette: Palette) -> Shop {
+fn draw_shop(edit rng: Rng, palette: Palette, has_saves: Bool) -> Shop {
   count = rng.between(2, 5)
   var shop = Shop { rules: sketches.draw(edit rng, palette, count), priorities: [] }
   for _ in 0..rng.below(2 * count) { draw_priority(edit rng, edit shop) }
+  if has_saves { shop.together = draw_together(edit rng, palette) }
   shop
 }
 
@@ -17,15 +18,32 @@ fn draw_priority(edit rng: Rng, edit shop: Shop) {
   if first != second and not shop.outranks(second, first) { shop.priorities.push((first, second)) }
 }
 
+fn draw_together(edit rng: Rng, palette: Palette) -> List<List<Int>> {
+  List.filled_by(rng.between(1, 2), _ => {
+    size = rng.between(2, 4)
+    rng.sample(palette.fields, size)
+  })
+}
+
 fn analysis_of(shop: Shop) -> Analysis { analyze(parser.parse(shop.file_text())) }
 
-// An order on which one field has just been changed from outside.
+// The fields that one save changes: any field alone, or any of those on one `together` line.
+fn draw_save(edit rng: Rng, shop: Shop, palette: Palette) -> List<Int> {
+  if rng.choice(shop.together) is some(line) and rng.chance(0.8) {
+    size = rng.between(2, line.size)
+    return rng.sample(line, size)
+  }
+
+  [sketches.one_of(edit rng, palette.fields)]
+}
+
+// An order that has just been saved from outside.
 fn draw_start(edit rng: Rng, shop: Shop, palette: Palette) -> State {
-  edited = sketches.one_of(edit rng, palette.fields)
+  changed = draw_save(edit rng, shop, palette)
   State {
     values: sketches.draw_order(edit rng, shop.rules, palette.unit),
     is_enabled: shop.rules.map(_ => rng.chance(0.9)),
-    is_waiting: shop.rules.map(rule => rule.watches.has(edited)),
+    is_waiting: shop.rules.map(rule => rule.watches.any(field => changed.has(field))),
   }
 }
 
@@ -67,19 +85,21 @@ fn expect_promises_kept(edit rng: Rng, shop: Shop, palette: Palette) {
 }
 
 test "what the analysis promises is true of every firing order" (seed: u64) {
+  has_saves = each(false, true)
   var rng = random.new(seed)
   for round in 0..100 {
     palette = sketches.draw_palette(edit rng, if round < 50 { [1] } else { sketches.larger_units })
-    shop = draw_shop(edit rng, palette)
+    shop = draw_shop(edit rng, palette, has_saves)
     expect_promises_kept(edit rng, shop, palette)
   }
 }
 
 test "rules that wait together in a run, and may still act, are known to meet" (seed: u64) {
+  has_saves = each(false, true)
   var rng = random.new(seed)
   for _ in 0..20 {
     palette = sketches.draw_palette(edit rng, [1, 19_99])
-    shop = draw_shop(edit rng, palette)
+    shop = draw_shop(edit rng, palette, has_saves)
     set = parser.parse(shop.file_text())
     companions = Cascade(set.rules, links.find(set.rules)).companions(set.priorities)
 
@@ -96,6 +116,26 @@ test "rules that wait together in a run, and may still act, are known to meet" (
       }
     }
   }
+}
+
+test "`together` lines change no link or loop, and hide no pair" (seed: u64) {
+  var rng = random.new(seed)
+  for _ in 0..10 {
+    palette = sketches.draw_palette(edit rng, [1])
+    shop = draw_shop(edit rng, palette, has_saves: true)
+    (found, without) = (analysis_of(shop), analysis_of(Shop { ..shop, together: [] }))
+    expect found.links == without.links and found.ending == without.ending
+    clashing = found.competitors.map(pair => pair.clash)
+    expect without.competitors.all(pair => clashing.has(pair.clash))
+  }
+}
+
+test "rules on separate fields aren't competitors, though one save triggers both" {
+  found = analyze(helpers.shop([
+    "vip changes if tagged vip then hold, email note",
+    "big changes if tagged big then add 1 to points, email note together vip, big, held, points",
+  ]))
+  expect found.is_clean()
 }
 
 test "rules on separate fields aren't competitors by way of a dropped link" {
@@ -118,10 +158,11 @@ test "a rule that never acts competes with nothing, even on a shared field" {
 }
 
 test "nor does one in a random shop" (seed: u64) {
+  has_saves = each(false, true)
   var rng = random.new(seed)
   for _ in 0..20 {
     palette = sketches.draw_palette(edit rng, [1])
-    var shop = draw_shop(edit rng, palette)
+    var shop = draw_shop(edit rng, palette, has_saves)
     (idle, field) = (rng.below(shop.rules.size), rng.below(sketches.field_names.size))
     shop.rules[idle].tests.push(Test { field, comparison: :equal, values: [1] })
     shop.rules[idle].tests.push(Test { field, comparison: :unequal, values: [1] })
@@ -135,8 +176,15 @@ test "nor does one in a random shop" (seed: u64) {
 // Nearly all large random shops are flagged, and then little is promised. So these are grown a rule
 // at a time, keeping whatever the analysis lets through, which is where a miss would be.
 
-fn grow_shop(edit rng: Rng, palette: Palette, size: Int, is_kept: fn(Analysis) -> Bool) -> Shop {
+fn grow_shop(
+  edit rng: Rng,
+  palette: Palette,
+  size: Int,
+  has_saves: Bool,
+  is_kept: fn(Analysis) -> Bool,
+) -> Shop {
   var shop = Shop { rules: [], priorities: [] }
+  if has_saves { shop.together = draw_together(edit rng, palette) }
   while shop.rules.size < size {
     var larger = shop
     larger.rules.push(sketches.draw_rule(edit rng, palette, shop.rules.size + 1))
@@ -157,18 +205,20 @@ fn draw_wide_palette(edit rng: Rng) -> Palette {
 }
 
 test "a larger shop that gets the all-clear ends alike in every firing order" (seed: u64) {
+  has_saves = each(false, true)
   var rng = random.new(seed)
   palette = draw_wide_palette(edit rng)
   size = rng.between(6, 12)
-  shop = grow_shop(edit rng, palette, size, found => found.is_clean())
+  shop = grow_shop(edit rng, palette, size, has_saves, found => found.is_clean())
   expect_promises_kept(edit rng, shop, palette)
 }
 
 test "an owner may take each suggestion or its opposite, and delete what isn't needed" (seed: u64) {
+  has_saves = each(false, true)
   var rng = random.new(seed)
   palette = draw_wide_palette(edit rng)
   size = rng.between(4, 8)
-  var shop = grow_shop(edit rng, palette, size, found => found.ending is :finishes)
+  var shop = grow_shop(edit rng, palette, size, has_saves, found => found.ending is :finishes)
   expect_promises_kept(edit rng, shop, palette)
 
   while rng.choice(analysis_of(shop).advice.suggestions) is some(advised) {

@@ -3,8 +3,8 @@
 import ./helpers
 import ./sketches { Sketch, Test }
 
-// Each priority is (first, second).
-pub data Shop { rules: List<Sketch>, priorities: List<(Int, Int)> }
+// Each priority is (first, second), and `together` has the fields of each such line.
+pub data Shop { rules: List<Sketch>, priorities: List<(Int, Int)>, together: List<List<Int>> = [] }
 
 pub data State {
   values: List<Int>,
@@ -17,6 +17,10 @@ pub fn Shop.file_text(self) -> Text {
   var text = copy helpers.declarations
   for id, rule in @rules { text.add("rule r{id} when {rule.text()}\n") }
   for (first, second) in @priorities { text.add("priority r{first} before r{second}\n") }
+  for fields in @together {
+    text.add("together {fields.map(field => sketches.field_names[field]).join(", ")}\n")
+  }
+
   text
 }
 
