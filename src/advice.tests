@@ -4,7 +4,7 @@ import ./links
 fn suggested(written: [Str], ranked: [(RuleId, RuleId)]) -> List<(RuleId, RuleId)> {
   var set = shop(written)
   for (first, second) in ranked { expect set.priorities.add(first, second) }
-  cascade = Cascade(set.rules, links.find(set.rules))
+  cascade = Cascade(set.rules, links.find(set.rules), set.saves)
   advice = settle(cascade, clashes.find(set, cascade), set.priorities)
   advice.suggestions.map(each => (each.first, each.second))
 }

@@ -33,7 +33,7 @@ pub fn analyze(set: RuleSet) -> Analysis {
   claim terminates
 
   linked = links.find(set.rules)
-  cascade = Cascade(set.rules, linked)
+  cascade = Cascade(set.rules, linked, set.saves)
   clashing = clashes.find(set, cascade)
   unsettled = races.find(cascade, clashing, set.priorities)
   Analysis {

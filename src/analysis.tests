@@ -101,7 +101,7 @@ test "rules that wait together in a run, and may still act, are known to meet" (
     palette = sketches.draw_palette(edit rng, [1, 19_99])
     shop = draw_shop(edit rng, palette, has_saves)
     set = parser.parse(shop.file_text())
-    companions = Cascade(set.rules, links.find(set.rules)).companions(set.priorities)
+    companions = Cascade(set.rules, links.find(set.rules), set.saves).companions(set.priorities)
 
     var state = draw_start(edit rng, shop, palette)
     for _ in 0..60 {

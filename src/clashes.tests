@@ -5,7 +5,7 @@ import ./sketches
 
 fn clashes_in(written: [Str]) -> List<Clash> {
   set = shop(written)
-  find(set, Cascade(set.rules, links.find(set.rules)))
+  find(set, Cascade(set.rules, links.find(set.rules), set.saves))
 }
 
 test "rules don't clash if they only read the same fields, or never meet" {

@@ -5,7 +5,7 @@ import ./links
 fn races_in(written: [Str], ranked: [(RuleId, RuleId)]) -> List<Text> {
   var set = shop(written)
   for (first, second) in ranked { expect set.priorities.add(first, second) }
-  cascade = Cascade(set.rules, links.find(set.rules))
+  cascade = Cascade(set.rules, links.find(set.rules), set.saves)
   found = clashes.find(set, cascade)
   find(cascade, found, set.priorities).map(race => {
     "{found[race.clash].first} and {found[race.clash].second}, led by {race.leaders}"

@@ -13,7 +13,8 @@ pub fn write(set: RuleSet, found: Analysis, lists_links: Bool) -> Text {
   if found.competitors.is_empty() {
     sections.push(
       if found.ending is :finishes {
-        "No competing pairs: after any one field changes, the firing order doesn't matter.\n"
+        start = if set.saves.is_empty() { "any one field changes" } else { "any one save" }
+        "No competing pairs: after {start}, the firing order doesn't matter.\n"
       } else {
         "No competing pairs were found, but that's only sure once the rules finish.\n"
       }

@@ -1,9 +1,9 @@
-// Which rules can be waiting for a turn at the same time, after one field is changed from outside.
+// Which rules can be waiting for a turn at the same time, after one save from outside.
 import bitset { BitSet }
 import ./growth { total_room }
 import ./links { Link }
 import ./priorities { Priorities }
-import ./rules { FieldId, Rule, RuleId }
+import ./rules { FieldId, Rule, RuleId, Save }
 import ./running
 
 // Each list has a set of rules for each rule.
@@ -11,7 +11,7 @@ pub type Cascade {
   pub readonly triggered: List<BitSet>,  // those that it can trigger
   compatible: List<BitSet>,  // those whose conditions let them wait beside it
   spared: List<BitSet>,  // those that can wait both before and after it acts
-  peers: List<BitSet>,  // those that the same edit or action can trigger along with it
+  peers: List<BitSet>,  // those that the same save or action can trigger along with it
 }
   claim is_irreflexive(@compatible)
 
@@ -20,7 +20,7 @@ pub spec fn is_irreflexive(related: [BitSet]) -> Bool {
   every rule in 0..related.size { not related[rule].has(rule) }
 }
 
-pub fn Cascade.new(rules: [Rule], found: [Link]) -> Cascade {
+pub fn Cascade.new(rules: [Rule], found: [Link], saves: [Save]) -> Cascade {
   proved require links.misses_nothing(rules, found)
   claim result.triggered.size == rules.size
   claim every from, writer in rules {
@@ -43,7 +43,7 @@ pub fn Cascade.new(rules: [Rule], found: [Link]) -> Cascade {
   }
 
   var peers = relation(rules, (a, b) => a.watches.any(field => b.watches.has(field)))
-  for siblings in triggered {
+  for siblings in triggered + saves.map(save => watchers(rules, save)) {
     for sibling in siblings.iter() { peers[sibling].add_all(siblings) }
   }
 
@@ -58,6 +58,15 @@ pub fn Cascade.new(rules: [Rule], found: [Link]) -> Cascade {
 // Whether either rule can trigger the other.
 pub fn Cascade.are_linked(self, a: RuleId, b: RuleId) -> Bool {
   @triggered.get(a)?.has(b) == true or @triggered.get(b)?.has(a) == true
+}
+
+fn watchers(rules: [Rule], save: Save) -> BitSet {
+  var found = BitSet()
+  for id, rule in rules {
+    if rule.watches.any(field => save.fields.has(field)) { found.add(id) }
+  }
+
+  found
 }
 
 fn relation(rules: [Rule], holds: fn(Rule, Rule) -> Bool) -> List<BitSet> {

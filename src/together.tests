@@ -3,7 +3,7 @@ import ./helpers { shop }
 // Whether the first two rules can be waiting at once.
 fn meet(written: [Str]) -> Bool {
   set = shop(written)
-  Cascade(set.rules, links.find(set.rules)).companions(set.priorities)[0].has(1)
+  Cascade(set.rules, links.find(set.rules), set.saves).companions(set.priorities)[0].has(1)
 }
 
 test "one change triggers together the watchers that its value suits" {
@@ -20,6 +20,17 @@ test "one rule's writes trigger their watchers together" {
     "vip changes then hold",
     "big changes then release",
     "total changes then tag vip, tag big",
+  ])
+}
+
+test "a save triggers its fields' watchers together, but lines aren't merged" {
+  (a, b) = ("vip changes then hold", "big changes then release")
+  expect meet([a, "{b} together big, total, vip"])
+  expect not meet([a, "{b} together vip, total together total, big"])
+  expect not meet([
+    a,
+    "{b} together vip, total together points, big",
+    "total or points changes then hold",
   ])
 }
 
