@@ -215,6 +215,19 @@ test "input that can't be used exits with 2" with scenarios {
   })
 }
 
+test "input with no rules earns no certificate" with scenarios {
+  text = each(
+    "",
+    "\u{feff}\n",
+    "# The export stopped here.\nfield total: number\ntags vip\n",
+    "tags vip\ntogether vip, held\n# rule a when vip changes then hold",
+  )
+  with_rules(text, () => {
+    expect run_command("shop.rules") == refusal("there are no rules to check")
+    expect run_command("", input: text) == refusal("there are no rules to check")
+  })
+}
+
 fn refusal(message: Str) -> CommandResult {
   CommandResult { exit_code: 2, stderr: "automations: {message}\n" }
 }
