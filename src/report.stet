@@ -7,6 +7,9 @@ import ./rules { RuleId, RuleSet }
 import ./wording
 
 pub fn write(set: RuleSet, found: Analysis, lists_links: Bool) -> Text {
+  // With no rules, every check would pass.
+  proved require not set.rules.is_empty()
+
   var sections: List<Text> = [summary(set, found.links)]
   if lists_links and not found.links.is_empty() { sections.push(link_list(set, found.links)) }
   sections.push(loop_list(set, found.ending))
