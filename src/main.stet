@@ -33,6 +33,8 @@ fn main() -> u8 {
     return complain(bad_input, "line {e.line}, column {e.column}: {e.message}")
   }
 
+  if set.rules.is_empty() { return complain(bad_input, "there are no rules to check") }
+
   found = analysis.analyze(set)
   io.write_stdout(report.write(set, found, options.links)) catch e {
     return complain(output_lost, "the report is incomplete: {e}")

@@ -233,7 +233,7 @@ fn refusal(message: Str) -> CommandResult {
 }
 
 test "a report that can't be written exits with 3" with scenarios {
-  with_rules("", () => {
+  with_rules(hold_and_release, () => {
     process = start_command("shop.rules")
     process.close_output()
     expect process.wait_for_exit(1m) == 3
