@@ -110,6 +110,11 @@ test "`together` can still be a name" {
   expect set.rules.map(rule => rule.name) == ["together"]
 }
 
+test "names may have combining marks, and are compared exactly as typed" {
+  names: List<Text> = ["ज़रूरी", "ด่วน", "caf\u{e9}", "cafe\u{301}"]
+  expect parse("tags {names.join(", ")}").fields[1..].map(field => field.name) == names
+}
+
 // All that Unicode says must end a line.
 const line_ends = ["\n", "\r\n", "\r", "\u{b}", "\u{c}", "\u{85}", "\u{2028}", "\u{2029}"]
 
