@@ -21,6 +21,22 @@ test "a keyword only matches a whole word" {
   expect tokens.is_at_end()
 }
 
+fn is_name(text: Str) -> Bool {
+  var tokens = Tokens(text)
+  tokens.word().text == text
+}
+
+test "of all characters, names take letters, 0 to 9, - and _, and marks after the start" {
+  for code in 0..=0x10ffff {
+    c = Char.of(u32(code)) else continue
+    category = unicode.category(c).label
+    may_start = category.starts_with("L") or "0123456789-_".contains("{c}")
+    may_follow = may_start or category.starts_with("M")
+    expect (code, is_name("{c}a")) == (code, may_start)
+    expect (code, is_name("a{c}"), is_name("1{c}{c}a")) == (code, may_follow, may_follow)
+  }
+}
+
 test "an error says what was found, and where" {
   var tokens = Tokens("\n  than hold")
   expect tokens.expect_word("then") fails ParseError {
