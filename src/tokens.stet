@@ -44,9 +44,15 @@ pub fn Tokens.expected(edit self, wanted: Str) -> ParseError {
   @error_at(offset, "expected {wanted}, but found {found}")
 }
 
+fn is_mark(c: Char) -> Bool {
+  unicode.category(c) is :nonspacing_mark | :spacing_mark | :enclosing_mark
+}
+
 fn Tokens.word(edit self) -> Name {
   offset = @offset()
-  text = @scanner.eat_chars_while(c => unicode.is_letter(c) or c is '0'..='9' | '-' | '_')
+  if @scanner.peek() is some(first) and is_mark(first) { return Name { text: "", offset } }
+  text =
+    @scanner.eat_chars_while(c => unicode.is_letter(c) or c is '0'..='9' | '-' | '_' or is_mark(c))
   Name { text, offset }
 }
 
