@@ -115,6 +115,12 @@ test "names may have combining marks, and are compared exactly as typed" {
   expect parse("tags {names.join(", ")}").fields[1..].map(field => field.name) == names
 }
 
+test "`number` may start a list of values, and alone declares a number" {
+  fields = parse("field size: number, letter field total: number tags vip, big").fields
+  expect fields[1].kind == :choice(["number", "letter"])
+  expect fields[2].kind == :number
+}
+
 // All that Unicode says must end a line.
 const line_ends = ["\n", "\r\n", "\r", "\u{b}", "\u{c}", "\u{85}", "\u{2028}", "\u{2029}"]
 
@@ -152,6 +158,9 @@ test mistake {
   "rule a when vip changes if not big"           => "32: expected 'tagged' or 'held', but found 'big'"
   "rule a when vip changes if total = 1"         => "34: expected 'is', '<', '<=', '>' or '>=', but found '='"
   "tags not"                                     => "6: 'not' is a reserved word"
+  "field paid: not, part, all"                   => "13: 'not' is a reserved word"
+  "field paid: all, not"                         => "18: 'not' is a reserved word"
+  "field size: number, number"                   => "21: 'number' is listed twice"
   "field size: s, m, s"                          => "19: 's' is listed twice"
   "together"                                     => "9: expected a field or a tag, but found the end"
   "together\nrule a when vip changes then hold"  => "1: 'together' needs two or more fields or tags"
