@@ -121,6 +121,53 @@ test "`number` may start a list of values, and alone declares a number" {
   expect fields[2].kind == :number
 }
 
+// Every word of the language, and every place for a name. The names are in capitals.
+const every_form = """
+  field AMOUNT : number
+  field LIST : FIRST , SECOND
+  tags TAG
+  together AMOUNT , LIST , TAG , held
+  rule RULE when AMOUNT or LIST or TAG changes
+    if AMOUNT > 1 and LIST is FIRST and LIST is not SECOND and tagged TAG
+    then add 1 to AMOUNT , set LIST to FIRST , tag TAG , hold , disable RULE , email EMAIL
+  rule OTHER when held changes
+    if LIST is SECOND or FIRST and LIST is not FIRST and not tagged TAG and not held
+    then subtract 1 from AMOUNT and untag TAG , release , enable RULE , email EMAIL ( LIST , TAG )
+  rule LAST when TAG changes then discount AMOUNT by 1 , set LIST to SECOND
+  priority RULE before OTHER
+  """
+
+// What a file says, apart from its names.
+fn meaning(text: Str) -> (List<Rule>, List<Save>, Bool) {
+  var set = parse(text)
+  for edit rule in set.rules {
+    rule.name = ""
+    for edit email in rule.emails { email.name = "" }
+  }
+
+  (set.rules, set.saves, set.priorities.outranks(0, 1))
+}
+
+test "any word of the language is a name like any other, or is refused where it's declared" {
+  name = each("AMOUNT", "LIST", "FIRST", "SECOND", "TAG", "RULE", "EMAIL")
+  is_field = name is "AMOUNT" | "LIST" | "TAG"
+  is_value = name is "FIRST" | "SECOND"
+  for word in every_form.words() {
+    if word[0] is not 'a'..='z' { continue }
+    text = every_form.replace(name, word)
+    if (is_field and word is "not" | "tagged" | "held") or (is_value and word == "not") {
+      expect (word, error_offset(text)) == (word, every_form.find_bytes(name))
+    } else {
+      expect (word, meaning(text)) == (word, meaning(every_form))
+    }
+  }
+}
+
+fn error_offset(text: Str) -> Size? {
+  _ = parse(text) catch e { return e.offset }
+  none
+}
+
 // All that Unicode says must end a line.
 const line_ends = ["\n", "\r\n", "\r", "\u{b}", "\u{c}", "\u{85}", "\u{2028}", "\u{2029}"]
 
