@@ -54,7 +54,7 @@ fn Parser.declaration(edit self) {
   if @tokens.eat_word("field") {
     name = @tokens.name("a field's name")
     @tokens.expect_symbol(":")
-    kind: Kind = if @tokens.eat_word("number") { :number } else { :choice(@choices()) }
+    kind = @kind()
     @declare(name, kind)
   } else if @tokens.eat_word("tags") {
     for name in @names("a tag's name") { @declare(name, :tag) }
@@ -77,13 +77,17 @@ fn Parser.names(edit self, wanted: Str) -> List<Name> {
   names
 }
 
-fn Parser.choices(edit self) -> List<Text> {
+fn Parser.kind(edit self) -> Kind {
+  names = @names("'number' or a list of values")
+  if names is [only] and only.text == "number" { return :number }
+
   var choices = Set<Text>()
-  for name in @names("'number' or a list of values") {
+  for name in names {
+    if name.text == "not" { fail @error(name, "is a reserved word") }
     if not choices.add(name.text) { fail @error(name, "is listed twice") }
   }
 
-  choices.keys()
+  :choice(choices.keys())
 }
 
 fn Parser.declare(edit self, name: Name, take kind: Kind) {
