@@ -206,10 +206,31 @@ test "the rules of one save may only meet further down a chain" with scenarios {
   })
 }
 
+test "a rule can test a Hindi tag, and a value named `number`" with scenarios {
+  text = """
+    field size: number, letter
+    tags ज़रूरी
+    rule r when size or ज़रूरी changes if size is number and tagged ज़रूरी then hold
+    """
+  stdout = """
+    1 rule, 0 links kept, 0 dropped.
+
+    Certified to finish: no cycle of triggers can keep going.
+
+    No competing pairs: after any one field changes, the firing order doesn't matter.
+
+    """
+  with_rules(text, () => { expect run_command("shop.rules") == CommandResult { stdout } })
+}
+
 test "input that can't be used exits with 2" with scenarios {
   with_rules("tags vip\nrule a when vpi changes then hold", () => {
     expect run_command("shop.rules") == refusal("line 2, column 13: 'vpi' isn't declared above")
     expect run_command("other") == refusal(`"other": no such file or folder`)
+    expect run_command("", input: "tags risky, vip\ntogether risky, vips")
+      == refusal("line 2, column 17: 'vips' isn't declared above")
+    expect run_command("", input: "field paid: not, part, all")
+      == refusal("line 1, column 13: 'not' is a reserved word")
     write_file("binary", [u8(255)])
     expect run_command("binary") == refusal("the rules aren't UTF-8 text")
   })

@@ -50,3 +50,16 @@ for n in $(seq 1 30); do
   echo "rule r$n when sku changes if sku is not s$n and sku is not s$((n * 99)) then add 1 to points"
 done >> rules
 expect_exit 0
+
+# One save triggers 1,000 rules. They compete in twos, and never with a rule on another field.
+for n in $(seq 0 999); do
+  echo "tags t$n field f$n: number rule r$n when t$n changes then set f$((n / 2)) to $n"
+done > rules
+expect_exit 0
+
+echo "together $(seq -f 't%g' -s ', ' 0 999)" >> rules
+expect_exit 1
+expect_line "500 competing pairs:"
+
+grep '^  priority ' report >> rules
+expect_exit 0
