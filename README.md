@@ -8,8 +8,8 @@ order changes the result, and priorities that would settle those pairs.
     tmp/main examples/shop.rules --links    # also lists what triggers what, and the dropped links
 
 The exit code is 0 if the rules are certified to finish and none compete, 1 if there's something to
-look at, 2 if the input can't be used, and 3 if the report couldn't be written. This is part of
-[the report](examples/shop.report) on [the example](examples/shop.rules):
+look at, 2 if the input can't be used or has no rules, and 3 if the report couldn't be written. This
+is part of [the report](examples/shop.report) on [the example](examples/shop.rules):
 
     Not certified to finish. 1 possible loop:
       hold-for-review -> never-hold-vips -> hold-for-review
@@ -30,6 +30,7 @@ know which result you meant, so read them first.
 field total: number                  # up to two decimals
 field status: new, paid, shipped
 tags vip, reviewed
+together total, status, vip          # one save can change these at once
 
 rule review
   when total or status changes
@@ -43,8 +44,15 @@ rule thank
 priority review before thank
 ```
 
-Declare fields and tags above their first use. `held` is built in. Names are made of letters, digits,
-`-` and `_`, and their case matters. Line breaks don't, and `#` starts a comment.
+Declare fields and tags above their first use. `held` is built in. Line breaks don't matter, and `#`
+starts a comment. Names are made of letters, the digits 0 to 9, `-`, `_` and, except at the start,
+combining marks. They're compared exactly as typed. A field or a tag can't be named `not` or `tagged`,
+and a value can't be named `not`.
+
+**A save that changes several fields is only checked if you declare it.** A `together` line lists two
+or more fields, tags or `held`, and says that one save can change any one, some or all of them. You
+may have many, and they aren't merged: with `together a, b` and `together b, c`, no save changes both
+`a` and `c`. They can add competing pairs, but change no link or loop.
 
 | Part | Forms |
 |-|-|
@@ -59,9 +67,10 @@ Declare fields and tags above their first use. `held` is built in. Names are mad
 
 ## How rules run
 
-The report is about a shop that works like this. NOTES.md says what was assumed.
+The report is about a shop that works like this. NOTES.md has the details.
 
-1. One field of an order is changed from outside.
+1. A save from outside changes one field of an order, or several that are on one `together` line. All
+   of its values are written before any rule runs.
 2. Whenever a field changes, the rules that watch it start waiting, unless they already are.
 3. Any waiting rule may go next, unless another waiting rule has priority over it, directly or
    through a chain of priorities.
@@ -92,11 +101,13 @@ proofs, with no limit on an order's numbers.
 - The analysis never runs forever. That doesn't limit its time, or rule out a crash.
 
 **Only tested,** against a separate model that tries every firing order, on sampled orders. The random
-shops have up to twelve rules, every form of the language, and amounts from a cent to billions.
+shops have up to twelve rules, every form of the language, and amounts from a cent to billions. Their
+runs start from saves of one field and of several.
 - If rules are certified and none compete, every firing order ends alike.
 - With the suggested priorities added, no competitors are left, and certified rules end alike. So do
   they if you keep adding a suggestion or its opposite until none are left.
 - Rules are only refused the certificate if there's a cycle of kept links to show for it.
+- `together` lines change no link or loop, and hide no pair.
 
 Reading the file, which includes turning `disable` into a test, is covered by those shops and by
 examples. The report's wording and the exit codes are tested by examples. Indexes and overflow are
@@ -104,7 +115,8 @@ checked at run time, and would stop the command.
 
 Measured by hand, 300 tangled rules take under a second and 1,000 take 3 s. 1,000 that nearly all
 compete with each other take 15 s and 500 MB. Two chains of triggers whose last rules compete are
-slower: 300 rules take a second, and 1,000 take 40 s.
+slower: 300 rules take a second, and 1,000 take 40 s. 2,000 separate rules that one save triggers take
+a second.
 
 ## The code
 
