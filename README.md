@@ -98,6 +98,7 @@ proofs, with no limit on an order's numbers.
 - No chain of existing and suggested priorities leads from a rule back to itself.
 - Priorities are suggested until the search finds no pair that needs one. One is only left off the
   list if it follows from yours and the listed ones. That the search misses no pair is only tested.
+- A file with no rules never gets a report.
 - The analysis never runs forever. That doesn't limit its time, or rule out a crash.
 
 **Only tested,** against a separate model that tries every firing order, on sampled orders. The random
