@@ -1,7 +1,15 @@
 # Notes
 
 ## Open questions
-None. The owner's answers to the earlier ones come first under "Other rules".
+- Which endless run is the first, if a counter that grows forever is ahead of a loop in the file?
+  Each run that comes back has another before it, which counts once more. For now the example
+  `may never end`, and shows a short run that comes back.
+- What if the search for priorities that fix an example reaches its limit? For now the example isn't
+  kept, and gets `The suggestions don't fix it.` unless they happen to.
+- May an example stand above the fields and tags that it names? For now it can't, like a rule. It may
+  stand above the rules, emails and `together` lines that it relies on.
+
+The owner's answers to earlier questions come first under "Other rules".
 
 ## Rules that must always hold
 1. If I'm told that my rules finish, no order can keep them running forever, and no cycle can keep
@@ -11,8 +19,13 @@ None. The owner's answers to the earlier ones come first under "Other rules".
    competitors, even if one save triggers both.
 4. If my rules finish and none compete, an order ends up the same whichever rule goes first, after
    any save that my file allows.
-5. A suggested priority never contradicts mine, even through a chain of others.
-6. Once I add the suggested priorities, no competing pair is left for any such save.
+5. A suggested priority never contradicts mine, even through a chain of others, whatever my examples
+   ask for.
+6. Once I add the suggested priorities, no competing pair is left for any such save, whatever my
+   examples ask for.
+7. If I'm told that an example passes, every firing order that my priorities allow ends, and meets
+   its expectations. Any run that I'm shown can really happen.
+8. Once I add the suggested priorities, every kept example passes, as does each that passed before.
 
 ## Other rules
 The owner has decided these:
@@ -33,6 +46,10 @@ The owner has decided these:
 - A name may have combining marks anywhere but at its start, and its digits are only 0 to 9. Names
   are compared exactly as typed, so é as one character and as two are different.
 - A list of values may have one named `number`, but none named `not`.
+- Examples change no link, loop, certificate or pair.
+- The examples that depend on the firing order are taken in file order. Each is kept if some
+  priorities that agree with mine would make it pass along with those already kept. The suggestions
+  only differ from those of a file without examples if a kept one needs that.
 
 These are the program's own:
 - A percentage discount rounds the new amount to the nearest cent, and a half goes up. So two
@@ -48,5 +65,10 @@ These are the program's own:
 - A cycle of kept links isn't a loop if it disables or falsifies one of its own rules for good, or
   only rewrites the same values.
 - Rules that can all trigger one another are one loop, shown as one cycle and a list of the rest.
-- A suggestion favors the rule that's earlier in a chain of triggers, and then the one that's
-  earlier in the file. None is given that follows from the others.
+- The suggestions that examples need come first. Any other favors the rule that's earlier in a chain
+  of triggers, and then the one that's earlier in the file. None is given that follows from the
+  others.
+- A rule that's disabled still waits and takes its turn, so it holds up those that it outranks.
+- `X is disabled` is about the field X if that has such a value, and otherwise about the rule X.
+- `emailed is …` and `emailed < …` are about the field `emailed`, if there is one.
+- An unmet expectation is shown as typed, with one space for each gap, line break or comment.
