@@ -1,6 +1,9 @@
 // Reads a rule file. README.md has the grammar.
+part example_parser
+
 import scan { ParseError }
 import ./effects { Effect, Share }
+import ./examples { EmailTest, Example, Expectation, Test }
 import ./priorities { Priorities }
 import ./rules { Email, Field, FieldId, Kind, Rule, RuleId, RuleSet, Save }
 import ./tokens { Name, Tokens }
@@ -19,6 +22,7 @@ type Parser {
   switches: Map<Text, Switch> = Map(),
   priorities: List<(Name, Name)> = [],
   saves: List<Save> = [],
+  examples: Map<Text, Draft> = Map(),
 }
 
 data Switch { rule: Name, field: FieldId }
@@ -33,7 +37,9 @@ pub fn parse(text: Str) -> RuleSet fails ParseError {
     rules[parser.rule_id(switch.rule)].add_condition(switch.field, values.one_of([values.on]))
   }
 
-  RuleSet { fields: parser.fields, rules, priorities: parser.ranking(), saves: parser.saves }
+  priorities = parser.ranking()
+  examples = parser.examples.map((_, draft) => parser.finish(draft, rules))
+  RuleSet { fields: parser.fields, rules, priorities, saves: parser.saves, examples }
 }
 
 fn Parser.ranking(self) -> Priorities {
@@ -66,8 +72,10 @@ fn Parser.declaration(edit self) {
     @priorities.push((first, @tokens.name("a rule's name")))
   } else if @tokens.eat_word("together") {
     @save(start)
+  } else if @tokens.eat_word("example") {
+    @example()
   } else {
-    fail @tokens.expected("'field', 'tags', 'rule', 'priority' or 'together'")
+    fail @tokens.expected("'field', 'tags', 'rule', 'priority', 'together' or 'example'")
   }
 }
 
@@ -136,24 +144,26 @@ fn Parser.rule(edit self) {
 // ## Conditions
 
 fn Parser.condition(edit self, edit rule: Rule) {
-  is_negated = @tokens.eat_word("not")
-  flag = values.one_of([if is_negated { values.off } else { values.on }])
-  if @tokens.eat_word("tagged") {
-    rule.add_condition(@tag(), flag)
-  } else if @tokens.eat_word("held") {
-    rule.add_condition(held, flag)
-  } else if is_negated {
-    fail @tokens.expected("'tagged' or 'held'")
-  } else {
-    field = @declared_field()
-    allowed = if @fields[field].kind is :choice(choices) {
-      @choice_test(field, choices.size)
-    } else {
-      @number_test()
-    }
+  (field, allowed) = @field_test()
+  rule.add_condition(field, allowed)
+}
 
-    rule.add_condition(field, allowed)
-  }
+fn Parser.field_test(edit self) -> (FieldId, Values) {
+  if @flag() is some((field, value)) { return (field, values.one_of([value])) }
+
+  field = @declared_field()
+  :choice(choices) = @fields[field].kind else return (field, @number_test())
+  (field, @choice_test(field, choices.size))
+}
+
+// Reads `held` or `tagged T`, with or without `not`, if that's next.
+fn Parser.flag(edit self) -> (FieldId, Value)? {
+  is_negated = @tokens.eat_word("not")
+  value = if is_negated { values.off } else { values.on }
+  if @tokens.eat_word("tagged") { return (@tag(), value) }
+  if @tokens.eat_word("held") { return (held, value) }
+  if is_negated { fail @tokens.expected("'tagged' or 'held'") }
+  none
 }
 
 fn Parser.choice_test(edit self, field: FieldId, choice_count: Size) -> Values {

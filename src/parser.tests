@@ -135,21 +135,35 @@ const every_form = """
     then subtract 1 from AMOUNT and untag TAG , release , enable RULE , email EMAIL ( LIST , TAG )
   rule LAST when TAG changes then discount AMOUNT by 1 , set LIST to SECOND
   priority RULE before OTHER
+  example EXAMPLE
+    given RULE is disabled , AMOUNT is 1 , LIST is FIRST , tagged TAG , held , LAST is enabled
+    save LIST is SECOND , AMOUNT is 2 , not tagged TAG
+    expect AMOUNT > 1 and AMOUNT is 2 and LIST is FIRST or SECOND and emailed EMAIL
+      and not emailed EMAIL ( LIST is FIRST , tagged TAG ) and emailed EMAIL
+  example SHORT save AMOUNT is 1 expect LIST is not FIRST and not tagged TAG
   """
 
 // What a file says, apart from its names.
-fn meaning(text: Str) -> (List<Rule>, List<Save>, Bool) {
+fn meaning(text: Str) -> (List<Rule>, List<Save>, Bool, List<Example>) {
   var set = parse(text)
   for edit rule in set.rules {
     rule.name = ""
     for edit email in rule.emails { email.name = "" }
   }
 
-  (set.rules, set.saves, set.priorities.outranks(0, 1))
+  for edit example in set.examples {
+    example.name = ""
+    for edit expectation in example.expectations {
+      expectation.text = ""
+      if edit expectation.test is :email(wanted) { wanted.name = "" }
+    }
+  }
+
+  (set.rules, set.saves, set.priorities.outranks(0, 1), set.examples)
 }
 
 test "any word of the language is a name like any other, or is refused where it's declared" {
-  name = each("AMOUNT", "LIST", "FIRST", "SECOND", "TAG", "RULE", "EMAIL")
+  name = each("AMOUNT", "LIST", "FIRST", "SECOND", "TAG", "RULE", "EMAIL", "EXAMPLE")
   is_field = name is "AMOUNT" | "LIST" | "TAG"
   is_value = name is "FIRST" | "SECOND"
   for word in every_form.words() {
@@ -199,7 +213,7 @@ fn mistake(text: Str) -> Text {
 
 test mistake {
   "tags total"                                   => "6: 'total' is already a field or a tag"
-  "rules a"                                      => "1: expected 'field', 'tags', 'rule', 'priority' or 'together', but found 'rules'"
+  "rules a"                                      => "1: expected 'field', 'tags', 'rule', 'priority', 'together' or 'example', but found 'rules'"
   "tags ,"                                       => "6: expected a tag's name, but found ','"
   "field size number"                            => "12: expected ':', but found 'number'"
   "rule a when vip changes if not big"           => "32: expected 'tagged' or 'held', but found 'big'"
@@ -228,4 +242,76 @@ test mistake {
   "rule a when vip changes then discount total by 0%" => "48: a discount has to be more than 0"
   "rule a when vip changes then disable b"       => "38: 'b' isn't a rule"
   "rule a when vip changes then hold rule a"     => "40: 'a' is already a rule"
+}
+
+// ## Examples
+
+test "an example may stand above the rules, emails and `together` line that it relies on" {
+  set = parse("""
+    {helpers.declarations}
+    example first
+      given total is -1.5, a is disabled, b is disabled, c is enabled, held
+      save status is paid, not tagged vip
+      expect total>=5.00 and not emailed note (total is 2)
+    together vip, status, total
+    rule a when vip changes then disable a, email note (vip, total)
+    rule b when vip changes then hold
+    rule c when vip changes then hold
+    """)
+  switch = set.fields.size - 1
+  expect set.fields[switch].name == "a"
+  unwanted = EmailTest { name: "note", quoted: [(total, 200)], is_wanted: false }
+  expect set.examples == [
+    Example {
+      name: "first",
+      given: Map.of_pairs([(total, -150), (held, 1), (switch, 0)]),
+      idle: Set.of([1]),
+      save: Map.of_pairs([(status, 1), (vip, 0)]),
+      expectations: [
+        Expectation { text: "total>=5.00", test: :field(total, values.at_least(500)) },
+        Expectation { text: "not emailed note (total is 2)", test: :email(unwanted) },
+      ],
+    },
+  ]
+}
+
+test "an expectation's text has one space for each gap, line break or comment" {
+  text = "example e save held expect status  is new # or shipped\r\n\tor paid # Why not?\n and held"
+  expectations = parse(helpers.declarations + text).examples[0].expectations
+  expect expectations.map(each => each.text) == ["status is new or paid", "held"]
+}
+
+test "`X is disabled` is about a field with that value, or else a rule" {
+  example = parse("""
+    field sync: enabled, disabled
+    field fee: low, high
+    rule sync when held changes then hold
+    rule fee when held changes then hold
+    example e given sync is disabled, fee is disabled, fee is high save sync is enabled expect held
+    """).examples[0]
+  expect example.given == Map.of_pairs([(1, 1), (2, 1)]) and example.idle == Set.of([1])
+}
+
+fn example_mistake(text: Str) -> Text {
+  mistake("example e {text}\nrule a when vip changes then email m (total), email m (vip)")
+}
+
+test example_mistake {
+  "save held expect held example e"           => "41: 'e' is already an example"
+  "expect held"                               => "11: expected 'save', but found 'expect'"
+  "save held"                                 => "1: expected 'expect', but found 'rule'"
+  "given held, not held"                      => "23: 'held' is listed twice"
+  "given a is enabled, a is enabled"          => "31: 'a' is listed twice"
+  "save total is 1, total is 1"               => "28: 'total' is listed twice"
+  "save total > 1"                            => "22: expected 'is', but found '>'"
+  "save status is lost"                       => "26: 'lost' isn't one of new, paid, shipped"
+  "save tagged gift expect held tags gift"    => "23: 'gift' isn't declared above"
+  "save a is disabled"                        => "16: 'a' can't be enabled or disabled by a save"
+  "given b is disabled save held expect held" => "17: 'b' isn't a rule"
+  "save held, tagged vip expect held"         => "11: this save needs a 'together' line that has all of held, vip"
+  "save held, tagged vip expect held together held, big together big, vip" => "11: this save needs a 'together' line that has all of held, vip"
+  "save held expect not emailed n"            => "40: 'n' isn't an email that any rule sends"
+  "save held expect emailed m (held)"         => "36: 'm' isn't an email that any rule sends with held"
+  "save held expect emailed m (total is 1, tagged vip)" => "36: 'm' isn't an email that any rule sends with total, vip"
+  "save held expect emailed m (total is 1)"   => "no mistake"
 }

@@ -1,5 +1,6 @@
 // A shop's automations, reduced to what each one watches, tests, writes and sends.
 import ./effects { Effect }
+import ./examples { Example }
 import ./priorities { Priorities }
 import ./values { Value, Values }
 
@@ -33,6 +34,7 @@ pub data RuleSet {
   rules: List<Rule>,
   priorities: Priorities,
   saves: List<Save>,
+  examples: List<Example>,
 }
 
 pub fn ids(rules: [Rule]) -> List<RuleId> { List.filled_by(rules.size, id => RuleId(id)) }

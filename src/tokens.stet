@@ -33,6 +33,11 @@ pub fn Tokens.offset(edit self) -> Size {
   @scanner.offset()
 }
 
+// Returns what has been read from `start` on, with one space for each gap or comment.
+pub fn Tokens.text_since(self, start: Size) -> Text {
+  @scanner.text_since(start).lines().flat_map(line => line.cut('#').0.words().list()).join(" ")
+}
+
 pub fn Tokens.error_at(self, offset: Size, message: Str) -> ParseError {
   @scanner.error_at(offset, message)
 }
@@ -48,7 +53,8 @@ fn is_mark(c: Char) -> Bool {
   unicode.category(c) is :nonspacing_mark | :spacing_mark | :enclosing_mark
 }
 
-fn Tokens.word(edit self) -> Name {
+// Reads a name, which is empty if there's none.
+pub fn Tokens.word(edit self) -> Name {
   offset = @offset()
   if @scanner.peek() is some(first) and is_mark(first) { return Name { text: "", offset } }
   text =
