@@ -10,7 +10,8 @@ pub data State {
   values: List<Int>,
   is_enabled: List<Bool>,
   is_waiting: List<Bool>,
-  emails: List<Text> = [],
+  // each name, with the fields and values that it quotes
+  emails: List<(Int, List<(Int, Int)>)> = [],
 }
 
 pub fn Shop.file_text(self) -> Text {
@@ -28,7 +29,7 @@ pub fn Shop.outranks(self, first: Int, second: Int) -> Bool {
   @priorities.any(((a, b)) => a == first and (b == second or @outranks(b, second)))
 }
 
-fn passes(tested: Test, value: Int) -> Bool {
+pub fn passes(tested: Test, value: Int) -> Bool {
   match tested.comparison {
     :equal => tested.values.has(value)
     :unequal => not tested.values.has(value)
@@ -69,7 +70,7 @@ pub fn Shop.after_turn(self, before: State, id: Int) -> State {
 
   for action in rule.actions {
     :email(name, quoted) = action else continue
-    state.emails.push("{name} {quoted.sorted().map(field => (field, state.values[field]))}")
+    state.emails.push((name, quoted.sorted().map(field => (field, state.values[field]))))
   }
 
   state.emails.sort()

@@ -103,7 +103,7 @@ fn draw_amount(edit rng: Rng, multiples: [Int], unit: Int) -> Int {
   if unit > 1 and rng.chance(0.3) { amount + rng.between(-1, 1) } else { amount }
 }
 
-fn draw_test(edit rng: Rng, field: Int, unit: Int) -> Test {
+pub fn draw_test(edit rng: Rng, field: Int, unit: Int) -> Test {
   comparison = Comparison.all[rng.below(if is_number(field) { Comparison.all.size } else { 2 })]
   count = if field == status { rng.between(1, 2) } else { 1 }
   Test { field, comparison, values: List.filled_by(count, _ => draw_value(edit rng, field, unit)) }
@@ -173,7 +173,7 @@ fn number_text(hundredths: Int) -> Text {
   "{sign}{hundredths.abs() / 100}.{(hundredths.abs() % 100).zero_pad(2)}"
 }
 
-fn test_text(tested: Test) -> Text {
+pub fn test_text(tested: Test) -> Text {
   name = field_names[tested.field]
   if not is_flag(tested.field) {
     listed = tested.values.map(value => value_text(tested.field, value))
