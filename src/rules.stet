@@ -52,3 +52,6 @@ pub fn Rule.add_condition(edit self, field: FieldId, allowed: Values) {
 pub fn Rule.used_fields(self) -> List<FieldId> {
   @conditions.keys() + @effects.keys() + @emails.flat_map(email => email.quotes)
 }
+
+// Returns the fields that decide when the rule acts: those it watches or tests.
+pub fn Rule.inputs(self) -> List<FieldId> { @watches + @conditions.keys() }
