@@ -29,6 +29,47 @@ pub fn Wish.is_met(self, ending: State) -> Bool {
   }
 }
 
+// ## Verdicts
+
+// What trying every run finds, with the first run of each kind.
+pub data Survey {
+  endless: List<Int>? = none,
+  failing: List<Int>? = none,
+  has_passing: Bool = false,
+  is_cut_off: Bool = false,
+  finished: Set<State> = Set(),
+}
+
+// Runs that are longer than this, and shops with more states, are left unjudged.
+const longest_run = 60
+const most_states = 3000
+
+pub fn Case.survey(self, shop: Shop) -> Survey {
+  var survey = Survey {}
+  survey.explore(shop, self, @start(shop), [], [])
+  survey
+}
+
+fn Survey.explore(edit self, shop: Shop, case: Case, state: State, path: [State], turns: [Int]) {
+  if @endless is not none or @is_cut_off or @finished.has(state) { return }
+  order = State { ..state, emails: [] }
+  if path.has(order) {
+    @endless = copy turns
+  } else if turns.size > longest_run or @finished.size > most_states {
+    @is_cut_off = true
+  } else if state.is_waiting.has(true) {
+    for id in shop.ready(state) {
+      @explore(shop, case, shop.after_turn(state, id), path + [order], turns + [id])
+    }
+  } else if case.wishes.all(wish => wish.is_met(state)) {
+    @has_passing = true
+  } else if @failing is none {
+    @failing = copy turns
+  }
+
+  @finished.add(state)
+}
+
 // ## Text
 
 fn setting_text(field: Int, value: Int) -> Text {

@@ -1,0 +1,102 @@
+// Judges an example by every firing order that the priorities allow.
+import ./priorities { Priorities }
+import ./rules { RuleId }
+import ./runs { Shop, State }
+import ./scopes { Cast }
+import ./search { Budget, Outlook, Search }
+
+// Each list has the rules that take turns in a run that shows the verdict.
+pub type Verdict =
+  | passes
+  | always_fails(List<RuleId>)
+  | depends(List<RuleId>)
+  | may_never_end(List<RuleId>)
+  | undecided
+
+// `is_certified` says that the rules are known to finish.
+pub fn judge(shop: Shop, priorities: Priorities, is_certified: Bool) -> Verdict {
+  var budget = Budget()
+  if not is_certified {
+    endless = first_endless_run(shop, priorities, edit budget) catch _ {
+      return short_endless_run(shop, priorities).map(run => Verdict.may_never_end(run))
+        else :undecided
+    }
+
+    if endless is some(run) { return :may_never_end(run) }
+  }
+
+  judge_endings(shop, priorities, edit budget) catch _ { :undecided }
+}
+
+// ## Whether the runs end
+
+// Emails are left out, as they don't count in whether a run has come back.
+fn whole_order(shop: Shop, priorities: Priorities) -> Search {
+  Search(shop, priorities, scopes.whole(shop, []))
+}
+
+fn first_endless_run(shop: Shop, priorities: Priorities, edit budget: Budget) -> List<RuleId>? {
+  var cycles = Cast(shop).cycles(shop).map(scope => Search(shop, priorities, scope))
+  var everything = whole_order(shop, priorities)
+  everything.find(shop.start, edit budget, (state, _, edit left) => {
+    for edit cycle in cycles {
+      if cycle.may_go_on(state, edit left) { return none }
+    }
+
+    false
+  })
+}
+
+// A counter that grows forever can lead the search away from a run that comes back. So this only
+// gives so many turns to each rule that adds or subtracts.
+fn short_endless_run(shop: Shop, priorities: Priorities) -> List<RuleId>? {
+  for allowed in [4, 64, 1024] {
+    var everything = whole_order(shop, priorities), budget = Budget(search.max_steps / 10)
+    run = everything.find(shop.start, edit budget, (_, turns, edit left) => {
+      last = try turns.last()
+      if not shop.rules[last].effects.any((_, effect) => effect is :add(_)) { return none }
+      left.spend(turns.size)
+      if turns.count(taker => taker == last) > allowed { false } else { none }
+    }) catch _ {
+      continue
+    }
+
+    if run is not none { return run }
+  }
+
+  none
+}
+
+// ## How they end
+
+fn judge_endings(shop: Shop, priorities: Priorities, edit budget: Budget) -> Verdict {
+  var doubts = search.doubts(shop, priorities, edit budget)
+  if doubts.is_empty() { return :passes }
+  doubted = doubts.map(doubt => doubt.id)
+
+  var everything = Search(shop, priorities, scopes.whole(shop, doubted))
+  failing = everything.find(shop.start, edit budget, (state, _, edit left) => {
+    if not may_miss_any(edit doubts, state, edit left) { return false }
+    if state.waiting.is_empty() { true } else { none }
+  }) else panic("an expectation is missed in its scope, but in no whole run")
+
+  // Each expectation may be met by some run, and yet no run meet them all.
+  var together = Search(shop, priorities, Cast(shop).deciding(shop, doubted))
+  passing = together.find(shop.start, edit budget, (state, _, edit left) => {
+    for edit doubt in doubts {
+      if not doubt.may_be_met(state, edit left) { return false }
+    }
+
+    if may_miss_any(edit doubts, state, edit left) { none } else { true }
+  })
+
+  if passing is none { :always_fails(failing) } else { :depends(failing) }
+}
+
+fn may_miss_any(edit doubts: List<Outlook>, state: State, edit budget: Budget) -> Bool {
+  for edit doubt in doubts {
+    if doubt.may_be_missed(state, edit budget) { return true }
+  }
+
+  false
+}
