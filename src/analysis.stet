@@ -6,7 +6,9 @@ import ./loops { Ending }
 import ./races
 import ./rules { RuleId, RuleSet }
 import ./running
+import ./runs
 import ./together { Cascade }
+import ./verdicts { Verdict }
 
 // A clash that no priority settles. `leaders` is as in races.Race.
 pub data Competitors { clash: Clash, leaders: (RuleId, RuleId) }
@@ -16,6 +18,7 @@ pub data Analysis {
   ending: Ending,
   competitors: List<Competitors>,
   advice: Advice,
+  verdicts: List<Verdict>,  // for each example
 }
 
 pub fn analyze(set: RuleSet) -> Analysis {
@@ -36,15 +39,23 @@ pub fn analyze(set: RuleSet) -> Analysis {
   cascade = Cascade(set.rules, linked, set.saves)
   clashing = clashes.find(set, cascade)
   unsettled = races.find(cascade, clashing, set.priorities)
+  ending = loops.ending(set.rules)
+  judged = set.examples.map(example => {
+    verdicts.judge(runs.Shop(set, example), set.priorities, is_certified: ending is :finishes)
+  })
+
   Analysis {
     links: linked,
-    ending: loops.ending(set.rules),
+    ending,
     competitors: unsettled.map(race => Competitors {
       clash: clashing[race.clash],
       leaders: race.leaders,
     }),
     advice: advice.settle(cascade, clashing, set.priorities),
+    verdicts: judged,
   }
 }
 
-pub fn Analysis.is_clean(self) -> Bool { @ending is :finishes and @competitors.is_empty() }
+pub fn Analysis.is_clean(self) -> Bool {
+  @ending is :finishes and @competitors.is_empty() and @verdicts.all(each => each is :passes)
+}

@@ -271,3 +271,160 @@ test "the example shop gets its report" with scenarios {
       == CommandResult { exit_code: 1, stdout: example_report.utf8_lossy() }
   })
 }
+
+// ## Examples
+
+test "examples that all pass leave the exit code at 0" with scenarios {
+  text = """
+    field total: number
+    field status: new, paid, packed
+    field risk: low, high
+    rule pack when status or held changes if status is paid and not held then set status to packed
+    rule fraud-hold when risk or status changes if risk is high then hold, email owner (total)
+    rule receipt when status changes if status is paid and not held then email receipt (total, status)
+    priority fraud-hold before receipt
+    priority receipt before pack
+    example risky-order
+      given risk is high, total is 80
+      save status is paid
+      expect held and emailed owner (total is 80) and not emailed receipt
+    example plain-order
+      given total is 19.99
+      save status is paid
+      expect status is not new or paid and emailed receipt (total is 19.99) and not emailed receipt (total is 20) and not emailed owner
+    example saved-again
+      given status is paid
+      save status is paid
+      expect status is paid and total is 0 and not emailed receipt
+    """
+  stdout = """
+    3 rules, 1 link kept, 3 dropped.
+
+    Certified to finish: no cycle of triggers can keep going.
+
+    No competing pairs: after any one field changes, the firing order doesn't matter.
+
+    3 examples:
+      risky-order passes
+      plain-order passes
+      saved-again passes
+
+    """
+  with_rules(text, () => { expect run_command("shop.rules") == CommandResult { stdout } })
+}
+
+test "a failing example shows its real changes, its emails and what's unmet" with scenarios {
+  text = """
+    field total: number
+    field shipping: number
+    tags coupon
+    tags sale
+    rule redeem when coupon changes if tagged coupon then untag coupon, tag sale, discount total by 10%, disable welcome, email thanks (shipping, total)
+    rule charge-shipping when total changes if total < 100 then set shipping to 5.95
+    rule welcome when held changes then email welcome
+    example keeps-free-shipping
+      given total is 105.05, tagged sale
+      save tagged coupon
+      expect shipping is 0 and not tagged coupon and total >= 100 and emailed thanks
+    example coupons-off
+      given total is 105.05, redeem is disabled
+      save tagged coupon
+      expect total is 105.05 and tagged coupon
+    example nothing-happens
+      save tagged sale
+      expect emailed welcome
+    """
+  stdout = """
+    3 rules, 1 link kept, 1 dropped.
+
+    Certified to finish: no cycle of triggers can keep going.
+
+    No competing pairs: after any one field changes, the firing order doesn't matter.
+
+    3 examples:
+      keeps-free-shipping fails
+        redeem: not tagged coupon, total is 94.55, welcome is disabled, email thanks (total is 94.55, shipping is 0)
+        charge-shipping: shipping is 5.95
+        Unmet: shipping is 0 and total >= 100
+      coupons-off passes
+      nothing-happens fails
+        Unmet: emailed welcome
+
+    """
+  with_rules(text, () => {
+    expect run_command("shop.rules") == CommandResult { exit_code: 1, stdout }
+  })
+}
+
+test "an endless run stops at its first return, and a runaway counter is undecided" with scenarios {
+  text = """
+    field tries: number
+    field laps: number
+    tags big
+    tags vip
+    rule hold-big when big or held changes if tagged big and not held then hold
+    rule free-vip when held changes if held and tagged vip then release
+    rule retry when tries changes if tries < 3 then add 1 to tries
+    rule count when laps changes then add 1 to laps
+    example big-vip
+      given tagged vip
+      save tagged big
+      expect not held
+    example big-stranger
+      save tagged big
+      expect held
+    example three-tries
+      save tries is 1
+      expect tries is 3
+    example runaway
+      save laps is 1
+      expect laps > 0
+    """
+  stdout = """
+    4 rules, 4 links kept, 2 dropped.
+
+    Not certified to finish. 3 possible loops:
+      hold-big -> free-vip -> hold-big
+      retry -> retry
+      count -> count
+
+    No competing pairs were found, but that's only sure once the rules finish.
+
+    4 examples:
+      big-vip may never end
+        hold-big: held
+        free-vip: not held
+        hold-big: held
+        And so on.
+      big-stranger passes
+      three-tries passes
+      runaway is undecided
+
+    """
+  with_rules(text, () => {
+    expect run_command("shop.rules") == CommandResult { exit_code: 1, stdout }
+  })
+}
+
+test "an example that can't be used exits with 2" with scenarios {
+  both = """
+    together risky, gift
+    together gift, vip
+    example both
+      save tagged risky, tagged vip
+      expect held
+    """
+  quiet = """
+    field status: new, paid
+    example quiet
+      save status is paid
+      expect not emailed reciept
+    rule thank when status changes then email receipt
+    """
+  with_rules(hold_and_release + both, () => {
+    expect run_command("shop.rules")
+      == refusal("line 7, column 3: this save needs a 'together' line that has all of risky, vip")
+    expect run_command("", input: quiet)
+      == refusal("line 4, column 22: 'reciept' isn't an email that any rule sends")
+  })
+}

@@ -1,9 +1,12 @@
 // Puts an analysis into words for the shop's owner.
 import ./analysis { Analysis, Competitors }
+import ./examples { Example }
 import ./links { Link }
 import ./loops { Ending }
 import ./priorities { Priority }
+import ./replays { Run }
 import ./rules { RuleId, RuleSet }
+import ./verdicts { Verdict }
 import ./wording
 
 pub fn write(set: RuleSet, found: Analysis, lists_links: Bool) -> Text {
@@ -28,6 +31,7 @@ pub fn write(set: RuleSet, found: Analysis, lists_links: Bool) -> Text {
     sections.push(suggestion_list(set, found.advice.suggestions))
   }
 
+  if not set.examples.is_empty() { sections.push(example_list(set, found)) }
   sections.join("\n")
 }
 
@@ -106,6 +110,39 @@ fn suggestion_list(set: RuleSet, suggestions: [Priority]) -> Text {
   }
 
   "{text}Check that each gives the result you want. If not, add the opposite one and run again.\n"
+}
+
+fn example_list(set: RuleSet, found: Analysis) -> Text {
+  var text = "{set.examples.size.with_noun("example", "examples")}:\n"
+  for id, example in set.examples {
+    text.add("  {example.name} {verdict(set, example, found.verdicts[id])}")
+  }
+
+  text
+}
+
+fn verdict(set: RuleSet, example: Example, found: Verdict) -> Text {
+  match found {
+    :passes => "passes\n"
+    :always_fails(run) => "fails\n{turn_list(set, run)}{unmet(example, run)}"
+    :depends(run) => "depends on the firing order\n{turn_list(set, run)}{unmet(example, run)}"
+    :may_never_end(run) => "may never end\n{turn_list(set, run)}    And so on.\n"
+    :undecided => "is undecided\n"
+  }
+}
+
+fn turn_list(set: RuleSet, run: Run) -> Text {
+  var text = ""
+  for turn in run.turns {
+    done = wording.turn(set.fields, turn)
+    if not done.is_empty() { text.add("    {set.rules[turn.rule].name}: {done}\n") }
+  }
+
+  text
+}
+
+fn unmet(example: Example, run: Run) -> Text {
+  "    Unmet: {run.unmet.map(id => example.expectations[id].text).join(" and ")}\n"
 }
 
 fn names(set: RuleSet, ids: [RuleId]) -> List<Text> { ids.map(id => set.rules[id].name) }

@@ -1,28 +1,24 @@
 // Judges an example by every firing order that the priorities allow.
 import ./priorities { Priorities }
+import ./replays { Run }
 import ./rules { RuleId }
 import ./runs { Shop, State }
 import ./scopes { Cast }
 import ./search { Budget, Outlook, Search }
 
-// Each list has the rules that take turns in a run that shows the verdict.
-pub type Verdict =
-  | passes
-  | always_fails(List<RuleId>)
-  | depends(List<RuleId>)
-  | may_never_end(List<RuleId>)
-  | undecided
+pub type Verdict = passes | always_fails(Run) | depends(Run) | may_never_end(Run) | undecided
 
 // `is_certified` says that the rules are known to finish.
 pub fn judge(shop: Shop, priorities: Priorities, is_certified: Bool) -> Verdict {
   var budget = Budget()
   if not is_certified {
     endless = first_endless_run(shop, priorities, edit budget) catch _ {
-      return short_endless_run(shop, priorities).map(run => Verdict.may_never_end(run))
-        else :undecided
+      some(short_endless_run(shop, priorities) else return :undecided)
     }
 
-    if endless is some(run) { return :may_never_end(run) }
+    if endless is some(takers) {
+      return :may_never_end(replays.endless(shop, priorities, takers))
+    }
   }
 
   judge_endings(shop, priorities, edit budget) catch _ { :undecided }
@@ -90,7 +86,8 @@ fn judge_endings(shop: Shop, priorities: Priorities, edit budget: Budget) -> Ver
     if may_miss_any(edit doubts, state, edit left) { none } else { true }
   })
 
-  if passing is none { :always_fails(failing) } else { :depends(failing) }
+  run = replays.failing(shop, priorities, failing)
+  if passing is none { :always_fails(run) } else { :depends(run) }
 }
 
 fn may_miss_any(edit doubts: List<Outlook>, state: State, edit budget: Budget) -> Bool {

@@ -6,18 +6,32 @@ import ./parser
 import ./rules { RuleSet }
 import ./sketches
 
-fn verdict_on(set: RuleSet) -> Verdict {
-  judge(Shop(set, set.examples[0]), set.priorities, loops.ending(set.rules) is :finishes)
+// A verdict, with just the rules that take turns in its run.
+type Outline =
+  | passes
+  | always_fails(List<RuleId>)
+  | depends(List<RuleId>)
+  | may_never_end(List<RuleId>)
+  | undecided
+
+fn verdict_on(set: RuleSet) -> Outline {
+  match judge(Shop(set, set.examples[0]), set.priorities, loops.ending(set.rules) is :finishes) {
+    :passes => :passes
+    :always_fails(run) => :always_fails(run.turns.map(turn => turn.rule))
+    :depends(run) => :depends(run.turns.map(turn => turn.rule))
+    :may_never_end(run) => :may_never_end(run.turns.map(turn => turn.rule))
+    :undecided => :undecided
+  }
 }
 
 // The rules are as `helpers.shop` takes them, and other lines may follow the example.
-fn verdict(written: [Str], example: Str) -> Verdict {
+fn verdict(written: [Str], example: Str) -> Outline {
   var text = copy helpers.declarations
   for id, rule in written { text.add("rule r{id} when {rule}\n") }
   verdict_on(parser.parse("{text}example e {example}"))
 }
 
-fn wanted_by(survey: Survey) -> Verdict {
+fn wanted_by(survey: Survey) -> Outline {
   if survey.endless is some(run) { return :may_never_end(run) }
   run = survey.failing else return :passes
   if survey.has_passing { :depends(run) } else { :always_fails(run) }

@@ -1,4 +1,5 @@
 // Describes an order, and what became of it, in the words of a rule file.
+import ./replays { Turn }
 import ./rules { Field, FieldId }
 import ./trial { Fact, Message, Order }
 import ./values { Value }
@@ -19,6 +20,12 @@ pub fn outcome(fields: [Field], pair: [Text], facts: [Fact]) -> Text {
   })
 
   if phrases.is_empty() { "that doesn't happen" } else { phrases.join(", ") }
+}
+
+// Returns what a turn changed and sent, which may be nothing.
+pub fn turn(fields: [Field], taken: Turn) -> Text {
+  changes = taken.changes.map(((id, value)) => setting(fields[id], value))
+  (changes + taken.emails.map(message => "email {email(fields, message)}")).join(", ")
 }
 
 fn shows_value(facts: [Fact], field: FieldId) -> Bool {
