@@ -26,10 +26,15 @@ fn State.write(edit self, field: FieldId, value: Value) {
   }
 }
 
-// Returns the rules that may go next, in the file's order.
-pub fn State.ready(self, priorities: Priorities) -> List<RuleId> {
+pub fn State.waiting_set(self) -> BitSet {
   var waiting = BitSet()
   for id in @waiting { waiting.add(id) }
+  waiting
+}
+
+// Returns the rules that may go next, in the file's order.
+pub fn State.ready(self, priorities: Priorities) -> List<RuleId> {
+  waiting = @waiting_set()
   @waiting.filter(id => not priorities.superiors[id].has_any(waiting))
 }
 
@@ -65,8 +70,7 @@ pub fn Shop.would_act(self, state: State, id: RuleId) -> Bool {
 }
 
 pub fn Shop.after_turn(self, before: State, id: RuleId) -> State {
-  var state = before, waiting = BitSet()
-  for other in before.waiting { waiting.add(other) }
+  var state = before, waiting = before.waiting_set()
   waiting.remove(id)
 
   if @would_act(before, id) {

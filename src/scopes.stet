@@ -24,7 +24,7 @@ pub fn whole(shop: Shop, take expectations: List<ExpectationId>) -> Scope {
 }
 
 // Returns the seeds, and all that `next` leads to. It's given a rule, and those found so far.
-pub fn spread(seeds: [RuleId], next: fn(RuleId, BitSet) -> BitSet) -> BitSet {
+pub fn spread<E>(seeds: [RuleId], next: fn(RuleId, BitSet) -> BitSet fails E) -> BitSet {
   var found = BitSet(), unexplored = copy seeds
   for id in seeds { found.add(id) }
   while unexplored.pop() is some(rule) {

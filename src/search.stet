@@ -1,8 +1,10 @@
 // Looks through a scope's firing orders for a run that gets somewhere.
+import bitset { BitSet }
 import ./priorities { Priorities }
 import ./rules { RuleId }
 import ./runs { ExpectationId, Shop, State }
 import ./scopes { Cast, Scope }
+import ./ties { Ties }
 
 // README.md gives these limits.
 pub const max_turns = 100_000
@@ -24,11 +26,17 @@ pub fn Budget.spend_on(edit self, state: State) {
   @spend(steps_per_turn + state.values.size + state.waiting.size)
 }
 
+// Trying `enough` orders still finds every ending, and a run that never ends if there is one. But
+// only trying them `all` is sure to find the first such run.
+pub type Orders = all | enough
+
 // It remembers its answers, so each search is only asked one question.
 pub type Search {
   shop: read Shop,
   priorities: read Priorities,
   pub readonly scope: Scope,
+  orders: Orders,
+  ties: Map<RuleId, Ties> = Map(),
 
   // Whether there's a run from each state. Those of the current run count as having one, so a run
   // that comes back to one of them is found.
@@ -38,8 +46,8 @@ pub type Search {
 // A state of the current run, as its position in `known`.
 data Fork { position: Int, untried: List<RuleId> }
 
-pub fn Search.new(shop: Shop, priorities: Priorities, take scope: Scope) -> Search {
-  Search { shop, priorities, scope }
+pub fn Search.new(shop: Shop, priorities: Priorities, take scope: Scope, orders: Orders) -> Search {
+  Search { shop, priorities, scope, orders }
 }
 
 // Returns the first run that comes back to a state, or that `judge` accepts. Given a state and the
@@ -60,7 +68,7 @@ pub fn Search.find(
       some(false) => {}
       none => {
         if turns.size >= max_turns { fail Limit.turns }
-        untried = state.ready(@priorities).reversed()
+        untried = @worth_trying(state, edit budget).reversed()
         forks.push(Fork { position: @known.position_or_insert(state, true), untried })
       }
     }
@@ -78,6 +86,36 @@ pub fn Search.find(
   }
 }
 
+// Enough is the first ready rule, its rivals, and whatever has to go before one of those can. Any
+// other rule may as well go after whichever of them is first. This is a stubborn set, as in
+// Valmari, "Stubborn Sets for Reduced State Space Generation" (1989).
+fn Search.worth_trying(edit self, state: State, edit budget: Budget) -> List<RuleId> {
+  ready = state.ready(@priorities)
+  if @orders is :all or ready.size < 2 { return ready }
+
+  waiting = state.waiting_set()
+  needed = scopes.spread(ready[..1], (id, found) => {
+    var blockers = copy @priorities.superiors[id]
+    blockers.retain_all(waiting)
+    if blockers.has_any(found) { return BitSet() }
+    if blockers.first_from(0) is some(blocker) { return BitSet.of([blocker]) }
+    tied = @ties_of(id, edit budget)
+    if waiting.has(id) { tied.rivals } else { tied.wakers }
+  })
+
+  ready.filter(id => needed.has(id))
+}
+
+pub fn Search.ties_of(edit self, id: RuleId, edit budget: Budget) -> Ties {
+  budget.spend(1)
+  if not @ties.has(id) {
+    budget.spend(@scope.rules.count())
+    @ties[id] = ties.find(@shop, @priorities, @scope, id)
+  }
+
+  @ties[id]
+}
+
 // Whether a run of the scope comes back to a state, or is too long to follow.
 pub fn Search.may_go_on(edit self, start: State, edit budget: Budget) -> Bool {
   run = @find(start, edit budget, (_, _, _) => none) catch :turns { return true }
@@ -90,7 +128,7 @@ pub type Outlook { pub readonly id: ExpectationId, missing: Search, meeting: Sea
 pub fn Outlook.new(shop: Shop, priorities: Priorities, cast: Cast, id: ExpectationId) -> Outlook {
   from shop, priorities
 
-  search = Search(shop, priorities, cast.deciding(shop, [id]))
+  search = Search(shop, priorities, cast.deciding(shop, [id]), :enough)
   Outlook { id, missing: search, meeting: search }
 }
 

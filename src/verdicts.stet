@@ -28,11 +28,11 @@ pub fn judge(shop: Shop, priorities: Priorities, is_certified: Bool) -> Verdict 
 
 // Emails are left out, as they don't count in whether a run has come back.
 fn whole_order(shop: Shop, priorities: Priorities) -> Search {
-  Search(shop, priorities, scopes.whole(shop, []))
+  Search(shop, priorities, scopes.whole(shop, []), :all)
 }
 
 fn first_endless_run(shop: Shop, priorities: Priorities, edit budget: Budget) -> List<RuleId>? {
-  var cycles = Cast(shop).cycles(shop).map(scope => Search(shop, priorities, scope))
+  var cycles = Cast(shop).cycles(shop).map(scope => Search(shop, priorities, scope, :enough))
   var everything = whole_order(shop, priorities)
   everything.find(shop.start, edit budget, (state, _, edit left) => {
     for edit cycle in cycles {
@@ -70,14 +70,14 @@ fn judge_endings(shop: Shop, priorities: Priorities, edit budget: Budget) -> Ver
   if doubts.is_empty() { return :passes }
   doubted = doubts.map(doubt => doubt.id)
 
-  var everything = Search(shop, priorities, scopes.whole(shop, doubted))
+  var everything = Search(shop, priorities, scopes.whole(shop, doubted), :all)
   failing = everything.find(shop.start, edit budget, (state, _, edit left) => {
     if not may_miss_any(edit doubts, state, edit left) { return false }
     if state.waiting.is_empty() { true } else { none }
   }) else panic("an expectation is missed in its scope, but in no whole run")
 
   // Each expectation may be met by some run, and yet no run meet them all.
-  var together = Search(shop, priorities, Cast(shop).deciding(shop, doubted))
+  var together = Search(shop, priorities, Cast(shop).deciding(shop, doubted), :enough)
   passing = together.find(shop.start, edit budget, (state, _, edit left) => {
     for edit doubt in doubts {
       if not doubt.may_be_met(state, edit left) { return false }

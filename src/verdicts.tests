@@ -117,3 +117,47 @@ test "a loop that has to count as it goes never comes back" {
   expect verdict(rules, "save held expect held priority r2 before r0 priority r2 before r1")
     == :undecided
 }
+
+// ## More firing orders than could be tried
+
+// Declares 40 tags, and repeats the lines for each, with its name in place of N.
+fn forty(lines: Str, rest: Str) -> Outline {
+  var text = copy helpers.declarations
+  for n in 0..40 { text.add("tags t{n} {lines.replace("N", "t{n}")}\n") }
+  verdict_on(parser.parse(text + rest))
+}
+
+const stop_and_go = "rule stop when vip changes then hold rule go when vip changes then release"
+
+test "40 rules whose order can't matter are decided, beside a pair whose order does" {
+  (lines, expected) = each(
+    ("rule N when vip changes then tag N", "tagged t0 and tagged t39"),
+    ("rule N when vip changes then add 1 to points", "points is 40"),
+    ("rule N when vip changes then tag big, email note", "tagged big and emailed note"),
+    ("rule N when vip or held changes then tag N", "tagged t0 and tagged t39"),
+    ("rule N when vip changes if status is paid then release", "total is 0"),
+    (
+      "rule N when vip changes then tag N rule N-next when N changes then add 1 to total",
+      "total is 40",
+    ),
+    ("rule N when vip changes then tag N priority stop before N", "tagged t0 and tagged t39"),
+  )
+  example = "{stop_and_go} example e save tagged vip expect {expected}"
+  expect forty(lines, example) == :passes
+  expect forty(lines, "{example} and held") is :depends(_)
+  expect forty(lines, "{example} and held and not held") is :always_fails(_)
+}
+
+test "so are 40 separate pairs" {
+  pair = "rule off-N when vip changes then untag N rule on-N when vip changes then tag N"
+  untagged = List.filled_by(40, n => "not tagged t{n}").join(" and ")
+  example = "{stop_and_go} example e save tagged vip expect {untagged} and held"
+  expect forty(pair, example) is :depends(_)
+  expect forty(pair, "{example} and not held") is :always_fails(_)
+}
+
+test "and 40 rules beside a loop, with or without a counter" {
+  first = each("", "rule counter when {counter}")
+  looping = "{first} rule flip when {flip} rule flop when {flop} example e save held expect held"
+  expect forty("rule N when held changes then tag N", looping) is :may_never_end(_)
+}
