@@ -10,7 +10,13 @@ import ./together { Cascade }
 // `combined` has both the existing priorities and the suggested ones.
 pub data Advice { suggestions: List<Priority>, combined: Priorities }
 
-pub fn settle(cascade: Cascade, found: [Clash], existing: Priorities) -> Advice {
+// It starts with the `wanted` ones, apart from any that would be a contradiction.
+pub fn settle(
+  cascade: Cascade,
+  found: [Clash],
+  existing: Priorities,
+  wanted: [Priority],
+) -> Advice {
   claim result.is_consistent_with(existing)
   claim result.leaves_nothing_out(existing)
   claim races.unordered_leaders(cascade, found, result.combined).is_empty()
@@ -19,6 +25,12 @@ pub fn settle(cascade: Cascade, found: [Clash], existing: Priorities) -> Advice 
   // Favoring the rule that's earlier in a chain saves reruns, and seldom needs further priorities.
   depths = chain_depths(cascade)
   var advice = Advice { suggestions: [], combined: existing }
+  for each in wanted {
+    invariant advice.is_consistent_with(existing)
+    invariant advice.accounts_for_all(existing)
+
+    advice.suggest(each.first, each.second)
+  }
 
   // A new priority can move a race up to the rules that trigger its own, so look again each time.
   loop {
@@ -56,13 +68,29 @@ fn Advice.rank(edit self, pairs: [(RuleId, RuleId)], depths: [Int]) {
     invariant if done == 0 { identical(@combined, old @combined) }
 
     (first, second) = if (depths[a], a) < (depths[b], b) { (a, b) } else { (b, a) }
-    spec before = @combined
+    @suggest(first, second)
+  }
+}
 
-    // This is refused if the priorities added so far already put the two the other way round.
-    if not @combined.outranks(first, second) and @combined.add(first, second) {
-      proof priorities.room_shrinks(before, @combined, first, second)
-      @suggestions.push(Priority { first, second })
-    }
+fn Advice.suggest(edit self, first: RuleId, second: RuleId) {
+  claim every existing: Priorities {
+    if (old self).is_consistent_with(existing) { @is_consistent_with(existing) }
+  }
+
+  claim every existing: Priorities {
+    if (old self).accounts_for_all(existing) { @accounts_for_all(existing) }
+  }
+
+  claim @combined.keeps(old @combined)
+  claim @combined.room() <= (old @combined).room()
+  claim if (old @combined).leaves_open((first, second)) {
+    @combined.room() < (old @combined).room()
+  }
+
+  // This is refused if the priorities added so far already put the two the other way round.
+  if not @combined.outranks(first, second) and @combined.add(first, second) {
+    proof priorities.room_shrinks(old @combined, @combined, first, second)
+    @suggestions.push(Priority { first, second })
   }
 }
 

@@ -5,7 +5,7 @@ fn suggested(written: [Str], ranked: [(RuleId, RuleId)]) -> List<(RuleId, RuleId
   var set = shop(written)
   for (first, second) in ranked { expect set.priorities.add(first, second) }
   cascade = Cascade(set.rules, links.find(set.rules), set.saves)
-  advice = settle(cascade, clashes.find(set, cascade), set.priorities)
+  advice = settle(cascade, clashes.find(set, cascade), set.priorities, [])
   advice.suggestions.map(each => (each.first, each.second))
 }
 

@@ -1,6 +1,7 @@
 // Everything that the command finds out about a set of rules.
 import ./advice { Advice }
 import ./clashes { Clash }
+import ./fixes
 import ./links { Link }
 import ./loops { Ending }
 import ./races
@@ -13,12 +14,16 @@ import ./verdicts { Verdict }
 // A clash that no priority settles. `leaders` is as in races.Race.
 pub data Competitors { clash: Clash, leaders: (RuleId, RuleId) }
 
+// What's found of an example. It `stays_unsettled` if it depends on the firing order, and the
+// suggestions don't make it pass.
+pub data Finding { verdict: Verdict, stays_unsettled: Bool }
+
 pub data Analysis {
   links: List<Link>,
   ending: Ending,
   competitors: List<Competitors>,
   advice: Advice,
-  verdicts: List<Verdict>,  // for each example
+  findings: List<Finding>,  // for each example
 }
 
 pub fn analyze(set: RuleSet) -> Analysis {
@@ -40,8 +45,24 @@ pub fn analyze(set: RuleSet) -> Analysis {
   clashing = clashes.find(set, cascade)
   unsettled = races.find(cascade, clashing, set.priorities)
   ending = loops.ending(set.rules)
-  judged = set.examples.map(example => {
-    verdicts.judge(runs.Shop(set, example), set.priorities, is_certified: ending is :finishes)
+
+  var judged = List<Verdict>(), open = List<runs.Shop>()
+  for example in set.examples {
+    shop = runs.Shop(set, example)
+    verdict = verdicts.judge(shop, set.priorities, is_certified: ending is :finishes)
+    if verdict is :depends(_) { open.push(shop) }
+    judged.push(verdict)
+  }
+
+  var advised = advice.settle(cascade, clashing, set.priorities, [])
+  if fixes.needed(open, set.priorities, advised.combined) is some(wanted) {
+    advised = advice.settle(cascade, clashing, set.priorities, wanted)
+  }
+
+  findings = List.filled_by(judged.size, id => Finding {
+    verdict: judged[id],
+    stays_unsettled: judged[id] is :depends(_)
+      and not fixes.passes(runs.Shop(set, set.examples[id]), advised.combined),
   })
 
   Analysis {
@@ -51,11 +72,13 @@ pub fn analyze(set: RuleSet) -> Analysis {
       clash: clashing[race.clash],
       leaders: race.leaders,
     }),
-    advice: advice.settle(cascade, clashing, set.priorities),
-    verdicts: judged,
+    advice: advised,
+    findings,
   }
 }
 
 pub fn Analysis.is_clean(self) -> Bool {
-  @ending is :finishes and @competitors.is_empty() and @verdicts.all(each => each is :passes)
+  @ending is :finishes
+    and @competitors.is_empty()
+    and @findings.all(each => each.verdict is :passes)
 }

@@ -428,3 +428,139 @@ test "an example that can't be used exits with 2" with scenarios {
       == refusal("line 4, column 22: 'reciept' isn't an email that any rule sends")
   })
 }
+
+test "the suggestion is the one that an example needs" with scenarios {
+  text = """
+    field total: number
+    field status: new, paid, packed
+    field risk: low, high
+    rule pack when status or held changes if status is paid and not held then set status to packed
+    rule fraud-hold when risk or status changes if risk is high then hold, email owner (total)
+    example risky-order
+      given risk is high, total is 80
+      save status is paid
+      expect held and status is paid and emailed owner (total is 80)
+    """
+  stdout = """
+    2 rules, 1 link kept, 2 dropped.
+
+    Certified to finish: no cycle of triggers can keep going.
+
+    1 competing pair:
+
+      pack and fraud-hold
+        Starting from: not held, total is 100, status is paid, risk is high
+          pack first: status is packed
+          fraud-hold first: status is paid
+
+    These priorities would settle every pair:
+      priority fraud-hold before pack
+    Check that each gives the result you want. If not, add the opposite one and run again.
+
+    1 example:
+      risky-order depends on the firing order
+        pack: status is packed
+        fraud-hold: held, email owner (total is 80)
+        Unmet: status is paid
+
+    """
+  with_rules(text, () => {
+    expect run_command("shop.rules") == CommandResult { exit_code: 1, stdout }
+  })
+}
+
+test "of two examples that can't both pass, the first is kept" with scenarios {
+  text = """
+    tags risky
+    tags vip
+    together risky, vip
+    rule hold-risky when risky changes if tagged risky then hold
+    rule free-vip when vip changes if tagged vip then release
+    example vip-is-held
+      save tagged vip
+      expect held
+    example safety-first
+      save tagged risky, tagged vip
+      expect held
+    example vips-first
+      given held
+      save tagged vip, tagged risky
+      expect not held
+    """
+  stdout = """
+    2 rules, 0 links kept, 0 dropped.
+
+    Certified to finish: no cycle of triggers can keep going.
+
+    1 competing pair:
+
+      hold-risky and free-vip
+        Starting from: not held, tagged risky, tagged vip
+          hold-risky first: not held
+          free-vip first: held
+
+    These priorities would settle every pair:
+      priority free-vip before hold-risky
+    Check that each gives the result you want. If not, add the opposite one and run again.
+
+    3 examples:
+      vip-is-held fails
+        Unmet: held
+      safety-first depends on the firing order
+        hold-risky: held
+        free-vip: not held
+        Unmet: held
+      vips-first depends on the firing order
+        free-vip: not held
+        hold-risky: held
+        Unmet: not held
+        The suggestions don't fix it.
+
+    """
+  with_rules(text, () => {
+    expect run_command("shop.rules") == CommandResult { exit_code: 1, stdout }
+  })
+}
+
+test "40 rules on separate fields and one competing pair are decided" with scenarios {
+  var text = "field status: new, paid\n", turns = ""
+  for n in 1..=40 { text.add("tags t{n}\n") }
+  for n in 1..=40 {
+    text.add("rule r{n} when status changes then tag t{n}\n")
+    turns.add("    r{n}: tagged t{n}\n")
+  }
+
+  text.add("""
+    rule stop when status changes then hold
+    rule go when status changes then release
+    example all-tagged save status is paid expect tagged t1 and tagged t40
+    example ends-held save status is paid expect held
+    """)
+  stdout = """
+    42 rules, 0 links kept, 0 dropped.
+
+    Certified to finish: no cycle of triggers can keep going.
+
+    1 competing pair:
+
+      stop and go
+        Starting from: not held
+          stop first: not held
+          go first: held
+
+    These priorities would settle every pair:
+      priority go before stop
+    Check that each gives the result you want. If not, add the opposite one and run again.
+
+    2 examples:
+      all-tagged passes
+      ends-held depends on the firing order
+    {turns}    stop: held
+        go: not held
+        Unmet: held
+
+    """
+  with_rules(text, () => {
+    expect run_command("shop.rules") == CommandResult { exit_code: 1, stdout }
+  })
+}

@@ -28,9 +28,10 @@ pub fn write(set: RuleSet, found: Analysis, lists_links: Bool) -> Text {
   } else {
     sections.push("{found.competitors.size.with_noun("competing pair", "competing pairs")}:\n")
     for pair in found.competitors { sections.push(competition(set, pair)) }
-    sections.push(suggestion_list(set, found.advice.suggestions))
   }
 
+  suggestions = found.advice.suggestions
+  if not suggestions.is_empty() { sections.push(suggestion_list(set, suggestions)) }
   if not set.examples.is_empty() { sections.push(example_list(set, found)) }
   sections.join("\n")
 }
@@ -115,7 +116,9 @@ fn suggestion_list(set: RuleSet, suggestions: [Priority]) -> Text {
 fn example_list(set: RuleSet, found: Analysis) -> Text {
   var text = "{set.examples.size.with_noun("example", "examples")}:\n"
   for id, example in set.examples {
-    text.add("  {example.name} {verdict(set, example, found.verdicts[id])}")
+    finding = found.findings[id]
+    text.add("  {example.name} {verdict(set, example, finding.verdict)}")
+    if finding.stays_unsettled { text.add("    The suggestions don't fix it.\n") }
   }
 
   text

@@ -70,7 +70,7 @@ pub fn Shop.would_act(self, state: State, id: RuleId) -> Bool {
 }
 
 pub fn Shop.after_turn(self, before: State, id: RuleId) -> State {
-  var state = before, waiting = before.waiting_set()
+  var state = copy before, waiting = before.waiting_set()
   waiting.remove(id)
 
   if @would_act(before, id) {

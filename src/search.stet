@@ -106,7 +106,7 @@ fn Search.worth_trying(edit self, state: State, edit budget: Budget) -> List<Rul
   ready.filter(id => needed.has(id))
 }
 
-pub fn Search.ties_of(edit self, id: RuleId, edit budget: Budget) -> Ties {
+fn Search.ties_of(edit self, id: RuleId, edit budget: Budget) -> Ties {
   budget.spend(1)
   if not @ties.has(id) {
     budget.spend(@scope.rules.count())
@@ -130,6 +130,16 @@ pub fn Outlook.new(shop: Shop, priorities: Priorities, cast: Cast, id: Expectati
 
   search = Search(shop, priorities, cast.deciding(shop, [id]), :enough)
   Outlook { id, missing: search, meeting: search }
+}
+
+pub fn Outlook.start(self) -> State { @meeting.scope.part_of(@meeting.shop.start) }
+
+pub fn Outlook.after_turn(self, state: State, id: RuleId) -> State {
+  @meeting.scope.part_of(@meeting.shop.after_turn(state, id))
+}
+
+pub fn Outlook.ties_of(edit self, id: RuleId, edit budget: Budget) -> Ties {
+  @meeting.ties_of(id, edit budget)
 }
 
 pub fn Outlook.may_be_missed(edit self, state: State, edit budget: Budget) -> Bool {

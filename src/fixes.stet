@@ -1,0 +1,160 @@
+// Looks for priorities that make examples pass.
+//
+// It follows the runs of all of their expectations side by side. Where one of them could go several
+// ways, it tries putting each ready rule ahead of the others. More priorities only ever rule out
+// more runs, so whatever passes goes on passing.
+import bitset { BitSet }
+import ./priorities { Priorities, Priority }
+import ./rules { RuleId }
+import ./runs { Shop, State }
+import ./scopes
+import ./search { Budget, Outlook }
+
+// Takes examples that depend on the firing order, and keeps each one that can pass along with those
+// kept before it. Returns priorities that make the kept ones pass, or none if `usual` does.
+pub fn needed(shops: [Shop], existing: Priorities, usual: Priorities) -> List<Priority>? {
+  var goals = List<Outlook>(), wanted = List<Priority>(), is_usual_enough = true
+  for shop in shops {
+    kept_count = goals.size
+    var budget = Budget()
+    found = {
+      goals.append(search.doubts(shop, existing, edit budget))
+      fix_newest(edit goals, kept_count, existing, wanted, edit budget)
+    } catch _ {
+      none
+    }
+
+    if found is some(all_wanted) {
+      wanted = all_wanted
+      is_usual_enough = is_usual_enough and passes(shop, usual)
+    } else {
+      goals.truncate(kept_count)
+    }
+  }
+
+  if is_usual_enough { none } else { wanted }
+}
+
+// Whether an example whose runs all end is found to pass.
+pub fn passes(shop: Shop, priorities: Priorities) -> Bool {
+  var budget = Budget()
+  search.doubts(shop, priorities, edit budget).is_empty() catch _ { false }
+}
+
+// `wanted` serves the first `kept_count` goals. Adding to it is quick, but may not be enough.
+fn fix_newest(
+  edit goals: List<Outlook>,
+  kept_count: Size,
+  existing: Priorities,
+  wanted: [Priority],
+  edit budget: Budget,
+) -> List<Priority>? {
+  if fix(edit goals[kept_count..], joined(existing, wanted), edit budget) is some(more) {
+    return wanted + more
+  }
+
+  if kept_count == 0 { none } else { fix(edit goals, existing, edit budget) }
+}
+
+fn joined(take ranking: Priorities, more: [Priority]) -> Priorities {
+  for each in more {
+    if not ranking.add(each.first, each.second) { panic("a fix contradicts itself") }
+  }
+
+  ranking
+}
+
+// How far the run for one goal has got.
+data Lead { goal: Size, state: State }
+
+// All that the rest of the search depends on: the runs, and the priorities among the rules that may
+// still take turns in them.
+data Situation { leads: List<Lead>, superiors: List<List<Size>> }
+
+// `failures` counts the dead ends that each goal has caused.
+data Attempt { tried: Set<Situation> = Set(), failures: List<Int> }
+
+fn fix(edit goals: [Outlook], ranking: Priorities, edit budget: Budget) -> List<Priority>? {
+  var attempt = Attempt { failures: List.filled(goals.size, 0) }
+  leads = List.filled_by(goals.size, goal => Lead { goal, state: goals[goal].start() })
+  attempt.complete(edit goals, leads, ranking, edit budget)
+}
+
+// Returns what to add to `ranking`, so that every run from each lead meets its goal.
+fn Attempt.complete(
+  edit self,
+  edit goals: [Outlook],
+  leads: [Lead],
+  ranking: Priorities,
+  edit budget: Budget,
+) -> List<Priority>? {
+  budget.spend(ranking.superiors.size)
+  var open = List<Lead>()
+  for lead in leads {
+    edit goal = goals[lead.goal]
+    state = advanced(edit goal, lead.state, ranking, edit budget)
+    if not goal.may_be_met(state, edit budget) {
+      @failures[lead.goal] += 1
+      return none
+    }
+
+    if goal.may_be_missed(state, edit budget) { open.push(Lead { goal: lead.goal, state }) }
+  }
+
+  // Taking the most troublesome first saves trying every way to meet goals that aren't at fault.
+  next = open.max_by(lead => @failures[lead.goal]) else return List<Priority>()
+  if not @tried.add(situation(edit goals, open, ranking, edit budget)) { return none }
+
+  ready = next.state.ready(ranking)
+  for first in ready {
+    added = ready.filter(id => id != first).map(second => Priority { first, second })
+    if @complete(edit goals, open, joined(copy ranking, added), edit budget) is some(rest) {
+      return added + rest
+    }
+  }
+
+  none
+}
+
+// Takes turns until the run ends, or there's a choice that may matter.
+fn advanced(
+  edit goal: Outlook,
+  take state: State,
+  ranking: Priorities,
+  edit budget: Budget,
+) -> State {
+  loop {
+    budget.spend_on(state)
+    ready = state.ready(ranking)
+    taker = if ready is [only] {
+      only
+    } else {
+      upcoming = upcoming_rules(edit goal, state, edit budget)
+      ready.first_where(id => not goal.ties_of(id, edit budget).rivals.has_any(upcoming))
+        else return state
+    }
+
+    state = goal.after_turn(state, taker)
+  }
+}
+
+// Returns the rules that may still take turns.
+fn upcoming_rules(edit goal: Outlook, state: State, edit budget: Budget) -> BitSet {
+  scopes.spread(state.waiting, (id, _) => goal.ties_of(id, edit budget).woken)
+}
+
+fn situation(
+  edit goals: [Outlook],
+  leads: [Lead],
+  ranking: Priorities,
+  edit budget: Budget,
+) -> Situation {
+  var upcoming = BitSet()
+  for lead in leads {
+    upcoming.add_all(upcoming_rules(edit goals[lead.goal], lead.state, edit budget))
+  }
+
+  superiors = upcoming.list().map(id => ranking.superiors[id].list().filter(s => upcoming.has(s)))
+  budget.spend(Size(superiors.sum(each => each.size)))
+  Situation { leads, superiors }
+}
