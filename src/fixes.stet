@@ -32,7 +32,26 @@ pub fn needed(shops: [Shop], existing: Priorities, usual: Priorities) -> List<Pr
     }
   }
 
-  if is_usual_enough { none } else { wanted }
+  if is_usual_enough { none } else { trimmed(goals, existing, wanted) }
+}
+
+// Leaves out the priorities that the goals can do without, as far as a short search can tell.
+fn trimmed(goals: [Outlook], existing: Priorities, take wanted: List<Priority>) -> List<Priority> {
+  var budget = Budget(search.max_steps / 10), ranking = joined(existing, wanted)
+  for at in reverse 0..wanted.size {
+    fewer = wanted[..at] + wanted[at + 1..]
+    looser = joined(copy existing, fewer)
+    is_spare = {
+      budget.spend(ranking.superiors.size + wanted.size)
+      goals.all(goal => goal.stays_met(ranking, looser, edit budget))
+    } catch _ {
+      break
+    }
+
+    if is_spare { (wanted, ranking) = (fewer, looser) }
+  }
+
+  wanted
 }
 
 // Whether an example whose runs all end is found to pass.

@@ -125,3 +125,13 @@ test "ten rivals, two of which are wanted last, don't take a try for each rankin
     advised(rivals(10).map(rule => rule[..]), ["points < 5", "points is 0", "points is 1"])
   expect unfixed == [2] and suggested.size == 9 and suggested.all(each => each.0 != 0)
 }
+
+test "rules whose order doesn't matter to an example get no priority for its sake" {
+  rules = [
+    "vip changes then hold",
+    "vip changes then tag big",
+    "vip changes if held then add 1 to points",
+    "big changes then add 1 to points",
+  ]
+  expect advised(rules, ["points is 1"]) == ([(2, 0)], [])
+}

@@ -150,6 +150,15 @@ pub fn Outlook.may_be_met(edit self, state: State, edit budget: Budget) -> Bool 
   @meeting.may_end(@id, true, state, edit budget)
 }
 
+// Whether an expectation that every run meets under `strict` is always met under `loose` too.
+pub fn Outlook.stays_met(self, strict: Priorities, loose: Priorities, edit budget: Budget) -> Bool {
+  Search { shop, scope, .. } = @missing
+  if scope.rules.iter().all(id => loose.superiors[id].has_all(strict.superiors[id])) { return true }
+
+  var again = Search(shop, loose, scope, :enough)
+  not again.may_end(@id, false, shop.start, edit budget)
+}
+
 fn Search.may_end(
   edit self,
   id: ExpectationId,
