@@ -42,7 +42,7 @@ fn trimmed(goals: [Outlook], existing: Priorities, take wanted: List<Priority>) 
     fewer = wanted[..at] + wanted[at + 1..]
     looser = joined(copy existing, fewer)
     is_spare = {
-      budget.spend(ranking.superiors.size + wanted.size)
+      budget.spend(ranking.superiors.size * wanted.size / 10)  // This is for joining them.
       goals.all(goal => goal.stays_met(ranking, looser, edit budget))
     } catch _ {
       break

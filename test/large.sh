@@ -63,3 +63,28 @@ expect_line "500 competing pairs:"
 
 grep '^  priority ' report >> rules
 expect_exit 0
+
+# One save triggers 1,000 rules on separate fields, and a pair that an example wants the other way.
+for n in $(seq 1 1000); do echo "tags t$n rule r$n when held changes then tag t$n"; done > rules
+echo "tags big rule on when held changes then tag big rule off when held changes then untag big" >> rules
+echo "example all save held expect $(seq -f 'tagged t%g' -s ' and ' 1 1000) and tagged big" >> rules
+expect_exit 1
+expect_line "  all depends on the firing order"
+expect_line "  priority off before on"
+
+grep '^  priority ' report >> rules
+expect_exit 0
+
+# A counter that grows forever, and 40 rules that all compete, each reach a limit.
+echo "field laps: number rule count when laps changes then add 1 to laps" >> rules
+echo "together held, laps example runaway save held, laps is 1 expect held" >> rules
+expect_exit 1
+expect_line "  runaway is undecided"
+
+echo "field total: number example tangle save held expect total > 0" > rules
+for n in $(seq 1 40); do echo "rule r$n when held changes then set total to $n"; done >> rules
+expect_exit 1
+expect_line "  tangle is undecided"
+
+grep '^  priority ' report >> rules
+expect_exit 0
