@@ -107,6 +107,8 @@ fn Attempt.complete(
   ranking: Priorities,
   edit budget: Budget,
 ) -> List<Priority>? {
+  max_depth 4000  // README.md gives this limit.
+
   budget.spend(ranking.superiors.size)
   var open = List<Lead>()
   for lead in leads {
@@ -142,7 +144,7 @@ fn advanced(
   ranking: Priorities,
   edit budget: Budget,
 ) -> State {
-  loop {
+  for _ in 0..budget.steps {  // Each time round spends more than a step.
     budget.spend_on(state)
     ready = state.ready(ranking)
     taker = if ready is [only] {
@@ -155,6 +157,8 @@ fn advanced(
 
     state = goal.after_turn(state, taker)
   }
+
+  fail search.Limit.steps
 }
 
 // Returns the rules that may still take turns.

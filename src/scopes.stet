@@ -6,6 +6,7 @@
 // inside.
 import bitset { BitSet }
 import graph { Graph }
+import ./growth
 import ./rules { FieldId, RuleId }
 import ./runs { ExpectationId, Shop, State }
 
@@ -28,9 +29,15 @@ pub fn spread<E>(seeds: [RuleId], next: fn(RuleId, BitSet) -> BitSet fails E) ->
   var found = BitSet(), unexplored = copy seeds
   for id in seeds { found.add(id) }
   while unexplored.pop() is some(rule) {
+    decreases (growth.room(found), unexplored.size)
+
     var fresh = next(rule, found)
     fresh.remove_all(found)
+    if fresh.first_from(0) is none { continue }
+
+    spec before = found
     found.add_all(fresh)
+    proof growth.room_shrinks(before, found)
     for id in fresh.iter() { unexplored.push(id) }
   }
 

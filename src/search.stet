@@ -60,7 +60,7 @@ pub fn Search.find(
   judge: fn(State, [RuleId], edit Budget) -> Bool? fails Limit,
 ) -> List<RuleId>? {
   var next = start, forks = List<Fork>(), turns = List<RuleId>()
-  loop {
+  for _ in 0..budget.steps {  // Each time round spends more than a step.
     budget.spend_on(next)
     state = @scope.part_of(next)
     match @known.get(state) else judge(state, turns, edit budget) {
@@ -84,6 +84,8 @@ pub fn Search.find(
     turns.truncate(forks.size - 1)
     turns.push(taker)
   }
+
+  fail Limit.steps
 }
 
 // Enough is the first ready rule, its rivals, and whatever has to go before one of those can. Any
