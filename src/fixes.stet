@@ -38,20 +38,36 @@ pub fn needed(shops: [Shop], existing: Priorities, usual: Priorities) -> List<Pr
 // Leaves out the priorities that the goals can do without, as far as a short search can tell.
 fn trimmed(goals: [Outlook], existing: Priorities, take wanted: List<Priority>) -> List<Priority> {
   var budget = Budget(search.max_steps / 10), ranking = joined(existing, wanted)
-  for at in reverse 0..wanted.size {
-    fewer = wanted[..at] + wanted[at + 1..]
+
+  // The links of a chain go before the pair at its ends, or they could be left to stand in for it.
+  places = ranking.superiors.map(superiors => superiors.count())
+  wanted.sort_by(each => (places[each.second], -places[each.first]))
+
+  // Most are usually spare, so it tries more at once for as long as that works.
+  var kept = 0, batch = 1
+  while kept < wanted.size {
+    invariant kept >= 0 and batch >= 1
+    decreases (wanted.size - kept, batch)
+
+    fewer = wanted[..kept] + wanted[min(kept + batch, wanted.size)..]
     looser = joined(copy existing, fewer)
-    is_spare = {
-      budget.spend(ranking.superiors.size * wanted.size / 10)  // This is for joining them.
+    are_spare = {
+      budget.spend(places.size * wanted.size / 100)  // This is for joining them.
       goals.all(goal => goal.stays_met(ranking, looser, edit budget))
     } catch _ {
       break
     }
 
-    if is_spare { (wanted, ranking) = (fewer, looser) }
+    if are_spare {
+      (wanted, ranking, batch) = (fewer, looser, batch * 2)
+    } else if batch > 1 {
+      batch /= 2
+    } else {
+      kept += 1
+    }
   }
 
-  wanted
+  wanted.sorted_by(each => (places[each.first], places[each.second]))
 }
 
 // Whether an example whose runs all end is found to pass.

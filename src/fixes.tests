@@ -135,3 +135,14 @@ test "rules whose order doesn't matter to an example get no priority for its sak
   ]
   expect advised(rules, ["points is 1"]) == ([(2, 0)], [])
 }
+
+test "rules that only have to go ahead of another aren't ranked among themselves" {
+  var text = "field points: number tags vip rule note when vip changes then email note (points)\n"
+  for n in 0..20 {
+    text.add("tags t{n} rule a{n} when vip changes then tag t{n}\n")
+    text.add("rule b{n} when t{n} changes then add 1 to points\n")
+  }
+
+  found = analysis_of("{text} example e save tagged vip expect emailed note (points is 20)")
+  expect found.advice.suggestions.map(each => each.second) == List.filled(40, 0)
+}
