@@ -62,7 +62,7 @@ pub fn analyze(set: RuleSet) -> Analysis {
   findings = List.filled_by(judged.size, id => Finding {
     verdict: judged[id],
     stays_unsettled: judged[id] is :depends(_)
-      and not fixes.passes(runs.Shop(set, set.examples[id]), advised.combined),
+      and not verdicts.passes(runs.Shop(set, set.examples[id]), advised.combined),
   })
 
   Analysis {

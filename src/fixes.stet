@@ -9,6 +9,7 @@ import ./rules { RuleId }
 import ./runs { Shop, State }
 import ./scopes
 import ./search { Budget, Outlook }
+import ./verdicts
 
 // Takes examples that depend on the firing order, and keeps each one that can pass along with those
 // kept before it. Returns priorities that make the kept ones pass, or none if `usual` does.
@@ -26,7 +27,7 @@ pub fn needed(shops: [Shop], existing: Priorities, usual: Priorities) -> List<Pr
 
     if found is some(all_wanted) {
       wanted = all_wanted
-      is_usual_enough = is_usual_enough and passes(shop, usual)
+      is_usual_enough = is_usual_enough and verdicts.passes(shop, usual)
     } else {
       goals.truncate(kept_count)
     }
@@ -68,12 +69,6 @@ fn trimmed(goals: [Outlook], existing: Priorities, take wanted: List<Priority>) 
   }
 
   wanted.sorted_by(each => (places[each.first], places[each.second]))
-}
-
-// Whether an example whose runs all end is found to pass.
-pub fn passes(shop: Shop, priorities: Priorities) -> Bool {
-  var budget = Budget()
-  search.doubts(shop, priorities, edit budget).is_empty() catch _ { false }
 }
 
 // `wanted` serves the first `kept_count` goals. Adding to it is quick, but may not be enough.

@@ -21,7 +21,21 @@ pub fn judge(shop: Shop, priorities: Priorities, is_certified: Bool) -> Verdict 
     }
   }
 
-  judge_endings(shop, priorities, edit budget) catch _ { :undecided }
+  judge_endings(shop, priorities, edit budget) catch _ {
+    if passes_unranked(shop) { :passes } else { :undecided }
+  }
+}
+
+// Whether an example whose runs all end is found to pass.
+pub fn passes(shop: Shop, priorities: Priorities) -> Bool {
+  var budget = Budget()
+  search.doubts(shop, priorities, edit budget).is_empty() catch _ { passes_unranked(shop) }
+}
+
+// Priorities only rule out runs, but they can tie rules together, which makes the search longer.
+fn passes_unranked(shop: Shop) -> Bool {
+  var budget = Budget()
+  search.doubts(shop, Priorities(shop.rules.size), edit budget).is_empty() catch _ { false }
 }
 
 // ## Whether the runs end

@@ -88,3 +88,13 @@ expect_line "  tangle is undecided"
 
 grep '^  priority ' report >> rules
 expect_exit 0
+
+# An example that passes goes on passing, though priorities tie half of its 100 rules to the others.
+echo "field total: number example sum save held expect total is 50" > rules
+for n in $(seq 1 50); do
+  echo "tags t$n rule a$n when held changes then tag t$n rule b$n when t$n changes then add 1 to total"
+done >> rules
+expect_exit 0
+
+for n in $(seq 1 25); do echo "priority b$n before b26 priority b26 before a$((n + 25))"; done >> rules
+expect_exit 0
