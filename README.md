@@ -1,15 +1,17 @@
 # automations
 
 Checks a shop's when-then order rules. It reports possible endless loops, pairs of rules whose firing
-order changes the result, and priorities that would settle those pairs.
+order changes the result, and priorities that would settle those pairs. It also checks your examples
+of how an order should end.
 
     stet build
     tmp/main examples/shop.rules            # or pipe the rules in
     tmp/main examples/shop.rules --links    # also lists what triggers what, and the dropped links
 
-The exit code is 0 if the rules are certified to finish and none compete, 1 if there's something to
-look at, 2 if the input can't be used or has no rules, and 3 if the report couldn't be written. This
-is part of [the report](examples/shop.report) on [the example](examples/shop.rules):
+The exit code is 0 if the rules are certified to finish, none compete and every example passes, 1 if
+there's something to look at, 2 if the input can't be used or has no rules, and 3 if the report
+couldn't be written. This is part of [the report](examples/shop.report) on
+[a sample shop](examples/shop.rules):
 
     Not certified to finish. 1 possible loop:
       hold-for-review -> never-hold-vips -> hold-for-review
@@ -22,7 +24,7 @@ is part of [the report](examples/shop.report) on [the example](examples/shop.rul
           redeem-coupon first: total is 85.50
 
 It ends with `priority` lines to paste into the rule file. They make the result certain, but only you
-know which result you meant, so read them first.
+know which result you meant, so read them first, or say what you meant in an example.
 
 ## Writing rules
 
@@ -65,6 +67,63 @@ may have many, and they aren't merged: with `together a, b` and `together b, c`,
 | | `email NAME`, or `email NAME (F, G)` if it quotes fields |
 | | `disable RULE`, `enable RULE` |
 
+## Writing examples
+
+An example says how one order should end. It may stand above or below the rules.
+
+```
+field total: number
+field status: new, paid, packed
+field risk: low, high
+
+rule pack when status or held changes if status is paid and not held then set status to packed
+rule fraud-hold when risk or status changes if risk is high then hold, email owner (total)
+
+example risky-order
+  given risk is high, total is 80
+  save status is paid
+  expect held and status is paid and emailed owner (total is 80)
+```
+
+| Part | Forms |
+|-|-|
+| `given` (optional), joined by `,` | `F is VALUE`, `held`, `not held`, `tagged T`, `not tagged T`, `RULE is disabled`, `RULE is enabled` |
+| `save`, joined by `,` | the same, but no rule. Several fields must share one `together` line |
+| `expect`, joined by `and` | any test of an `if`, `emailed NAME`, `not emailed NAME` |
+| | `emailed NAME (F is VALUE, tagged T)` only counts an email that quotes at least those values |
+
+Unless they're given, numbers are 0, lists have their first value, tags and `held` are off, and rules
+are enabled. Only the save's real changes trigger rules, and expectations are judged once no rule
+waits. A test of an email that no rule sends, or none with those fields, is refused. The report ends
+with a verdict on each example:
+
+    1 example:
+      risky-order depends on the firing order
+        pack: status is packed
+        fraud-hold: held, email owner (total is 80)
+        Unmet: status is paid
+
+| Verdict | Of the runs that your priorities allow | It shows |
+|-|-|-|
+| `may never end` | one comes back to the same order, with the same rules waiting | the first that does |
+| `passes` | all end, and meet every expectation | |
+| `fails` | none meets them all | the first |
+| `depends on the firing order` | some do, and some don't | the first that doesn't |
+| `is undecided` | they're too long or too many to tell | |
+
+**The suggestions serve your examples.** Here the report suggests `priority fraud-hold before pack`,
+and without the example it would suggest the opposite. Examples that depend on the firing order are
+taken in the file's order, and each is kept if some priorities that agree with yours make it pass
+along with those kept before. Any other gets the line `The suggestions don't fix it.`
+
+**Limits.** A run is followed for 100,000 turns, and the search for a verdict gets 50 million steps,
+which take a few seconds. Trying a turn costs about 20 steps, and one for each waiting rule and each
+field that isn't 0. Rules whose order can't matter to an expectation add little, but more than 10 to
+14 that all compete over it are too many. Past a limit, an example is undecided, unless a second
+search finds a short run that comes back, or finds that it passes even with no priorities. That run
+may not be the first. The search for priorities that fix an example gets as many steps again, and
+4,000 choices in a row. Past those, the example isn't kept.
+
 ## How rules run
 
 The report is about a shop that works like this. NOTES.md has the details.
@@ -95,11 +154,22 @@ proofs, with no limit on an order's numbers.
 - A link is always dropped if it sets a watched field to a value that the watcher's condition refuses.
 - Two rules are only called competitors if there's a kept link between them, or one writes a field
   that the other tests, writes or quotes. Whether a rule is enabled counts as a field that it tests.
-- No chain of existing and suggested priorities leads from a rule back to itself.
+- No chain of existing and suggested priorities leads from a rule back to itself, whatever the
+  examples ask for.
 - Priorities are suggested until the search finds no pair that needs one. One is only left off the
   list if it follows from yours and the listed ones. That the search misses no pair is only tested.
+- In an example's run, which rules may go next, what a turn writes and which rules then wait are as
+  "How rules run" says. Adding priorities never allows a new turn. The order that the run starts
+  from, its emails and whether it meets an expectation are only tested.
 - A file with no rules never gets a report.
-- The analysis never runs forever. That doesn't limit its time, or rule out a crash.
+- The analysis never runs forever, with or without examples. That doesn't limit its time, or rule out
+  a crash.
+
+**Checked on every call.**
+- A run is played again from its start before it's shown. The command stops if a rule goes out of
+  turn, or if the run doesn't fail or come back as it's said to.
+- An example that depends on the firing order is searched again with the suggestions added, and gets
+  `The suggestions don't fix it.` unless it passes.
 
 **Only tested,** against a separate model that tries every firing order, on sampled orders. The random
 shops have up to twelve rules, every form of the language, and amounts from a cent to billions. Their
@@ -109,15 +179,21 @@ runs start from saves of one field and of several.
   they if you keep adding a suggestion or its opposite until none are left.
 - Rules are only refused the certificate if there's a cycle of kept links to show for it.
 - `together` lines change no link or loop, and hide no pair.
+- In shops of up to seven rules, an example's verdict and its run are those that trying every firing
+  order gives. So that one which passes really does is tested, and not proved.
+- In shops of up to five, the examples that are kept are those that trying every ranking of the rules
+  would keep. With the suggestions added they pass, as do those that passed before, and no competitors
+  are left. Examples change no link, loop or pair, nor suggestions that already serve them.
 
 Reading the file, which includes turning `disable` into a test, is covered by those shops and by
-examples. The report's wording and the exit codes are tested by examples. Indexes and overflow are
+fixed cases. The report's wording and the exit codes are tested by fixed cases. Indexes and overflow are
 checked at run time, and would stop the command.
 
 Measured by hand, 300 tangled rules take under a second and 1,000 take 3 s. 1,000 that nearly all
 compete with each other take 15 s and 500 MB. Two chains of triggers whose last rules compete are
 slower: 300 rules take a second, and 1,000 take 40 s. 2,000 separate rules that one save triggers take
-a second.
+a second. An example whose save triggers 1,000 separate rules and a competing pair takes a second, and
+one that reaches a limit takes up to 6 s and 600 MB. 500 examples that each need a priority take 12 s.
 
 ## The code
 
@@ -125,10 +201,12 @@ src/analysis.stet ties the parts together.
 
 | Modules | Job |
 |-|-|
-| tokens, parser; rules, values, effects, priorities | the file, and what it's read into |
+| tokens, parser, example_parser; rules, examples, values, effects, priorities | the file, and what it's read into |
 | links, loops, endless | what triggers what, and whether that ends |
 | together, samples, trial, clashes | which rules meet, and whether their order matters |
 | races, advice | what the priorities leave open, and what would settle it |
+| runs, replays; scopes, ties, search | how an example runs, and which firing orders need trying |
+| verdicts, fixes | what comes of an example, and which priorities would make it pass |
 | report, wording, main | the command |
 | running, certificate | for proofs: how a shop runs, and what the table in endless has to say of it |
 | forever, soundness; laps; growth | for proofs: why certified rules finish and have no feasible cycle, and why the analysis ends |
