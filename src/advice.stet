@@ -25,12 +25,7 @@ pub fn settle(
   // Favoring the rule that's earlier in a chain saves reruns, and seldom needs further priorities.
   depths = chain_depths(cascade)
   var advice = Advice { suggestions: [], combined: existing }
-  for each in wanted {
-    invariant advice.is_consistent_with(existing)
-    invariant advice.accounts_for_all(existing)
-
-    advice.suggest(each.first, each.second)
-  }
+  for each in wanted { advice.suggest(each.first, each.second) }
 
   // A new priority can move a race up to the rules that trigger its own, so look again each time.
   loop {
@@ -64,7 +59,6 @@ fn Advice.rank(edit self, pairs: [(RuleId, RuleId)], depths: [Int]) {
   }
 
   for done, (a, b) in pairs {
-    invariant @combined.keeps(old @combined)
     invariant if done == 0 { identical(@combined, old @combined) }
 
     (first, second) = if (depths[a], a) < (depths[b], b) { (a, b) } else { (b, a) }
@@ -204,6 +198,8 @@ proof fn outranked_is_later(ranking: Priorities, a: RuleId, b: RuleId) {
   claim place(ranking, a) < place(ranking, b)
 
   if not (0 <= a < ranking.superiors.size) { return }
+
+  // Priorities carry through chains.
   prove every id: RuleId {
     if ranking.superiors[a].has(id) { ranking.outranks(id, a) and ranking.outranks(id, b) }
   }

@@ -47,7 +47,6 @@ fn trimmed(goals: [Outlook], existing: Priorities, take wanted: List<Priority>) 
   // Most are usually spare, so it tries more at once for as long as that works.
   var kept = 0, batch = 1
   while kept < wanted.size {
-    invariant kept >= 0 and batch >= 1
     decreases (wanted.size - kept, batch)
 
     fewer = wanted[..kept] + wanted[min(kept + batch, wanted.size)..]

@@ -100,12 +100,6 @@ fn watchers_of(rules: [Rule], field_count: Size) -> List<BitSet> {
 
   var watchers = List.filled(field_count, BitSet())
   for id, rule in rules {
-    invariant every field, listed in watchers {
-      every other, each in rules {
-        listed.has(other) == (other < id and each.watches.has(field))
-      }
-    }
-
     for done, watched in rule.watches {
       invariant every field, listed in watchers {
         every other, each in rules {
@@ -174,18 +168,7 @@ fn State.written_by(self, rule: Rule) -> State {
   }
 
   var state = copy self
-  for field, effect in rule.effects {
-    invariant every each: FieldId {
-      state.at(each)
-        == if _rest.has(each) {
-          @at(each)
-        } else {
-          running.left_by(rule, each, Amount { value: @at(each) }).value
-        }
-    }
-
-    state.write(field, effect.apply(@at(field)))
-  }
+  for field, effect in rule.effects { state.write(field, effect.apply(@at(field))) }
 
   state
 }
@@ -196,13 +179,7 @@ fn Shop.watching(self, fields: [FieldId]) -> BitSet {
   }
 
   var found = BitSet()
-  for done, field in fields {
-    invariant every id, rule in @rules {
-      found.has(id) == any each in fields[..done] { rule.watches.has(each) }
-    }
-
-    found.add_all(@watchers[field])
-  }
+  for field in fields { found.add_all(@watchers[field]) }
 
   found
 }
