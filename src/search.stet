@@ -95,6 +95,14 @@ fn Search.worth_trying(edit self, state: State, edit budget: Budget) -> List<Rul
   ready = state.ready(@priorities)
   if @orders is :all or ready.size < 2 { return ready }
 
+  // One that fails its test of a field that it watches can't act until it's triggered again.
+  stalled = ready.first_where(id => {
+    rule = @shop.rules[id]
+    rule.watches.any(field => rule.conditions.get(field)?.has(state.at(field)) == false)
+  })
+
+  if stalled is some(id) { return [id] }
+
   waiting = state.waiting_set()
   needed = scopes.spread(ready[..1], (id, found) => {
     var blockers = copy @priorities.superiors[id]

@@ -156,6 +156,18 @@ test "so are 40 separate pairs" {
   expect forty(pair, "{example} and not held") is :always_fails(_)
 }
 
+test "and 40 rules that wait for the pair's outcome" {
+  tagged = List.filled_by(40, n => "tagged t{n}").join(" and ")
+  rest = """
+    rule pay when vip changes if not held then set status to paid
+    rule stop when vip changes then hold
+    example e save tagged vip expect {tagged}
+    """
+  lines = "rule N when vip or status changes if status is paid then tag N"
+  expect forty(lines, rest) is :depends(_)
+  expect forty(lines, "{rest} and status is new") is :always_fails(_)
+}
+
 test "and 40 rules beside a loop, with or without a counter" {
   first = each("", "rule counter when {counter}")
   looping = "{first} rule flip when {flip} rule flop when {flop} example e save held expect held"
