@@ -122,7 +122,8 @@ field that isn't 0. Rules whose order can't matter to an expectation add little,
 14 that all compete over it are too many. Past a limit, an example is undecided, unless a second
 search finds a short run that comes back, or finds that it passes even with no priorities. That run
 may not be the first. The search for priorities that fix an example gets as many steps again, and
-4,000 choices in a row. Past those, the example isn't kept.
+4,000 choices in a row. Past those, the example isn't kept. Added priorities can lengthen a search, so
+in a very tangled shop an example that passed could become undecided. Its runs would all still pass.
 
 ## How rules run
 
