@@ -1,15 +1,7 @@
 # Notes
 
 ## Open questions
-- Which endless run is the first, if a counter that grows forever is ahead of a loop in the file?
-  Each run that comes back has another before it, which counts once more. For now the example
-  `may never end`, and shows a short run that comes back.
-- What if the search for priorities that fix an example reaches its limit? For now the example isn't
-  kept, and gets `The suggestions don't fix it.` unless they happen to.
-- May an example stand above the fields and tags that it names? For now it can't, like a rule. It may
-  stand above the rules, emails and `together` lines that it relies on.
-
-The owner's answers to earlier questions come first under "Other rules".
+None. The owner's answers to earlier questions come first under "Other rules".
 
 ## Rules that must always hold
 1. If I'm told that my rules finish, no order can keep them running forever, and no cycle can keep
@@ -25,7 +17,11 @@ The owner's answers to earlier questions come first under "Other rules".
    examples ask for.
 7. If I'm told that an example passes, every firing order that my priorities allow ends, and meets
    its expectations. Any run that I'm shown can really happen.
-8. Once I add the suggested priorities, every kept example passes, as does each that passed before.
+8. Once I add the suggested priorities, every kept example passes, as does each that passed before,
+   unless they push it past the limits, so that it's undecided.
+9. A field that's `never negative` isn't negative in any starting order, result or email that the
+   report works out.
+10. Only a file that declares such a field has its report changed by any rule about them.
 
 ## Other rules
 The owner has decided these:
@@ -50,12 +46,28 @@ The owner has decided these:
 - The examples that depend on the firing order are taken in file order. Each is kept if some
   priorities that agree with mine would make it pass along with those already kept. The suggestions
   only differ from those of a file without examples if a kept one needs that.
+- If a counter that grows forever is ahead of a loop, no endless run is the first, and a short one is
+  shown.
+- An example isn't kept if the search for its fix reaches the limit.
+- An example stands below the fields and tags that it names.
+- An action that would take a `never negative` field below 0 leaves it at 0. The rule's other actions
+  happen, and its emails quote the 0. If the field was 0 already, that's no change.
+- No order starts with such a field below 0, and no save takes it there. A negative number for it in
+  a `set`, a `given` or a `save` is bad input. A test may compare it with any number, and a rule that
+  needs it below 0 never acts.
+- `never` and `negative` can be names, so `number, never` is a list of two values.
 
 These are the program's own:
 - A percentage discount rounds the new amount to the nearest cent, and a half goes up. So two
   different percentages compete, since they can end a cent apart. So does a percentage with an
   addition or a subtraction.
-- A discount is more than 0, and at most 100%. Nothing stops a number from going below zero.
+- A discount is more than 0, and at most 100%. Only `never negative` stops a number from going below
+  zero.
+- On a `never negative` field, an addition competes with a subtraction, since near 0 their order
+  matters. Two subtractions end alike, as do two additions.
+- A rule that keeps subtracting from such a field, and watches it, is a possible loop, although it
+  ends at 0. It isn't if its condition only lets it act when one step gets there.
+- `emailed receipt (total is -4)` is a test, so it's allowed of such a field, and no email meets it.
 - A line, and so a comment, ends at LF, CR, CR LF or any other of Unicode's line breaks.
 - A number in a rule file has to fit 64 bits, counted in hundredths.
 - A rule may write each field only once. Its emails quote the values after all of its writes.
