@@ -81,7 +81,7 @@ fn Parser.saved(edit self, edit draft: Draft) {
 
 fn Parser.add_setting(edit self, edit settings: Map<FieldId, Value>) {
   offset = @tokens.offset()
-  (field, value) = @setting()
+  (field, value) = @setting(is_stored: true)
   if settings.has(field) {
     fail @error(Name { text: @fields[field].name, offset }, "is listed twice")
   }
@@ -89,12 +89,12 @@ fn Parser.add_setting(edit self, edit settings: Map<FieldId, Value>) {
   settings[field] = value
 }
 
-fn Parser.setting(edit self) -> (FieldId, Value) {
+fn Parser.setting(edit self, is_stored: Bool) -> (FieldId, Value) {
   if @flag() is some(flag) { return flag }
 
   field = @declared_field()
   @tokens.expect_word("is")
-  (field, @value(field))
+  (field, if is_stored { @stored_value(field) } else { @value(field) })
 }
 
 // Reads `RULE is enabled` or `RULE is disabled`, if that's next and can't be about a field.
@@ -141,8 +141,8 @@ fn Parser.email_test(edit self) -> (Name, EmailTest)? {
   name = @tokens.name("an email's name")
   var quoted = List<(FieldId, Value)>()
   if @tokens.eat_symbol("(") {
-    quoted.push(@setting())
-    while @tokens.eat_symbol(",") { quoted.push(@setting()) }
+    quoted.push(@setting(is_stored: false))
+    while @tokens.eat_symbol(",") { quoted.push(@setting(is_stored: false)) }
     @tokens.expect_symbol(")")
   }
 

@@ -60,8 +60,8 @@ fn Parser.declaration(edit self) {
   if @tokens.eat_word("field") {
     name = @tokens.name("a field's name")
     @tokens.expect_symbol(":")
-    kind = @kind()
-    @declare(name, kind)
+    (kind, is_never_negative) = @kind()
+    @declare(name, kind, is_never_negative)
   } else if @tokens.eat_word("tags") {
     for name in @names("a tag's name") { @declare(name, :tag) }
   } else if @tokens.eat_word("rule") {
@@ -85,9 +85,15 @@ fn Parser.names(edit self, wanted: Str) -> List<Name> {
   names
 }
 
-fn Parser.kind(edit self) -> Kind {
+// Also returns whether the field is never negative.
+fn Parser.kind(edit self) -> (Kind, Bool) {
   names = @names("'number' or a list of values")
-  if names is [only] and only.text == "number" { return :number }
+  if names is [only] and only.text == "number" { return (:number, false) }
+
+  // No declaration starts with `negative`, so that can't follow a list of these two values.
+  if names is [first, second] and first.text == "number" and second.text == "never" {
+    if @tokens.eat_word("negative") { return (:number, true) }
+  }
 
   var choices = Set<Text>()
   for name in names {
@@ -95,14 +101,14 @@ fn Parser.kind(edit self) -> Kind {
     if not choices.add(name.text) { fail @error(name, "is listed twice") }
   }
 
-  :choice(choices.keys())
+  (:choice(choices.keys()), false)
 }
 
-fn Parser.declare(edit self, name: Name, take kind: Kind) {
+fn Parser.declare(edit self, name: Name, take kind: Kind, is_never_negative: Bool = false) {
   if name.text is "not" | "tagged" { fail @error(name, "is a reserved word") }
   if @field_ids.has(name.text) { fail @error(name, "is already a field or a tag") }
   @field_ids[name.text] = @fields.size
-  @fields.push(Field { name: name.text, kind })
+  @fields.push(Field { name: name.text, kind, is_never_negative })
 }
 
 fn Parser.save(edit self, start: Size) {
@@ -218,7 +224,7 @@ fn Parser.write(edit self, verb: Name) -> (FieldId, Effect) {
     "set" => {
       field = @declared_field()
       @tokens.expect_word("to")
-      (field, :set(@value(field)))
+      (field, :set(@stored_value(field)))
     }
     "add" => {
       amount = @tokens.number()
@@ -291,6 +297,17 @@ fn Parser.value(edit self, field: FieldId) -> Value {
   wanted = "one of {choices.join(", ")}"
   name = @tokens.name(wanted)
   choices.find(name.text) else fail @error(name, "isn't {wanted}")
+}
+
+// Reads a value that the field is to hold. A test may name any.
+fn Parser.stored_value(edit self, field: FieldId) -> Value {
+  offset = @tokens.offset()
+  value = @value(field)
+  if value < 0 and @fields[field].is_never_negative {
+    fail @error(Name { text: @fields[field].name, offset }, "is never negative")
+  }
+
+  value
 }
 
 fn Parser.switch(edit self) -> FieldId {

@@ -121,10 +121,27 @@ test "`number` may start a list of values, and alone declares a number" {
   expect fields[2].kind == :number
 }
 
+test "`number, never negative` declares a number, and any other list is still a list" {
+  fields = parse("""
+    field total: number, never # on two lines
+      negative
+    field margin: number
+    field answer: number, never
+    field negative: number, never, negative
+    """).fields
+  expect fields[1..] == [
+    Field { name: "total", kind: :number, is_never_negative: true },
+    Field { name: "margin", kind: :number },
+    Field { name: "answer", kind: :choice(["number", "never"]) },
+    Field { name: "negative", kind: :choice(["number", "never", "negative"]) },
+  ]
+}
+
 // Every word of the language, and every place for a name. The names are in capitals.
 const every_form = """
   field AMOUNT : number
   field LIST : FIRST , SECOND
+  field BALANCE : number , never negative
   tags TAG
   together AMOUNT , LIST , TAG , held
   rule RULE when AMOUNT or LIST or TAG changes
@@ -133,7 +150,7 @@ const every_form = """
   rule OTHER when held changes
     if LIST is SECOND or FIRST and LIST is not FIRST and not tagged TAG and not held
     then subtract 1 from AMOUNT and untag TAG , release , enable RULE , email EMAIL ( LIST , TAG )
-  rule LAST when TAG changes then discount AMOUNT by 1 , set LIST to SECOND
+  rule LAST when TAG changes then discount AMOUNT by 1 , discount BALANCE by 1 , set LIST to SECOND
   priority RULE before OTHER
   example EXAMPLE
     given RULE is disabled , AMOUNT is 1 , LIST is FIRST , tagged TAG , held , LAST is enabled
@@ -163,8 +180,8 @@ fn meaning(text: Str) -> (List<Rule>, List<Save>, Bool, List<Example>) {
 }
 
 test "any word of the language is a name like any other, or is refused where it's declared" {
-  name = each("AMOUNT", "LIST", "FIRST", "SECOND", "TAG", "RULE", "EMAIL", "EXAMPLE")
-  is_field = name is "AMOUNT" | "LIST" | "TAG"
+  name = each("AMOUNT", "BALANCE", "LIST", "FIRST", "SECOND", "TAG", "RULE", "EMAIL", "EXAMPLE")
+  is_field = name is "AMOUNT" | "BALANCE" | "LIST" | "TAG"
   is_value = name is "FIRST" | "SECOND"
   for word in every_form.words() {
     if word[0] is not 'a'..='z' { continue }
@@ -242,6 +259,20 @@ test mistake {
   "rule a when vip changes then discount total by 0%" => "48: a discount has to be more than 0"
   "rule a when vip changes then disable b"       => "38: 'b' isn't a rule"
   "rule a when vip changes then hold rule a"     => "40: 'a' is already a rule"
+}
+
+fn balance_mistake(text: Str) -> Text { mistake("field due: number, never negative\n{text}") }
+
+test balance_mistake {
+  "rule a when vip changes then set due to -0.01"                           => "41: 'due' is never negative"
+  "example e given due is -5 save held expect held"                         => "24: 'due' is never negative"
+  "example e save due is -5 expect held"                                    => "23: 'due' is never negative"
+  "rule a when vip changes then set due to -0, set total to -1"             => "no mistake"
+  "rule a when vip changes if due > -1 then add -1 to due"                  => "no mistake"
+  "example e given due is 0, total is -1 save total is -2 expect due is -1" => "no mistake"
+  "rule a when vip changes then email m (due) example e save held expect emailed m (due is -1)" => "no mistake"
+  "field size: number, never negative, big"                                 => "35: expected 'field', 'tags', 'rule', 'priority', 'together' or 'example', but found ','"
+  "field size: small, never negative"                                       => "26: expected 'field', 'tags', 'rule', 'priority', 'together' or 'example', but found 'negative'"
 }
 
 // ## Examples

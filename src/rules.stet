@@ -13,7 +13,7 @@ pub type RuleId = Int
 // for it.
 pub type Kind = number | choice(List<Text>) | tag | hold | switch
 
-pub data Field { name: Text, kind: Kind }
+pub data Field { name: Text, kind: Kind, is_never_negative: Bool = false }
 
 // An email quotes its fields as they are after all of its rule's writes.
 pub data Email { name: Text, quotes: List<FieldId> }
