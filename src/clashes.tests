@@ -2,9 +2,10 @@ import random
 import ./helpers { shop, total }
 import ./links
 import ./sketches
+import ./values
 
-fn clashes_in(written: [Str]) -> List<Clash> {
-  set = shop(written)
+fn clashes_in(written: [Str], never_negative: [Int] = []) -> List<Clash> {
+  set = shop(written, never_negative)
   find(set, Cascade(set.rules, links.find(set.rules), set.saves))
 }
 
@@ -60,12 +61,34 @@ test "two percentages are shown on a total that rounds differently" {
   expect example.outcomes[1].has(:holds(total, 38_21))
 }
 
+// The total that a clash is shown on, if there is one.
+fn floored_clash(a: Str, b: Str) -> values.Value? {
+  clashes_in(["vip changes {a}", "vip changes {b}"], [total]).first()?.example.start.get(total)
+}
+
+test floored_clash {
+  "then subtract 5 from total", "then discount total by 7"                         => none
+  "then add 5 to total", "then add 7 to total"                                     => none
+  "then subtract 5 from total", "then set total to 0"                              => none
+  "then add 5 to total", "if total >= 0 then hold"                                 => none
+  "then subtract 5 from total", "if total >= 0 then hold"                          => none
+  "if total >= 5 then subtract 5 from total", "if total >= 10 then add 7 to total" => 10_00
+  "then subtract 5 from total", "then add 7 to total"                              => 0
+  "then subtract 5 from total", "then discount total by 10%"                       => 100_00
+}
+
 test "the largest numbers and steepest discounts don't overflow" {
   most = "92233720368547758.07"
-  other = each("add {most} to total", "discount total by 99.98%", "discount total by 0.01%")
-  found = clashes_in([
+  other = each(
+    "add {most} to total",
+    "subtract {most} from total",
+    "discount total by 99.98%",
+    "discount total by 0.01%",
+  )
+  rules = [
     "total changes if total < {most} and total > -{most} then discount total by 99.99%",
     "total changes then {other}",
-  ])
+  ]
+  found = clashes_in(rules, never_negative: if each(false, true) { [total] } else { [] })
   expect found.size == 1
 }

@@ -21,7 +21,7 @@ pub fn may_change(rule: Rule, field: FieldId) -> Bool {
   match rule.effects.get(field) else return false {
     :set(written) => rule.accepted(field).overlaps(values.all_but(written))
     :add(amount) => amount != 0
-    :scale(_) => true
+    :floored_add(_) | :scale(_) => true
   }
 }
 

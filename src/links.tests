@@ -7,8 +7,8 @@ import ./sketches
 type Fate = unlinked | kept | dropped(FieldId)
 
 // What becomes of the link from the first rule to the second.
-fn fate(written: [Str]) -> Fate {
-  found = find(shop(written).rules)
+fn fate(written: [Str], never_negative: [Int] = []) -> Fate {
+  found = find(shop(written, never_negative).rules)
   link = found.first_where(link => link.from == 0 and link.to == 1) else return :unlinked
   if link.obstacle is some(field) { :dropped(field) } else { :kept }
 }
@@ -40,6 +40,24 @@ test "arithmetic carries the writer's own condition along, to the cent" {
   )
   expect fate([writer, "total changes if total > 90 then hold"]) == :dropped(total)
   expect fate([writer, "total changes if total >= 90 then hold"]) == :kept
+}
+
+fn floored_fate(writer: Str, condition: Str) -> Fate {
+  fate(["vip changes {writer}", "total changes if {condition} then hold"], never_negative: [total])
+}
+
+test floored_fate {
+  "then subtract 10 from total", "total < 0"                        => :dropped(total)
+  "then subtract 10 from total", "total is 0"                       => :kept
+  "if total < 8 then subtract 10 from total", "total is 0"          => :kept
+  "if total <= 10 then subtract 10 from total", "total is not 0"    => :dropped(total)
+  "if total <= 10.01 then subtract 10 from total", "total is not 0" => :kept
+  "then add 10 to total", "total < 10"                              => :dropped(total)
+  "then add 10 to total", "total <= 10"                             => :kept
+  "if total <= 0 then subtract 10 from total", "total is 0"         => :unlinked
+  "if total <= 0 then set total to 0", "total is 0"                 => :unlinked
+  "if total < 0 then add 10 to total", "total >= 0"                 => :unlinked
+  "then add 0 to total", "total >= 0"                               => :unlinked
 }
 
 test "a contradiction only counts while no other rule can mend it unseen" {

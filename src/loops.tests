@@ -1,4 +1,4 @@
-import ./helpers { shop }
+import ./helpers { points, shop }
 
 fn cycles(written: [Str]) -> List<List<RuleId>>? {
   :may_loop(found) = ending(shop(written).rules) else return none
@@ -46,6 +46,19 @@ test "counting is a loop even toward a limit, unless there's only room for one s
   expect not finishes(["points changes if points is not 3 then add 1 to points"])
   expect not finishes([count, "points changes if points is 3 then set points to 0"])
   expect finishes(["points changes if points >= 2 and points < 3 then add 1 to points"])
+}
+
+fn finishes_floored(rule: Str) -> Bool {
+  ending(shop(["points changes {rule}"], never_negative: [points]).rules) is :finishes
+}
+
+test finishes_floored {
+  "then subtract 10 from points"                    => false
+  "if points <= 10.01 then subtract 10 from points" => false
+  "if points <= 10 then subtract 10 from points"    => true
+  "if points < 10 then add 10 to points"            => true
+  "if points <= 10 then add 10 to points"           => false
+  "if points < 0 then add 1 to points"              => true
 }
 
 test "separate loops are reported apart, with all their rules" {

@@ -152,6 +152,7 @@ fn Parser.rule(edit self) {
 fn Parser.condition(edit self, edit rule: Rule) {
   (field, allowed) = @field_test()
   rule.add_condition(field, allowed)
+  if @fields[field].is_never_negative { rule.add_condition(field, values.at_least(0)) }
 }
 
 fn Parser.field_test(edit self) -> (FieldId, Values) {
@@ -209,7 +210,11 @@ fn Parser.action(edit self, edit rule: Rule) {
     fail @tokens.error_at(verb.offset, "this rule already changes '{@fields[field].name}'")
   }
 
-  rule.effects[field] = effect
+  rule.effects[field] = if @fields[field].is_never_negative {
+    effect.floored(rule.accepted(field))
+  } else {
+    effect
+  }
 }
 
 // Reads the rest of an action that writes a field.

@@ -5,7 +5,7 @@
 // unequal, at each stage. An order's signature is the union of its fields', and orders with the
 // same signature get the same verdict, so one of each is enough.
 import ./effects { Effect, whole }
-import ./rules { Email, Field, FieldId, Kind }
+import ./rules { Email, Field, FieldId }
 import ./trial { Order, Pair, Side }
 import ./values { Value }
 
@@ -29,7 +29,7 @@ pub fn orders(fields: [Field], pair: Pair) -> List<Order> {
   var by_signature = Map<Signature?, Order>()
   by_signature[none] = Order()
   for field in Set.of(pair.rules.flat_map(rule => rule.used_fields())) {
-    options = distinct_values(pair, field, fields[field].kind)
+    options = distinct_values(pair, field, fields[field])
     var extended = Map<Signature?, Order>()
     for so_far, order in by_signature {
       for added, value in options {
@@ -45,17 +45,19 @@ pub fn orders(fields: [Field], pair: Pair) -> List<Order> {
 }
 
 // Returns one value for each signature that the field can have.
-fn distinct_values(pair: Pair, field: FieldId, kind: Kind) -> Map<Signature, Value> {
+fn distinct_values(pair: Pair, field: FieldId, declared: Field) -> Map<Signature, Value> {
   var by_signature = Map<Signature, Value>()
-  for value in candidates(pair, field, kind) {
+  for value in candidates(pair, field, declared) {
     _ = by_signature.get_or_insert(signature(pair, field, value), value)
   }
 
   by_signature
 }
 
-fn candidates(pair: Pair, field: FieldId, kind: Kind) -> List<Value> {
-  match kind {
+fn candidates(pair: Pair, field: FieldId, declared: Field) -> List<Value> {
+  match declared.kind {
+    :number if declared.is_never_negative =>
+      everyday_numbers + boundary_numbers(pair, field).filter(number => number >= 0)
     :number => everyday_numbers + boundary_numbers(pair, field)
     :choice(choices) => {
       later = boundary_numbers(pair, field).filter(position => 0 < position < choices.size)
@@ -100,21 +102,27 @@ fn boundary_numbers(pair: Pair, field: FieldId) -> List<Value> {
 }
 
 // Returns the boundaries around the values that an effect leaves as they are, and those that a
-// written constant may go on to be.
+// written constant, or the 0 where a subtraction stops, may go on to be.
 fn equality_boundaries(effect: Effect, writes: [Effect]) -> List<Value> {
   match effect {
     :set(written) => writes.flat_map(next => [next.apply(written), next.apply(written) + 1])
     :add(_) => []
+    :floored_add(amount) if amount > 0 => []
+    :floored_add(_) => {
+      after_zero = writes.map(next => next.apply(0))
+      (after_zero + after_zero.map(value => effect.apply(value))).flat_map(end => [end, end + 1])
+    }
     :scale(share) => [-whole / 2, whole / 2].map(half => Value(half.floor_div(whole - share) + 1))
   }
 }
 
 // Returns the least value that the effect takes to `boundary` or above. What follows a `set`
-// doesn't depend on the value before it, so there any will do.
+// doesn't depend on the value before it, so there any will do. So will any where a floor keeps all
+// values at the boundary or above.
 fn boundary_before(effect: Effect, boundary: Value) -> Value {
   match effect {
     :set(written) => written
-    :add(amount) => boundary - amount
+    :add(amount) | :floored_add(amount) => boundary - amount
     :scale(share) => (boundary * whole - whole / 2 + share - 1).floor_div(share)
   }
 }

@@ -70,8 +70,9 @@ test "every number has the signature of one of the samples" (seed: u64) {
   for _ in 0..40 {
     palette = Palette { fields: [total], unit: sketches.one_of(edit rng, [1, 7]) }
     drawn = sketches.draw(edit rng, palette, 2)
-    pair = pair_of(shop([drawn[0].text(), drawn[1].text()]), palette)
-    sampled = distinct_values(pair, total, :number).keys()
+    set = shop([drawn[0].text(), drawn[1].text()])
+    pair = pair_of(set, palette)
+    sampled = distinct_values(pair, total, set.fields[total]).keys()
     for number in -10 * palette.unit..=10 * palette.unit {
       own = signature(pair, total, number)
 
@@ -217,12 +218,12 @@ test "a few of a long list's values stand for all of them" (seed: u64) {
   }
 
   set = parser.parse(text)
-  (sku, kind) = (1, set.fields[1].kind)
+  (sku, declared) = (1, set.fields[1])
   pair = Pair { rules: [set.rules[0], set.rules[1]], observed: [sku] }
   every_signature = Set.of(List.filled_by(skus.size, value => signature(pair, sku, value)))
-  expect Set.of(distinct_values(pair, sku, kind).keys()) == every_signature
+  expect Set.of(distinct_values(pair, sku, declared).keys()) == every_signature
 
-  tried = candidates(pair, sku, kind)
+  tried = candidates(pair, sku, declared)
   expect tried.all(value => 0 <= value < skus.size)
   expect tried.size <= 30
 }

@@ -46,4 +46,11 @@ fn disturbs(writer: Rule, other: Rule, scope: Scope) -> Bool {
 }
 
 // Whether two effects leave a field the same in either order.
-fn commute(a: Effect, b: Effect) -> Bool { a == b or (a is :add(_) and b is :add(_)) }
+fn commute(a: Effect, b: Effect) -> Bool {
+  match (a, b) {
+    (:add(_), :add(_)) => true
+    (:floored_add(ours), :floored_add(theirs)) => (ours < 0) == (theirs < 0)
+    (:floored_add(_), :add(0)) | (:add(0), :floored_add(_)) => true
+    else => a == b
+  }
+}

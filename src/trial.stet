@@ -71,6 +71,7 @@ pub fn Pair.mixes_rounding(self, field: FieldId) -> Bool {
   match (@rules[0].effects.get(field), @rules[1].effects.get(field)) {
     (some(:scale(a)), some(:scale(b))) => a != b
     (some(:scale(_)), some(:add(amount))) | (some(:add(amount)), some(:scale(_))) => amount != 0
+    (some(:scale(_)), some(:floored_add(_))) | (some(:floored_add(_)), some(:scale(_))) => true
     else => false
   }
 }

@@ -64,7 +64,8 @@ fn short_endless_run(shop: Shop, priorities: Priorities) -> List<RuleId>? {
     var everything = whole_order(shop, priorities), budget = Budget(search.max_steps / 10)
     run = everything.find(shop.start, edit budget, (_, turns, edit left) => {
       last = try turns.last()
-      if not shop.rules[last].effects.any((_, effect) => effect is :add(_)) { return none }
+      counts = shop.rules[last].effects.any((_, effect) => effect is :add(_) | :floored_add(_))
+      if not counts { return none }
       left.spend(turns.size)
       if turns.count(taker => taker == last) > allowed { false } else { none }
     }) catch _ {
