@@ -564,3 +564,209 @@ test "40 rules on separate fields and one competing pair are decided" with scena
     expect run_command("shop.rules") == CommandResult { exit_code: 1, stdout }
   })
 }
+
+// ## Fields that are never negative
+
+test "a coupon stops at 0, and the receipt quotes that" with scenarios {
+  text = """
+    field total: number, never negative
+    tags coupon
+    rule redeem when coupon changes if tagged coupon then discount total by 10, untag coupon, email receipt (total)
+    example small-order
+      given total is 6
+      save tagged coupon
+      expect total is 0 and not tagged coupon and emailed receipt (total is 0)
+    example exact-order
+      given total is 10
+      save tagged coupon
+      expect total is 0
+    example a-cent-over
+      given total is 10.01
+      save tagged coupon
+      expect total is 0.01
+    """
+  stdout = """
+    1 rule, 0 links kept, 1 dropped.
+
+    Certified to finish: no cycle of triggers can keep going.
+
+    No competing pairs: after any one field changes, the firing order doesn't matter.
+
+    3 examples:
+      small-order passes
+      exact-order passes
+      a-cent-over passes
+
+    """
+  with_rules(text, () => { expect run_command("shop.rules") == CommandResult { stdout } })
+}
+
+test "a field that was 0 already doesn't change, and triggers nothing" with scenarios {
+  text = """
+    field points: number, never negative
+    field status: paid, refunded
+    tags refund-done
+    rule take-points when status changes if status is refunded then subtract 10 from points, tag refund-done
+    rule tell when points changes then email balance (points)
+    example no-points
+      save status is refunded
+      expect points is 0 and tagged refund-done and not emailed balance
+    example few-points
+      given points is 4
+      save status is refunded
+      expect not emailed balance
+    example told-anyway
+      save status is refunded
+      expect emailed balance
+    """
+  stdout = """
+    2 rules, 1 link kept, 0 dropped.
+
+    Certified to finish: no cycle of triggers can keep going.
+
+    No competing pairs: after any one field changes, the firing order doesn't matter.
+
+    3 examples:
+      no-points passes
+      few-points fails
+        take-points: points is 0, tagged refund-done
+        tell: email balance (points is 0)
+        Unmet: not emailed balance
+      told-anyway fails
+        take-points: tagged refund-done
+        Unmet: emailed balance
+
+    """
+  with_rules(text, () => {
+    expect run_command("shop.rules") == CommandResult { exit_code: 1, stdout }
+  })
+}
+
+test "other numbers still go below 0, and a test may name any number" with scenarios {
+  text = """
+    field total: number, never negative
+    field margin: number
+    tags coupon
+    rule redeem when coupon changes if tagged coupon then subtract 10 from total, subtract 10 from margin
+    example at-a-loss
+      given total is 6, margin is 2.50
+      save tagged coupon
+      expect total is 0 and margin is -7.50
+    example we-owe-them
+      given total is 6, margin is -1
+      save tagged coupon
+      expect total is -4
+    """
+  stdout = """
+    1 rule, 0 links kept, 0 dropped.
+
+    Certified to finish: no cycle of triggers can keep going.
+
+    No competing pairs: after any one field changes, the firing order doesn't matter.
+
+    2 examples:
+      at-a-loss passes
+      we-owe-them fails
+        redeem: total is 0, margin is -11
+        Unmet: total is -4
+
+    """
+  with_rules(text, () => {
+    expect run_command("shop.rules") == CommandResult { exit_code: 1, stdout }
+  })
+}
+
+test "a rule that needs such a field to be below 0 never acts" with scenarios {
+  text = """
+    field total: number, never negative
+    field margin: number
+    rule owe when total changes if total < 0 then email owner
+    rule loss when margin changes if margin < 0 then hold
+    """
+  stdout = """
+    2 rules, 0 links kept, 0 dropped.
+    owe never acts: its condition can't hold.
+
+    Certified to finish: no cycle of triggers can keep going.
+
+    No competing pairs: after any one field changes, the firing order doesn't matter.
+
+    """
+  with_rules(text, () => { expect run_command("shop.rules") == CommandResult { stdout } })
+}
+
+test "`never` and `negative` can still be names" with scenarios {
+  text = """
+    field answer: number, never
+    field negative: number, never negative
+    tags never
+    rule never when answer changes if answer is never then subtract 1 from negative, tag never
+    example negative
+      given negative is 0.50
+      save answer is never
+      expect negative is 0 and tagged never
+    """
+  stdout = """
+    1 rule, 0 links kept, 0 dropped.
+
+    Certified to finish: no cycle of triggers can keep going.
+
+    No competing pairs: after any one field changes, the firing order doesn't matter.
+
+    1 example:
+      negative passes
+
+    """
+  with_rules(text, () => { expect run_command("shop.rules") == CommandResult { stdout } })
+}
+
+test "a negative number for such a field exits with 2" with scenarios {
+  (rest, place) = each(
+    ("-0.01", "line 3, column 47"),
+    (
+      "0\nexample e\n  given total is -5\n  save tagged void\n  expect total is 0",
+      "line 5, column 18",
+    ),
+    (
+      "0\nexample e\n  given total is 5\n  save total is -5\n  expect not held",
+      "line 6, column 17",
+    ),
+  )
+  text = """
+    field total: number, never negative
+    tags void
+    rule wipe when void changes then set total to {rest}
+    """
+  with_rules(text, () => {
+    expect run_command("shop.rules") == refusal("{place}: 'total' is never negative")
+  })
+}
+
+test "a fee and a coupon compete near 0, and are shown there" with scenarios {
+  text = """
+    field total: number, never negative
+    tags paid
+    rule coupon when paid changes then discount total by 10
+    rule fee when paid changes then add 3 to total
+    """
+  stdout = """
+    2 rules, 0 links kept, 0 dropped.
+
+    Certified to finish: no cycle of triggers can keep going.
+
+    1 competing pair:
+
+      coupon and fee
+        Starting from: total is 0
+          coupon first: total is 3
+          fee first: total is 0
+
+    These priorities would settle every pair:
+      priority coupon before fee
+    Check that each gives the result you want. If not, add the opposite one and run again.
+
+    """
+  with_rules(text, () => {
+    expect run_command("shop.rules") == CommandResult { exit_code: 1, stdout }
+  })
+}

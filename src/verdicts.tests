@@ -25,8 +25,8 @@ fn verdict_on(set: RuleSet) -> Outline {
 }
 
 // The rules are as `helpers.shop` takes them, and other lines may follow the example.
-fn verdict(written: [Str], example: Str) -> Outline {
-  var text = copy helpers.declarations
+fn verdict(written: [Str], example: Str, never_negative: [Int] = []) -> Outline {
+  var text = helpers.declarations_with(never_negative)
   for id, rule in written { text.add("rule r{id} when {rule}\n") }
   verdict_on(parser.parse("{text}example e {example}"))
 }
@@ -108,8 +108,15 @@ const counter = "held or points changes then add 1 to points"
 
 test "a counter that grows forever doesn't hide a run that comes back" {
   example = "save held expect held"
-  expect verdict([flip, flop, counter], example) == :may_never_end([0, 0, 1])
-  expect verdict([counter, flip, flop], example) == :may_never_end([0, 0, 0, 0, 1, 1, 2])
+  floored: List<Int> = if each(false, true) { [helpers.points] } else { [] }
+  expect verdict([flip, flop, counter], example, floored) == :may_never_end([0, 0, 1])
+  expect verdict([counter, flip, flop], example, floored) == :may_never_end([0, 0, 0, 0, 1, 1, 2])
+}
+
+test "a countdown ends at 0 if its field is never negative" {
+  rules = ["points changes then subtract 1 from points"]
+  example = "save points is 20.50 expect points is 0"
+  expect verdict(rules, example, never_negative: [helpers.points]) == :passes
 }
 
 test "a loop that has to count as it goes never comes back" {
@@ -121,8 +128,8 @@ test "a loop that has to count as it goes never comes back" {
 // ## More firing orders than could be tried
 
 // Declares 40 tags, and repeats the lines for each, with its name in place of N.
-fn forty(lines: Str, rest: Str) -> Outline {
-  var text = copy helpers.declarations
+fn forty(lines: Str, rest: Str, never_negative: [Int] = []) -> Outline {
+  var text = helpers.declarations_with(never_negative)
   for n in 0..40 { text.add("tags t{n} {lines.replace("N", "t{n}")}\n") }
   verdict_on(parser.parse(text + rest))
 }
@@ -146,6 +153,16 @@ test "40 rules whose order can't matter are decided, beside a pair whose order d
   expect forty(lines, example) == :passes
   expect forty(lines, "{example} and held") is :depends(_)
   expect forty(lines, "{example} and held and not held") is :always_fails(_)
+}
+
+test "so are 40 that all add to a field that's never negative, or all subtract from it" {
+  (sign, expected) = each(("", 850), ("-", 0))
+  var rest = "example e given points is 30 save tagged vip expect points is {expected}\n"
+  for n in 1..=40 {
+    rest.add("rule r{n} when vip changes then add {sign}{n} to points\n")
+  }
+
+  expect forty("", rest, never_negative: [helpers.points]) == :passes
 }
 
 test "so are 40 separate pairs" {
