@@ -7,7 +7,12 @@ import ./sketches { Palette, Test }
 
 fn draw_shop(edit rng: Rng, palette: Palette, has_saves: Bool) -> Shop {
   count = rng.between(2, 5)
-  var shop = Shop { rules: sketches.draw(edit rng, palette, count), priorities: [] }
+  var shop = Shop {
+    rules: sketches.draw(edit rng, palette, count),
+    priorities: [],
+    never_negative: palette.never_negative,
+  }
+
   for _ in 0..rng.below(2 * count) { draw_priority(edit rng, edit shop) }
   if has_saves { shop.together = draw_together(edit rng, palette) }
   shop
@@ -41,7 +46,7 @@ fn draw_save(edit rng: Rng, shop: Shop, palette: Palette) -> List<Int> {
 fn draw_start(edit rng: Rng, shop: Shop, palette: Palette) -> State {
   changed = draw_save(edit rng, shop, palette)
   State {
-    values: sketches.draw_order(edit rng, shop.rules, palette.unit),
+    values: sketches.draw_order(edit rng, shop.rules, palette),
     is_enabled: shop.rules.map(_ => rng.chance(0.9)),
     is_waiting: shop.rules.map(rule => rule.watches.any(field => changed.has(field))),
   }
@@ -94,11 +99,22 @@ test "what the analysis promises is true of every firing order" (seed: u64) {
   }
 }
 
+test "it's true of fields that are never negative too" (seed: u64) {
+  var rng = random.new(seed)
+  for round in 0..60 {
+    units: [Int] = if round < 30 { [1] } else { sketches.larger_units }
+    palette = sketches.draw_palette(edit rng, units, has_floors: true)
+    shop = draw_shop(edit rng, palette, has_saves: round % 2 == 0)
+    expect_promises_kept(edit rng, shop, palette)
+  }
+}
+
 test "rules that wait together in a run, and may still act, are known to meet" (seed: u64) {
   has_saves = each(false, true)
+  has_floors = each(false, true)
   var rng = random.new(seed)
   for _ in 0..20 {
-    palette = sketches.draw_palette(edit rng, [1, 19_99])
+    palette = sketches.draw_palette(edit rng, [1, 19_99], has_floors)
     shop = draw_shop(edit rng, palette, has_saves)
     set = parser.parse(shop.file_text())
     companions = Cascade(set.rules, links.find(set.rules), set.saves).companions(set.priorities)
@@ -183,7 +199,7 @@ fn grow_shop(
   has_saves: Bool,
   is_kept: fn(Analysis) -> Bool,
 ) -> Shop {
-  var shop = Shop { rules: [], priorities: [] }
+  var shop = Shop { rules: [], priorities: [], never_negative: palette.never_negative }
   if has_saves { shop.together = draw_together(edit rng, palette) }
   while shop.rules.size < size {
     var larger = shop
@@ -195,8 +211,8 @@ fn grow_shop(
   shop
 }
 
-fn draw_wide_palette(edit rng: Rng) -> Palette {
-  var palette = sketches.draw_palette(edit rng, [1, 1, 19_99])
+fn draw_wide_palette(edit rng: Rng, has_floors: Bool) -> Palette {
+  var palette = sketches.draw_palette(edit rng, [1, 1, 19_99], has_floors)
   for _ in 0..4 {
     palette.fields.push_unique(rng.below(sketches.field_names.size))
   }
@@ -206,8 +222,9 @@ fn draw_wide_palette(edit rng: Rng) -> Palette {
 
 test "a larger shop that gets the all-clear ends alike in every firing order" (seed: u64) {
   has_saves = each(false, true)
+  has_floors = each(false, true)
   var rng = random.new(seed)
-  palette = draw_wide_palette(edit rng)
+  palette = draw_wide_palette(edit rng, has_floors)
   size = rng.between(6, 12)
   shop = grow_shop(edit rng, palette, size, has_saves, found => found.is_clean())
   expect_promises_kept(edit rng, shop, palette)
@@ -215,8 +232,9 @@ test "a larger shop that gets the all-clear ends alike in every firing order" (s
 
 test "an owner may take each suggestion or its opposite, and delete what isn't needed" (seed: u64) {
   has_saves = each(false, true)
+  has_floors = each(false, true)
   var rng = random.new(seed)
-  palette = draw_wide_palette(edit rng)
+  palette = draw_wide_palette(edit rng, has_floors)
   size = rng.between(4, 8)
   var shop = grow_shop(edit rng, palette, size, has_saves, found => found.ending is :finishes)
   expect_promises_kept(edit rng, shop, palette)

@@ -116,7 +116,13 @@ pub fn file_text(shop: Shop, cases: [Case]) -> Text {
 // One save can change all of the palette's fields.
 pub fn draw_shop(edit rng: Rng, palette: Palette, rule_count: Int) -> Shop {
   rules = sketches.draw(edit rng, palette, rule_count)
-  var shop = Shop { rules, priorities: [], together: [palette.fields] }
+  var shop = Shop {
+    rules,
+    priorities: [],
+    together: [palette.fields],
+    never_negative: palette.never_negative,
+  }
+
   for _ in 0..rng.below(rule_count) {
     (first, second) = (rng.below(rule_count), rng.below(rule_count))
     if first != second and not shop.outranks(second, first) {
@@ -129,8 +135,8 @@ pub fn draw_shop(edit rng: Rng, palette: Palette, rule_count: Int) -> Shop {
 
 // Most expectations are true of some run, or nearly all examples would simply fail.
 pub fn draw_case(edit rng: Rng, shop: Shop, palette: Palette) -> Case {
-  given = sketches.draw_order(edit rng, shop.rules, palette.unit)
-  saved = sketches.draw_order(edit rng, shop.rules, palette.unit)
+  given = sketches.draw_order(edit rng, shop.rules, palette)
+  saved = sketches.draw_order(edit rng, shop.rules, palette)
   size = rng.between(1, palette.fields.size)
   save = rng.sample(palette.fields, size).map(field => (field, saved[field]))
   var case = Case { given, is_enabled: shop.rules.map(_ => rng.chance(0.9)), save, wishes: [] }

@@ -50,9 +50,10 @@ fn draw_cases(edit rng: Rng, shop: model.Shop, palette: Palette) -> List<Case> {
 }
 
 test "the examples that some ranking could serve are kept, and then pass" (seed: u64) {
+  has_floors = each(false, true)
   var rng = random.new(seed)
   for _ in 0..5 {
-    palette = sketches.draw_palette(edit rng, [1])
+    palette = sketches.draw_palette(edit rng, [1], has_floors)
     size = rng.between(3, 5)
     shop = example_model.draw_shop(edit rng, palette, size)
     cases = draw_cases(edit rng, shop, palette)

@@ -75,12 +75,18 @@ test "a rule doesn't trigger one that it disables" {
 }
 
 test "no rule of a random shop sets off another without a kept link" (seed: u64) {
+  has_floors = each(false, true)
   var rng = random.new(seed)
-  palette = sketches.draw_palette(edit rng, [1, 19_99])
+  palette = sketches.draw_palette(edit rng, [1, 19_99], has_floors)
   size = rng.between(2, 8)
-  drawn = Shop { rules: sketches.draw(edit rng, palette, size), priorities: [] }
+  drawn = Shop {
+    rules: sketches.draw(edit rng, palette, size),
+    priorities: [],
+    never_negative: palette.never_negative,
+  }
+
   starts = List.filled_by(25, _ => model.State {
-    values: sketches.draw_order(edit rng, drawn.rules, palette.unit),
+    values: sketches.draw_order(edit rng, drawn.rules, palette),
     is_enabled: drawn.rules.map(_ => rng.chance(0.9)),
     is_waiting: drawn.rules.map(_ => true),
   })

@@ -4,7 +4,12 @@ import ./helpers
 import ./sketches { Sketch, Test }
 
 // Each priority is (first, second), and `together` has the fields of each such line.
-pub data Shop { rules: List<Sketch>, priorities: List<(Int, Int)>, together: List<List<Int>> = [] }
+pub data Shop {
+  rules: List<Sketch>,
+  priorities: List<(Int, Int)>,
+  together: List<List<Int>> = [],
+  never_negative: List<Int> = [],
+}
 
 pub data State {
   values: List<Int>,
@@ -15,7 +20,7 @@ pub data State {
 }
 
 pub fn Shop.file_text(self) -> Text {
-  var text = copy helpers.declarations
+  var text = helpers.declarations_with(@never_negative)
   for id, rule in @rules { text.add("rule r{id} when {rule.text()}\n") }
   for (first, second) in @priorities { text.add("priority r{first} before r{second}\n") }
   for fields in @together {
@@ -66,6 +71,10 @@ pub fn Shop.after_turn(self, before: State, id: Int) -> State {
       :switch(other, is_enabled) => state.is_enabled[other] = is_enabled
       :email(_, _) => {}  // It's sent after all of the writes.
     }
+  }
+
+  for field in @never_negative {
+    if state.values[field] < 0 { state.values[field] = 0 }
   }
 
   for action in rule.actions {

@@ -4,9 +4,10 @@ import ./parser
 import ./sketches
 
 test "a run goes as the model's does, whichever rule goes next" (seed: u64) {
+  has_floors = each(false, true)
   var rng = random.new(seed)
   for _ in 0..20 {
-    palette = sketches.draw_palette(edit rng, [1, 19_99])
+    palette = sketches.draw_palette(edit rng, [1, 19_99], has_floors)
     slow = example_model.draw_shop(edit rng, palette, 5)
     case = example_model.draw_case(edit rng, slow, palette)
     set = parser.parse(example_model.file_text(slow, [case]))

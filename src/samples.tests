@@ -15,7 +15,7 @@ fn worst_verdict(pair: Pair, starts: [Order]) -> Int? {
     .max()
 }
 
-fn every_small_order(pair: Pair) -> List<Order> {
+fn every_small_order(pair: Pair, never_negative: [Int] = []) -> List<Order> {
   var starts: List<Order> = [Order()]
   for field in Set.of(pair.rules.flat_map(rule => rule.used_fields())) {
     starts = starts.flat_map(start => sketches.values_of(field, 8).map(value => {
@@ -25,7 +25,7 @@ fn every_small_order(pair: Pair) -> List<Order> {
     }))
   }
 
-  starts
+  starts.filter(start => start.all((field, value) => value >= 0 or not never_negative.has(field)))
 }
 
 fn pair_of(set: RuleSet, palette: Palette) -> Pair {
@@ -34,28 +34,31 @@ fn pair_of(set: RuleSet, palette: Palette) -> Pair {
 
 // Whether one of the orders gets a worse verdict than any of the two rules' samples does.
 fn samples_miss(drawn: [Sketch], palette: Palette, others: fn(Pair) -> List<Order>) -> Bool {
-  set = shop([drawn[0].text(), drawn[1].text()])
+  set = shop([drawn[0].text(), drawn[1].text()], palette.never_negative)
   pair = pair_of(set, palette)
   sampled = orders(set.fields, pair)
   worst_verdict(pair, sampled) != worst_verdict(pair, sampled + others(pair))
 }
 
 test "no order shows a difference that the samples miss" (seed: u64) {
+  has_floors = each(false, true)
   var rng = random.new(seed)
   for _ in 0..5 {
-    palette = sketches.draw_palette(edit rng, [1])
-    expect not samples_miss(sketches.draw(edit rng, palette, 2), palette, every_small_order)
+    palette = sketches.draw_palette(edit rng, [1], has_floors)
+    drawn = sketches.draw(edit rng, palette, 2)
+    expect not samples_miss(drawn, palette, pair => every_small_order(pair, palette.never_negative))
   }
 }
 
 test "nor does one with real prices" (seed: u64) {
+  has_floors = each(false, true)
   var rng = random.new(seed)
   for _ in 0..5 {
-    palette = sketches.draw_palette(edit rng, sketches.larger_units)
+    palette = sketches.draw_palette(edit rng, sketches.larger_units, has_floors)
     drawn = sketches.draw(edit rng, palette, 2)
 
     // The last two fields are for the rules' switches.
-    priced = List.filled_by(100, _ => sketches.draw_order(edit rng, drawn, palette.unit) + [1, 1])
+    priced = List.filled_by(100, _ => sketches.draw_order(edit rng, drawn, palette) + [1, 1])
     expect not samples_miss(drawn, palette, pair => {
       used = pair.rules.flat_map(rule => rule.used_fields())
       priced.map(order => Map.of(used, field => (field, Value(order[field]))))
@@ -66,14 +69,16 @@ test "nor does one with real prices" (seed: u64) {
 // A missing sample seldom changes a pair's worst verdict. So the next two test each half of the
 // argument at the top of samples.stet.
 test "every number has the signature of one of the samples" (seed: u64) {
+  never_negative: List<Int> = if each(false, true) { [total] } else { [] }
   var rng = random.new(seed)
   for _ in 0..40 {
-    palette = Palette { fields: [total], unit: sketches.one_of(edit rng, [1, 7]) }
+    palette = Palette { fields: [total], unit: sketches.one_of(edit rng, [1, 7]), never_negative }
     drawn = sketches.draw(edit rng, palette, 2)
-    set = shop([drawn[0].text(), drawn[1].text()])
+    set = shop([drawn[0].text(), drawn[1].text()], never_negative)
     pair = pair_of(set, palette)
     sampled = distinct_values(pair, total, set.fields[total]).keys()
-    for number in -10 * palette.unit..=10 * palette.unit {
+    lowest = if never_negative.is_empty() { -10 * palette.unit } else { 0 }
+    for number in lowest..=10 * palette.unit {
       own = signature(pair, total, number)
 
       // Where rounding is mixed, a trial goes by the steps taken, and not by which results tie.
@@ -82,6 +87,25 @@ test "every number has the signature of one of the samples" (seed: u64) {
           and sampled.any(each => Signature { ..each, by_pair: own.by_pair } == own))
     }
   }
+}
+
+// Random rules seldom have a subtraction beside just the write that makes two stages tie.
+test "so does every number of a field that's never negative, for each pair of writes" {
+  writes = [
+    "add 0.09 to total",
+    "add 0.02 to total",
+    "subtract 0.05 from total",
+    "subtract 0.13 from total",
+    "set total to 0",
+    "set total to 0.07",
+    "set total to 0.20",
+    "email note",
+  ]
+  (a, b) = (each(writes), each(writes))
+  set = shop(["total changes then {a}", "vip changes then {b}"], never_negative: [total])
+  pair = Pair { rules: [set.rules[0], set.rules[1]], observed: [total] }
+  every_signature = Set.of(List.filled_by(100, number => signature(pair, total, number)))
+  expect Set.of(distinct_values(pair, total, set.fields[total]).keys()) == every_signature
 }
 
 fn order_signature(pair: Pair, order: Order) -> Signature? {
@@ -100,12 +124,13 @@ fn signatures_decide(pair: Pair, tried: [Order]) -> Bool {
 }
 
 test "orders with the same signature get the same verdict" (seed: u64) {
+  never_negative: List<Int> = if each(false, true) { [total] } else { [] }
   var rng = random.new(seed)
   for _ in 0..40 {
-    palette = Palette { fields: rng.sample([held, vip, big, total], 3), unit: 1 }
+    palette = Palette { fields: rng.sample([held, vip, big, total], 3), unit: 1, never_negative }
     drawn = sketches.draw(edit rng, palette, 2)
-    pair = pair_of(shop([drawn[0].text(), drawn[1].text()]), palette)
-    expect signatures_decide(pair, every_small_order(pair))
+    pair = pair_of(shop([drawn[0].text(), drawn[1].text()], never_negative), palette)
+    expect signatures_decide(pair, every_small_order(pair, never_negative))
   }
 }
 

@@ -35,9 +35,10 @@ test "each cycle of triggers has a scope, with the rules that lead to it" {
 }
 
 test "a turn outside a scope changes nothing in it, and one inside needs nothing else" (seed: u64) {
+  has_floors = each(false, true)
   var rng = random.new(seed)
   for _ in 0..20 {
-    palette = sketches.draw_palette(edit rng, [1])
+    palette = sketches.draw_palette(edit rng, [1], has_floors)
     slow = example_model.draw_shop(edit rng, palette, 5)
     case = example_model.draw_case(edit rng, slow, palette)
     set = parser.parse(example_model.file_text(slow, [case]))

@@ -33,15 +33,27 @@ pub type Action =
 pub data Sketch { watches: List<Int>, tests: List<Test>, actions: List<Action> }
 
 // What one shop's rules are made of. Its amounts are at or beside small multiples of `unit` cents.
-pub data Palette { fields: List<Int>, unit: Int }
+pub data Palette { fields: List<Int>, unit: Int, never_negative: List<Int> = [] }
 
 // With a unit of one cent, every rounding and every tie comes up often. These are for real prices.
 pub const larger_units = [7, 5_00, 19_99, 250_00, 1_000_000_000_00]
 
-pub fn draw_palette(edit rng: Rng, units: [Int]) -> Palette {
+// If it `has_floors`, the rules use the total, which is never negative, as the points may be too.
+pub fn draw_palette(edit rng: Rng, units: [Int], has_floors: Bool = false) -> Palette {
   count = rng.between(2, 4)
   fields = rng.sample([held, total, points, status, vip, big], count)
-  Palette { fields, unit: one_of(edit rng, units) }
+  var palette = Palette { fields, unit: one_of(edit rng, units) }
+  if has_floors {
+    if not fields.has(total) { palette.fields[0] = total }
+    palette.never_negative = if rng.chance(0.5) { [total] } else { [total, points] }
+  }
+
+  palette
+}
+
+// Returns a value that the field may hold.
+fn Palette.storable(self, field: Int, value: Int) -> Int {
+  if @never_negative.has(field) { value.abs() } else { value }
 }
 
 pub fn draw(edit rng: Rng, palette: Palette, rule_count: Int) -> List<Sketch> {
@@ -49,7 +61,7 @@ pub fn draw(edit rng: Rng, palette: Palette, rule_count: Int) -> List<Sketch> {
 }
 
 pub fn draw_rule(edit rng: Rng, palette: Palette, rule_count: Int) -> Sketch {
-  Palette { fields, unit } = palette
+  Palette { fields, unit, .. } = palette
   watches = some_of(edit rng, fields, 1)
   var tests = List<Test>()
   for field in some_of(edit rng, fields, 0) {
@@ -59,7 +71,7 @@ pub fn draw_rule(edit rng: Rng, palette: Palette, rule_count: Int) -> Sketch {
     }
   }
 
-  var actions = some_of(edit rng, fields, 0).map(field => draw_write(edit rng, field, unit))
+  var actions = some_of(edit rng, fields, 0).map(field => draw_write(edit rng, field, palette))
   if rng.chance(0.2) {
     actions.push(:switch(rng.below(rule_count), rng.chance(0.3)))
   }
@@ -109,9 +121,10 @@ pub fn draw_test(edit rng: Rng, field: Int, unit: Int) -> Test {
   Test { field, comparison, values: List.filled_by(count, _ => draw_value(edit rng, field, unit)) }
 }
 
-fn draw_write(edit rng: Rng, field: Int, unit: Int) -> Action {
+fn draw_write(edit rng: Rng, field: Int, palette: Palette) -> Action {
+  unit = palette.unit
   if not is_number(field) or rng.chance(0.35) {
-    return :set(field, draw_value(edit rng, field, unit))
+    return :set(field, palette.storable(field, draw_value(edit rng, field, unit)))
   }
 
   match rng.below(6) {
@@ -125,11 +138,12 @@ fn draw_write(edit rng: Rng, field: Int, unit: Int) -> Action {
 // ## Orders
 
 // Returns a value for each field.
-pub fn draw_order(edit rng: Rng, rules: [Sketch], unit: Int) -> List<Int> {
+pub fn draw_order(edit rng: Rng, rules: [Sketch], palette: Palette) -> List<Int> {
+  unit = palette.unit
   List.filled_by(field_names.size, field => {
     if not is_number(field) { return rng.below(value_count(field)) }
     aimed = if rng.chance(0.7) { aim_at_a_limit(edit rng, rules, field, unit) } else { none }
-    aimed else rng.between(-2 * unit, 5 * unit)
+    palette.storable(field, aimed else rng.between(-2 * unit, 5 * unit))
   })
 }
 

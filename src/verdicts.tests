@@ -38,9 +38,10 @@ fn wanted_by(survey: Survey) -> Outline {
 }
 
 test "the verdict and its run are those that trying every firing order gives" (seed: u64) {
+  has_floors = each(false, true)
   var rng = random.new(seed)
   for _ in 0..20 {
-    palette = sketches.draw_palette(edit rng, [1, 1, 19_99])
+    palette = sketches.draw_palette(edit rng, [1, 1, 19_99], has_floors)
     size = rng.between(2, 7)
     shop = example_model.draw_shop(edit rng, palette, size)
     case = example_model.draw_case(edit rng, shop, palette)
