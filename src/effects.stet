@@ -46,6 +46,19 @@ pub fn Effect.apply(self, value: Value) -> Value {
 
 // Returns the effect as it works on a field that's never negative, and holds one of `start`.
 pub fn Effect.floored(self, start: Values) -> Effect {
+  require if self is :set(written) { written >= 0 }
+
+  // It does what it would to any other number, unless that's below 0.
+  claim every before: Amount {
+    if before.value >= 0 and start.admits(before) {
+      result.outcome(before).value == max(@outcome(before).value, 0)
+    }
+  }
+
+  claim every before: Amount {
+    if before.value >= 0 { result.outcome(before).value >= 0 }
+  }
+
   :add(amount) = self else return self
   if amount == 0 { return self }
 

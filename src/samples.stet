@@ -26,13 +26,19 @@ const later_stages: List<(Int, Side)> = [
 const everyday_numbers: List<Value> = [100_00, 10_00, 1000_00, 19_99, 49_95, 999_99]
 
 pub fn orders(fields: [Field], pair: Pair) -> List<Order> {
+  claim every order in result { is_allowed(fields, order) }
+
   var by_signature = Map<Signature?, Order>()
   by_signature[none] = Order()
   for field in Set.of(pair.rules.flat_map(rule => rule.used_fields())) {
+    invariant every _, order in by_signature { is_allowed(fields, order) }
+
     options = distinct_values(pair, field, fields[field])
     var extended = Map<Signature?, Order>()
     for so_far, order in by_signature {
       for added, value in options {
+        invariant every _, each in extended { is_allowed(fields, each) }
+
         union = so_far?.union(added) else added
         if not extended.has(union) { extended.get_or_insert(union, order)[field] = value }
       }
@@ -44,8 +50,19 @@ pub fn orders(fields: [Field], pair: Pair) -> List<Order> {
   by_signature.values()
 }
 
+// Whether the order has nothing below 0 in a field that's never negative.
+spec fn is_allowed(fields: [Field], order: Order) -> Bool {
+  every field, value in order {
+    if fields.get(field) is some(declared) and declared.is_never_negative { value >= 0 }
+  }
+}
+
 // Returns one value for each signature that the field can have.
 fn distinct_values(pair: Pair, field: FieldId, declared: Field) -> Map<Signature, Value> {
+  claim every _, value in result {
+    if declared.is_never_negative { value >= 0 }
+  }
+
   var by_signature = Map<Signature, Value>()
   for value in candidates(pair, field, declared) {
     _ = by_signature.get_or_insert(signature(pair, field, value), value)

@@ -5,6 +5,7 @@ import ./priorities { Priorities }
 import ./rules { Rule, RuleId }
 import ./runs { Shop }
 import ./scopes { Scope }
+import ./values { Amount }
 
 pub data Ties {
   woken: BitSet = BitSet(),   // those that it may trigger
@@ -47,6 +48,10 @@ fn disturbs(writer: Rule, other: Rule, scope: Scope) -> Bool {
 
 // Whether two effects leave a field the same in either order.
 fn commute(a: Effect, b: Effect) -> Bool {
+  claim every before: Amount {
+    if result and before.value >= 0 { a.outcome(b.outcome(before)) == b.outcome(a.outcome(before)) }
+  }
+
   match (a, b) {
     (:add(_), :add(_)) => true
     (:floored_add(ours), :floored_add(theirs)) => (ours < 0) == (theirs < 0)
