@@ -98,3 +98,16 @@ expect_exit 0
 
 for n in $(seq 1 25); do echo "priority b$n before b26 priority b26 before a$((n + 25))"; done >> rules
 expect_exit 0
+
+# 300 coupons on a total that's never negative don't compete, until a fee joins them.
+echo "field total: number, never negative" > rules
+echo "example free given total is 500 save held expect total <= 1" >> rules
+for n in $(seq 1 300); do echo "rule r$n when held changes then discount total by $n"; done >> rules
+expect_exit 0
+
+echo "rule fee when held changes then add 1 to total" >> rules
+expect_exit 1
+expect_line "300 competing pairs:"
+
+grep '^  priority ' report >> rules
+expect_exit 0
