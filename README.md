@@ -29,7 +29,8 @@ know which result you meant, so read them first, or say what you meant in an exa
 ## Writing rules
 
 ```
-field total: number                  # up to two decimals
+field total: number, never negative  # up to two decimals, and it stops at 0
+field margin: number                 # this one can go below 0
 field status: new, paid, shipped
 tags vip, reviewed
 together total, status, vip          # one save can change these at once
@@ -50,6 +51,13 @@ Declare fields and tags above their first use. `held` is built in. Line breaks d
 starts a comment. Names are made of letters, the digits 0 to 9, `-`, `_` and, except at the start,
 combining marks. They're compared exactly as typed. A field or a tag can't be named `not` or `tagged`,
 and a value can't be named `not`.
+
+**A number that's `never negative` stops at 0.** A coupon for 10 on a total of 6 leaves 0. The rule's
+other actions happen as usual, and its emails quote the 0. If the total was 0 already, that's no
+change, and triggers nothing. No order starts with such a field below 0, so it's bad input to `set` it
+to a negative number, or to give it one in an example's `given` or `save`. A test may compare it with
+any number, but a rule that needs it below 0 never acts. Near 0, it matters whether an addition or a
+subtraction goes first, so those two compete.
 
 **A save that changes several fields is only checked if you declare it.** A `together` line lists two
 or more fields, tags or `held`, and says that one save can change any one, some or all of them. You
@@ -119,7 +127,8 @@ along with those kept before. Any other gets the line `The suggestions don't fix
 **Limits.** A run is followed for 100,000 turns, and the search for a verdict gets 50 million steps,
 which take a few seconds. Trying a turn costs about 20 steps, and one for each waiting rule and each
 field that isn't 0. Rules whose order can't matter to an expectation add little, but more than 10 to
-14 that all compete over it are too many. Past a limit, an example is undecided, unless a second
+14 that all compete over it are too many. Additions and subtractions on a field that's never negative
+count as competing, however far it is from 0. Past a limit, an example is undecided, unless a second
 search finds a short run that comes back, or finds that it passes even with no priorities. That run
 may not be the first. The search for priorities that fix an example gets as many steps again, and
 4,000 choices in a row. Past those, the example isn't kept. Added priorities can lengthen a search, so
@@ -162,6 +171,10 @@ proofs, with no limit on an order's numbers.
 - In an example's run, which rules may go next, what a turn writes and which rules then wait are as
   "How rules run" says. Adding priorities never allows a new turn. The order that the run starts
   from, its emails and whether it meets an expectation are only tested.
+- An action on a field that's never negative gives what it would on any other number, or 0 if that's
+  less, so it never leaves it negative. No pair is tried, or shown, from an order where it's negative.
+  That every action on such a field is read that way, and that `set`, `given` and `save` refuse a
+  negative number, are only tested.
 - A file with no rules never gets a report.
 - The analysis never runs forever, with or without examples. That doesn't limit its time, or rule out
   a crash.
@@ -174,12 +187,13 @@ proofs, with no limit on an order's numbers.
 
 **Only tested,** against a separate model that tries every firing order, on sampled orders. The random
 shops have up to twelve rules, every form of the language, and amounts from a cent to billions. Their
-runs start from saves of one field and of several.
+runs start from saves of one field and of several, with and without fields that are never negative.
 - If rules are certified and none compete, every firing order ends alike.
 - With the suggested priorities added, no competitors are left, and certified rules end alike. So do
   they if you keep adding a suggestion or its opposite until none are left.
 - Rules are only refused the certificate if there's a cycle of kept links to show for it.
 - `together` lines change no link or loop, and hide no pair.
+- A field that's never negative isn't shown below 0 in any starting order, result or email.
 - In shops of up to seven rules, an example's verdict and its run are those that trying every firing
   order gives. So that one which passes really does is tested, and not proved.
 - In shops of up to five, the examples that are kept are those that trying every ranking of the rules
