@@ -102,7 +102,7 @@ proof fn one_limit_does(rules: [Rule], state: State, count: Int) {
   if not state.waiting.has(count - 1) { return }
 
   next = state.after_turn(rules, count - 1)
-  prove next.finishes(rules) by { unfold prolongs(rules, state, count - 1) }
+  prove next.finishes(rules)
   prove every ours: Time, theirs: Time {
     if next.ends_within(rules, ours.turns) and choices_end(rules, state, count - 1, theirs) {
       choices_end(rules, state, count, Time { turns: max(ours.turns, theirs.turns) })

@@ -120,7 +120,6 @@ proof fn write_is_renewed(rules: [Rule], circuit: Circuit, write: Write, turn: I
 
   claim has_any(circuit, write.renewers)
 
-  takes_turn(rules, circuit, again)
   if not has_any(circuit, write.renewers) { stays_set(rules, circuit, write, turn, again) }
 }
 
