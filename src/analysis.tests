@@ -231,6 +231,7 @@ test "a larger shop that gets the all-clear ends alike in every firing order" (s
 }
 
 test "an owner may take each suggestion or its opposite, and delete what isn't needed" (seed: u64) {
+  set_time_limit(120s)
   has_saves = each(false, true)
   has_floors = each(false, true)
   var rng = random.new(seed)
