@@ -21,7 +21,6 @@ None. The owner's answers to earlier questions come first under "Other rules".
    unless they push it past the limits, so that it's undecided.
 9. A field that's `never negative` isn't negative in any starting order, result or email that the
    report works out.
-10. Only a file that declares such a field has its report changed by any rule about them.
 
 ## Other rules
 The owner has decided these:

@@ -126,13 +126,13 @@ along with those kept before. Any other gets the line `The suggestions don't fix
 
 **Limits.** A run is followed for 100,000 turns, and the search for a verdict gets 50 million steps,
 which take a few seconds. Trying a turn costs about 20 steps, and one for each waiting rule and each
-field that isn't 0. Rules whose order can't matter to an expectation add little, but more than 10 to
-14 that all compete over it are too many. Additions and subtractions on a field that's never negative
-count as competing, however far it is from 0. Past a limit, an example is undecided, unless a second
-search finds a short run that comes back, or finds that it passes even with no priorities. That run
-may not be the first. The search for priorities that fix an example gets as many steps again, and
-4,000 choices in a row. Past those, the example isn't kept. Added priorities can lengthen a search, so
-in a very tangled shop an example that passed could become undecided. Its runs would all still pass.
+field that isn't 0. Rules whose order can't matter to an expectation add little, but more than 10 to 14
+that all compete over it are too many. Additions and subtractions on a field that's never negative count
+as competing, however far it is from 0. Past a limit, an example is undecided, unless a second search
+finds a short run that comes back, or finds that it passes even with no priorities. That run may not be
+the first. The search for priorities that fix an example gets as many steps again, and 4,000 choices in
+a row. Past those, the example isn't kept. Added priorities can lengthen a search, so in a very tangled
+shop an example that passed could become undecided. Its runs would all still pass.
 
 ## How rules run
 
@@ -172,9 +172,9 @@ proofs, with no limit on an order's numbers.
   "How rules run" says. Adding priorities never allows a new turn. The order that the run starts
   from, its emails and whether it meets an expectation are only tested.
 - An action on a field that's never negative gives what it would on any other number, or 0 if that's
-  less, so it never leaves it negative. No pair is tried, or shown, from an order where it's negative.
-  That every action on such a field is read that way, and that `set`, `given` and `save` refuse a
-  negative number, are only tested.
+  less, so it never leaves it negative. Nor is it negative in any order that's picked to try a pair
+  on. That every action on such a field is read that way, that `set`, `given` and `save` refuse a
+  negative number, and what the report then shows, are only tested.
 - A file with no rules never gets a report.
 - The analysis never runs forever, with or without examples. That doesn't limit its time, or rule out
   a crash.
