@@ -156,25 +156,26 @@ priority may not be needed.
 proofs, with no limit on an order's numbers.
 - Certified rules finish: on every order, whichever rules are waiting, and whichever goes next.
 - Certified rules have no feasible cycle: on no order can the rules of a cycle, each triggering the
-  next with no others in between, go round twice. One that can is refused, even if it has a limit.
+  next with no others in between, go round twice. A cycle that can isn't certified, even if it stops
+  later. One that can't may still be reported as a loop.
 - A link is only dropped, or left off the list, if the one rule can't set off the other. That is, on
   no order can it be the last to trigger the other before that acts, whatever turns come in between.
-  The test that a dropped link names does fail, and the search for competitors is given every link
+  The reason that's given for dropping it is true. The search for competitors starts from every link
   that can set a rule off.
 - A link is always dropped if it sets a watched field to a value that the watcher's condition refuses.
 - Two rules are only called competitors if there's a kept link between them, or one writes a field
   that the other tests, writes or quotes. Whether a rule is enabled counts as a field that it tests.
 - No chain of existing and suggested priorities leads from a rule back to itself, whatever the
   examples ask for.
-- Priorities are suggested until the search finds no pair that needs one. One is only left off the
-  list if it follows from yours and the listed ones. That the search misses no pair is only tested.
+- Priorities are suggested until the search finds no pair that needs one. A priority is only left off
+  the list if it follows from yours and the listed ones. That the search misses no pair is only tested.
 - In an example's run, which rules may go next, what a turn writes and which rules then wait are as
   "How rules run" says. Adding priorities never allows a new turn. The order that the run starts
-  from, its emails and whether it meets an expectation are only tested.
-- An action on a field that's never negative gives what it would on any other number, or 0 if that's
-  less, so it never leaves it negative. Nor is it negative in any order that's picked to try a pair
-  on. That every action on such a field is read that way, that `set`, `given` and `save` refuse a
-  negative number, and what the report then shows, are only tested.
+  from, its emails and the example's verdict are only tested.
+- An action that would take a `never negative` field below 0 leaves it at 0, and any other gives its
+  usual result. A competing pair is never tried on an order that starts below 0 there. It's only tested
+  that the declaration reaches every action on the field, that `set`, `given` and `save` refuse a
+  negative number, and that the report shows none.
 - A file with no rules never gets a report.
 - The analysis never runs forever, with or without examples. That doesn't limit its time, or rule out
   a crash.
