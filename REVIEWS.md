@@ -70,3 +70,91 @@ README.md or NOTES.md names the first three of these gaps.
   99,999 to 100,002 turns, rules on 40 fields, and 30 examples that contradict each other.
 - The sample cut short at every character, doubled, read through a link, and with 4,000 random changes
   of words. The report piped back in, a full disk, a folder, CR LF, a byte order mark and escape codes.
+
+## 2027-01-08, of 5e756ce
+
+A second review of the same code, aimed at what the first left out. Three more bugs: two give needless
+warnings, and one is slow. I saw no false certificate, wrong verdict or crash.
+
+### Bugs
+
+**1. A link that the written value contradicts is kept if a third rule merely lowers the number.**
+
+    field total: number
+    field shipping: number
+    tags gift, free, wrapped, vip
+    rule comp when gift changes if tagged gift then set total to 0, tag free, tag wrapped
+    rule insure when free changes if total >= 500 then set shipping to 20
+    rule wrap when wrapped changes then set shipping to 3
+    rule vip-discount when vip changes if tagged vip then discount total by 10%
+
+- Right answer: `comp -> insure` is dropped, no pair competes, and the exit code is 0, as it is without
+  the last line. SPEC.md drops a link "where the written value contradicts the next rule's condition".
+  NOTES.md only keeps it "if a third rule could put the value right", and no discount takes 0 to 500.
+- What it did: `--links` shows the link as kept. It reports `insure and wrap` as competing, from
+  `total is 1000`, although the two only wait together when the total is 0. The exit code is 1.
+  `subtract 10 from total` does the same on a total that's never negative.
+- It also costs the certificate. These rules are reported as the loop `comp -> big -> coupon -> comp`,
+  although nothing raises the total after `comp`. NOTES.md says that a cycle isn't a loop if it
+  "falsifies one of its own rules for good". Without the subtraction, they're certified.
+
+      field total: number, never negative
+      field points: number field visits: number field gifts: number
+      rule comp when gifts changes then set total to 0, add 1 to points
+      rule big when points changes if total >= 500 then add 1 to visits
+      rule coupon when visits changes then subtract 5 from total, add 1 to gifts
+
+**2. A rule that never acts can make two others compete.** Replace the last line of bug 1's first file
+with:
+
+    field points: number, never negative
+    rule dead when vip changes if points < 0 then set total to 600
+
+- Right answer: `dead` is pointed out, and the exit code stays 0. NOTES.md says that "a rule whose
+  condition can never hold is pointed out, but doesn't change the exit code".
+- What it did: printed `dead never acts`, but kept `comp -> insure`, and reported `insure and wrap`, with
+  exit code 1.
+- It needn't write anything. These rules give exit code 0 without the last line. With it, they give 1,
+  and the pair `a and b`, because "t changes and changes back, triggering its watchers".
+
+      tags t
+      rule a when held changes if held then release, untag t
+      rule b when t or held changes if held then tag t
+      rule dead when t changes if held and not held then email z
+
+**3. Sixteen rules that list ZIP codes take two minutes.** This is a shipping rate and a tax for each of
+eight zones, in a file of 1 MB:
+
+    echo "field zip: $(seq -f 'z%g' -s ', ' 40000)"
+    echo 'field status: new, paid field shipping: number field tax: number'
+    for n in $(seq 0 7); do
+      zone=$(seq -f 'z%g' -s ' or ' $((n * 5000 + 1)) $((n * 5000 + 5000)))
+      echo "rule ship$n when status changes if zip is $zone then set shipping to $n"
+      echo "rule tax$n when status changes if zip is $zone then set tax to $n"
+    done
+
+- Right answer: the all-clear, in seconds. There are no links, and the zones don't overlap. A list is
+  the only way to name a zone whose codes aren't one range, and README.md gives no limit on its length.
+- What it did: gave the all-clear after 114 s. The time grows with the square of the lists: eight
+  shipping rules alone took 2.6 s for 8,000 codes, and 60 s for 41,000.
+
+### For the owner to decide
+
+- **A pair can be shown with the same words for both orders,** as `total may round its own way on other
+  amounts`. That tells the reader nothing about which to put first. It was 13 of 196,000 random pairs.
+  README.md allows needless warnings.
+- **An example whose save changes nothing passes without a word.** With `field s: a, b` and
+  `rule x when s changes then hold`, `example e save s is a expect not held` passes, since `s` starts
+  at `a` and no rule runs. That's as README.md says, but a forgotten `given` then tests nothing.
+
+### What I tried
+
+- What the report shows, against a model of my own, on 52,000 random shops. Each pair's values and
+  emails follow from its starting order, each loop is made of kept links, and no suggestion follows from
+  the others. 101,000 examples had the right verdict, first run and `Unmet` line, word for word.
+- 61,000 shops with their rules shuffled, which changed no link, certificate or pair, and with a rule
+  added that never acts, which changed the exit code of 9 (bug 2).
+- The ticket's "today's report": 3,000 shops with no `never negative` field, against a build of 9f6a4e8.
+- Long lists of values, pairs of rules on 14 numbers tuned to be slow (2 s at worst), up to 10 counters
+  ahead of a loop, and 20 to 40 examples on up to 10 discounts, agreeing and conflicting.
+- Options and odd paths, closed input and output, UTF-16, and mistyped conditions.
