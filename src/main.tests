@@ -770,3 +770,17 @@ test "a fee and a coupon compete near 0, and are shown there" with scenarios {
     expect run_command("shop.rules") == CommandResult { exit_code: 1, stdout }
   })
 }
+
+// ## Numbers
+
+test "a number with three decimals exits with 2, though the last is 0" with scenarios {
+  text = """
+    field total: number
+    rule big when total changes if total >= 1.500 then hold
+    example e save total is 5 expect held
+    """
+  problem = "'1.500' is too large, or isn't a number with up to 2 decimals"
+  with_rules(text, () => {
+    expect run_command("shop.rules") == refusal("line 2, column 41: {problem}")
+  })
+}
