@@ -194,6 +194,34 @@ test "any word of the language is a name like any other, or is refused where it'
   }
 }
 
+// Every place for a number, marked N.
+const number_places = [
+  "rule a when held changes if total < N then hold",
+  "rule a when held changes if total <= N then hold",
+  "rule a when held changes if total > N then hold",
+  "rule a when held changes if total >= N then hold",
+  "rule a when held changes if total is N then hold",
+  "rule a when held changes if total is not N then hold",
+  "rule a when held changes then set total to N",
+  "rule a when held changes then add N to total",
+  "rule a when held changes then subtract N from total",
+  "rule a when held changes then discount total by N",
+  "rule a when held changes then discount total by N%",
+  "example e given total is N save held expect held",
+  "example e save total is N expect held",
+  "example e save held expect total >= N",
+  "rule a when held changes then email m (total) example e save held expect emailed m (total is N)",
+]
+
+test "wherever a number stands, it's refused just if it has more than two decimals" {
+  form = helpers.declarations + each(number_places)
+  for decimals in ["", "0", "5", "00", "50", "05", "000", "500", "120", "125", "0000000"] {
+    text = form.replace("N", "12.{decimals}")
+    wanted = if decimals.size > 2 { form.find('N') } else { none }
+    expect (text, error_offset(text)) == (text, wanted)
+  }
+}
+
 fn error_offset(text: Str) -> Size? {
   _ = parse(text) catch e { return e.offset }
   none

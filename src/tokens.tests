@@ -1,3 +1,5 @@
+import random
+
 fn number_in(text: Str) -> Value? {
   var tokens = Tokens(text)
   tokens.number() catch _ { return none }
@@ -11,6 +13,19 @@ test number_in {
   "1-2"                  => none
   "99999999999999999999" => none
   "many"                 => none
+}
+
+test "a number is read as its digits say, if at most two follow the point" (seed: u64) {
+  var rng = random.new(seed)
+  (sign, factor) = each(("", 1), ("-", -1))
+  for places in 0..=5 {
+    units = rng.below(2000)
+    digits = List.filled_by(places, _ => if rng.chance(0.6) { 0 } else { rng.below(10) })
+    text = "{sign}{units}.{digits.map(digit => "{digit}").join("")}"
+    cents = 10 * (digits.get(0) else 0) + (digits.get(1) else 0)
+    wanted: Value? = if places <= 2 { Value(factor * (100 * units + cents)) } else { none }
+    expect (text, number_in(text)) == (text, wanted)
+  }
 }
 
 test "a keyword only matches a whole word" {
