@@ -40,6 +40,7 @@ The owner has decided these:
 - Input with no rules is refused as bad input, even if it has comments or declarations.
 - A name may have combining marks anywhere but at its start, and its digits are only 0 to 9. Names
   are compared exactly as typed, so é as one character and as two are different.
+- A number written with more than two decimals is bad input, wherever it stands, even if they're zeros.
 - A list of values may have one named `number`, but none named `not`.
 - Examples change no link, loop, certificate or pair.
 - The examples that depend on the firing order are taken in file order. Each is kept if some

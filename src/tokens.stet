@@ -90,7 +90,12 @@ pub fn Tokens.number(edit self) -> Value {
   offset = @offset()
   digits = @scanner.eat_while(number_bytes)
   if digits.is_empty() { fail @expected("a number") }
-  number = Number.read(digits)
+  read_number(digits)?.units
     else fail @error_at(offset, "'{digits}' is too large, or isn't a number with up to 2 decimals")
-  number.units
+}
+
+// `Number.read` allows extra decimals that are zeros, but 1.500 may well mean fifteen hundred.
+fn read_number(digits: Str) -> Number? {
+  if digits.cut('.').1 is some(decimals) and decimals.size > Number.places { return none }
+  Number.read(digits)
 }
