@@ -784,3 +784,64 @@ test "a number with three decimals exits with 2, though the last is 0" with scen
     expect run_command("shop.rules") == refusal("line 2, column 41: {problem}")
   })
 }
+
+// ## Links that a third rule may keep
+
+const comp_and_insure = """
+  field total: number
+  field shipping: number
+  tags gift, free, wrapped, vip
+  rule comp when gift changes if tagged gift then set total to 0, tag free, tag wrapped
+  rule insure when free changes if total >= 500 then set shipping to 20
+  rule wrap when wrapped changes then set shipping to 3
+
+  """
+
+const comp_links = """
+  Links:
+    comp -> insure, by free (dropped: its test of total would fail)
+    comp -> wrap, by wrapped
+
+  """
+
+const all_clear = """
+  Certified to finish: no cycle of triggers can keep going.
+
+  No competing pairs: after any one field changes, the firing order doesn't matter.
+
+  """
+
+test "a discount doesn't keep a link that needs a larger total" with scenarios {
+  action = each("discount total by 10%", "subtract 10 from total")
+  text = "{comp_and_insure}rule vip-discount when vip changes if tagged vip then {action}"
+  stdout = "4 rules, 1 link kept, 1 dropped.\n\n{comp_links}\n{all_clear}"
+  with_rules(text, () => {
+    expect run_command("shop.rules --links") == CommandResult { stdout }
+  })
+}
+
+test "nor does a coupon keep a cycle going that needs one" with scenarios {
+  text = """
+    field total: number, never negative
+    field points: number field visits: number field gifts: number
+    rule comp when gifts changes then set total to 0, add 1 to points
+    rule big when points changes if total >= 500 then add 1 to visits
+    rule coupon when visits changes then subtract 5 from total, add 1 to gifts
+    """
+  stdout = "3 rules, 2 links kept, 1 dropped.\n\n{all_clear}"
+  with_rules(text, () => { expect run_command("shop.rules") == CommandResult { stdout } })
+}
+
+test "a discount does keep a link if it raises a negative number far enough" with scenarios {
+  text = """
+    field margin: number
+    tags gift, free, vip
+    rule comp when gift changes if tagged gift then set margin to -10, tag free
+    rule alert when free changes if margin >= -9 then email owner
+    rule vip-discount when vip changes if tagged vip then discount margin by 10%
+    """
+  stdout = "3 rules, 1 link kept, 0 dropped.\n\nLinks:\n  comp -> alert, by free\n\n{all_clear}"
+  with_rules(text, () => {
+    expect run_command("shop.rules --links") == CommandResult { stdout }
+  })
+}
