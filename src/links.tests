@@ -1,8 +1,9 @@
 import random
 import ./helpers { shop, status, total, vip }
+import ./loops
 import ./model { Shop }
 import ./parser
-import ./sketches
+import ./sketches { Palette, Test }
 
 type Fate = unlinked | kept | dropped(FieldId)
 
@@ -98,5 +99,48 @@ test "no rule of a random shop sets off another without a kept link" (seed: u64)
       missed = starts.first_where(start => drawn.sets_off(start, from, to))
       expect missed.map(start => "r{from} -> r{to}, from {start}:\n{drawn.file_text()}") is none
     }
+  }
+}
+
+fn passes_all(tests: [Test], value: Int) -> Bool { tests.all(each => model.passes(each, value)) }
+
+// Whether the first rule leaves the second's test of a field failing, and the third can't take the
+// field from a value that fails it to one that passes. The rules name amounts of a few cents.
+fn is_spoiled_for_good(drawn: Shop, field: Int) -> Bool {
+  var tried = sketches.values_of(field, 12)
+  if sketches.is_number(field) {
+    for n in -5..=5 { tried.push(n * 100_00) }  // These are for a discount of 99.99%.
+  }
+
+  tests = drawn.rules[1].tests
+  drawn.steps(0, field, tried).all(((_, after)) => not passes_all(tests, after))
+    and drawn.steps(2, field, tried)
+      .all(((before, after)) => passes_all(tests, before) or not passes_all(tests, after))
+}
+
+test "a spoiled link, or its cycle, is kept just if a third rule can mend the value" (seed: u64) {
+  (field, is_never_negative) = each((total, false), (total, true), (status, false))
+  never_negative: List<Int> = if is_never_negative { [field] } else { [] }
+  var rng = random.new(seed)
+  for _ in 0..40 {
+    var rules = sketches.draw(edit rng, Palette { fields: [field], unit: 1, never_negative }, 3)
+    for id, edit rule in rules {
+      rule.actions.retain(action => id != 1 and action is not :switch(_, _))
+      rule.actions.push(:email(0, []))
+    }
+
+    // Each rule triggers the next, round and round, by a counter of its own.
+    var text = helpers.declarations_with(never_negative)
+    text.add("field c0: number field c1: number field c2: number\n")
+    for id, rule in rules {
+      rest = rule.text().cut(' ').1 else panic("a rule starts with the field that it watches")
+      text.add("rule r{id} when c{id} {rest}, add 1 to c{(id + 1) % 3}\n")
+    }
+
+    parsed = parser.parse(text).rules
+    is_kept = find(parsed).any(link => link.from == 0 and link.to == 1 and link.obstacle is none)
+    is_spoiled = is_spoiled_for_good(Shop { rules, priorities: [], never_negative }, field)
+    expect (text, is_kept) == (text, not is_spoiled)
+    if is_spoiled { expect (text, loops.ending(parsed)) == (text, :finishes) }
   }
 }

@@ -130,3 +130,22 @@ pub fn Shop.can_act_within(self, turns: Int, state: State, id: Int) -> Bool {
     not @is_triggered(id, state, next) and @can_act_within(turns - 1, next, id)
   })
 }
+
+// Returns each of these values of a field on which the rule acts, with what it leaves there. The
+// other fields are 0.
+pub fn Shop.steps(self, id: Int, field: Int, tried: [Int]) -> List<(Int, Int)> {
+  var state = State {
+    values: List.filled(sketches.field_names.size, 0),
+    is_enabled: @rules.map(_ => true),
+    is_waiting: @rules.map(_ => true),
+  }
+
+  var found = List<(Int, Int)>()
+  for value in tried {
+    if value < 0 and @never_negative.has(field) { continue }
+    state.values[field] = value
+    if @would_act(state, id) { found.push((value, @after_turn(state, id).values[field])) }
+  }
+
+  found
+}
