@@ -29,7 +29,9 @@ The owner has decided these:
   is certified, although a rule of it may act, and email, twice.
 - A condition is tested on the rule's turn, which may be after other rules have run. So a link that a
   written value contradicts is still kept if a third rule could put the value right in between,
-  unseen by the waiting rule.
+  unseen by the waiting rule. That takes an action which can turn a value that the field can hold, and
+  that fails the test, into one that passes it. The same decides whether a cycle falsifies one of its
+  rules for good.
 - Only a real change triggers. Writing the value that a field already has doesn't.
 - One save from outside changes any one field, or some or all of those on one `together` line. The
   rules finish before the next save. Links and loops don't depend on these lines.

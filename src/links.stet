@@ -1,5 +1,5 @@
 // Which rules can trigger which others.
-import ./rules { FieldId, Rule, RuleId, ids }
+import ./rules { FieldId, Rule, RuleId }
 import ./running { Order, Turns, can_set_off, left_by, passes }
 import ./values { Amount }
 
@@ -58,24 +58,22 @@ pub fn triggers(writer: Rule, reader: Rule) -> Bool {
     and not reader.watches.any(field => contradicts(writer, reader, field))
 }
 
-// Whether a rule can make another's condition on a field come true.
-pub fn restores(rules: [Rule], helper: RuleId, reader: RuleId, field: FieldId) -> Bool {
-  require 0 <= helper < rules.size, 0 <= reader < rules.size
-  claim if can_mend(rules[helper], rules[reader], field) { result }
+// Whether the helper can take a field from a value that fails the reader's test to one that passes.
+pub fn restores(helper: Rule, reader: Rule, field: FieldId) -> Bool {
+  claim if can_mend(helper, reader, field) { result }
 
-  helper != reader
-    and rules[helper].effects.has(field)
-    and not contradicts(rules[helper], rules[reader], field)
+  effect = helper.effects.get(field) else return false
+  wanted = reader.accepted(field)
+  var failing = helper.accepted(field).intersection(wanted.complement())
+  if helper.floors.has(field) { failing = failing.intersection(values.at_least(0)) }
+  effect.image(failing).overlaps(wanted)
 }
 
 // Returns the fields on which the reader's condition, once false, stays false.
-fn stuck_fields(rules: [Rule], reader: RuleId) -> List<FieldId> {
-  require 0 <= reader < rules.size
-  claim every field in result { is_stuck(rules, rules[reader], field) }
+fn stuck_fields(rules: [Rule], reader: Rule) -> List<FieldId> {
+  claim every field in result { is_stuck(rules, reader, field) }
 
-  everyone = ids(rules)
-  tested = rules[reader].conditions.keys()
-  tested.filter(field => not everyone.any(helper => restores(rules, helper, reader, field)))
+  reader.conditions.keys().filter(field => not rules.any(helper => restores(helper, reader, field)))
 }
 
 // `from` changes `field`, which `to` watches. If there's an obstacle, the link is dropped, because
@@ -86,7 +84,7 @@ pub fn find(rules: [Rule]) -> List<Link> {
   claim misses_nothing(rules, result)
   claim every link in result { link.is_true_of(rules) }
 
-  stuck = List.filled_by(rules.size, id => stuck_fields(rules, id))
+  stuck = rules.map(reader => stuck_fields(rules, reader))
   var links = List<Link>()
   for from, writer in rules {
     for to, reader in rules {
@@ -168,10 +166,9 @@ pub spec fn can_wake(writer: Rule, reader: Rule) -> Bool {
 
 // Whether the helper's action can take a field from failing the reader's test to passing it.
 pub spec fn can_mend(helper: Rule, reader: Rule, field: FieldId) -> Bool {
-  any before: Amount {
-    passes(helper, field, before)
-      and not passes(reader, field, before)
-      and passes(reader, field, left_by(helper, field, before))
+  any order: Order {
+    not passes(reader, field, order.at(field))
+      and passes(reader, field, order.after(helper).at(field))
   }
 }
 

@@ -71,6 +71,23 @@ test "a contradiction only counts while no other rule can mend it unseen" {
   expect fate([writer, watcher, helper]) == :dropped(vip)
 }
 
+// What becomes of a link that leaves a total of 5, which is never negative, beside a third rule.
+fn mended_fate(condition: Str, helper: Str) -> Fate {
+  writer = "big changes then set total to 5, tag vip"
+  fate([writer, "vip changes if {condition} then hold", "status changes {helper}"], [total])
+}
+
+test mended_fate {
+  "total >= 500", "then add 0.01 to total"                => :kept
+  "total >= 500", "if total < 490 then add 10 to total"   => :dropped(total)
+  "total >= 500", "if total <= 490 then add 10 to total"  => :kept
+  "total >= 500", "if total >= 500 then set total to 600" => :dropped(total)
+  "total >= 500", "then subtract 10 from total"           => :dropped(total)
+  "total < 5", "then add 1 to total"                      => :dropped(total)
+  "total is 0", "then discount total by 50%"              => :dropped(total)
+  "total is 0", "then discount total by 50.01%"           => :kept
+}
+
 test "a rule doesn't trigger one that it disables" {
   expect fate(["total changes then hold, disable r1", "held changes then tag big"]) is :dropped(_)
 }
@@ -104,8 +121,8 @@ test "no rule of a random shop sets off another without a kept link" (seed: u64)
 
 fn passes_all(tests: [Test], value: Int) -> Bool { tests.all(each => model.passes(each, value)) }
 
-// Whether the first rule leaves the second's test of a field failing, and the third can't take the
-// field from a value that fails it to one that passes. The rules name amounts of a few cents.
+// Whether the first rule never acts, or leaves the second's test of a field failing while the third
+// can't take it from a value that fails to one that passes. The rules name amounts of a few cents.
 fn is_spoiled_for_good(drawn: Shop, field: Int) -> Bool {
   var tried = sketches.values_of(field, 12)
   if sketches.is_number(field) {
@@ -113,7 +130,9 @@ fn is_spoiled_for_good(drawn: Shop, field: Int) -> Bool {
   }
 
   tests = drawn.rules[1].tests
-  drawn.steps(0, field, tried).all(((_, after)) => not passes_all(tests, after))
+  left = drawn.steps(0, field, tried).map(step => step.1)
+  if left.is_empty() { return true }
+  left.all(value => not passes_all(tests, value))
     and drawn.steps(2, field, tried)
       .all(((before, after)) => passes_all(tests, before) or not passes_all(tests, after))
 }

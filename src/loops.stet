@@ -85,7 +85,7 @@ fn need_of(rules: [Rule], id: RuleId, field: FieldId) -> Need {
     }
 
     if links.contradicts(rule, rules[id], field) { need.breakers.add(other) }
-    if links.restores(rules, other, id, field) { need.menders.push(other) }
+    if links.restores(rule, rules[id], field) { need.menders.push(other) }
   }
 
   need

@@ -210,10 +210,11 @@ fn Parser.action(edit self, edit rule: Rule) {
     fail @tokens.error_at(verb.offset, "this rule already changes '{@fields[field].name}'")
   }
 
-  rule.effects[field] = if @fields[field].is_never_negative {
-    effect.floored(rule.accepted(field))
+  if @fields[field].is_never_negative {
+    rule.effects[field] = effect.floored(rule.accepted(field))
+    rule.floors.push(field)
   } else {
-    effect
+    rule.effects[field] = effect
   }
 }
 

@@ -24,6 +24,7 @@ pub data Rule {
   conditions: Map<FieldId, Values> = Map(),
   effects: Map<FieldId, Effect> = Map(),
   emails: List<Email> = [],
+  floors: List<FieldId> = [],  // the fields that it writes which are never negative
 }
 
 // One save from outside can change some or all of these fields. Any field can also change alone.

@@ -18,8 +18,13 @@ pub spec fn left_by(rule: Rule, field: FieldId, before: Amount) -> Amount {
   if rule.effects.get(field) is some(effect) { effect.outcome(before) } else { before }
 }
 
+// No order is below 0 in a field that's never negative, so no rule ever writes one from there.
+pub spec fn Order.is_possible_for(self, rule: Rule) -> Bool {
+  every field in rule.floors { @at(field).value >= 0 }
+}
+
 pub spec fn Order.suits(self, rule: Rule) -> Bool {
-  every field, _ in rule.conditions { passes(rule, field, @at(field)) }
+  @is_possible_for(rule) and every field, _ in rule.conditions { passes(rule, field, @at(field)) }
 }
 
 // On its turn, a rule does all of its actions at once if its condition holds, and otherwise none.
@@ -162,7 +167,10 @@ pub proof fn adding_forever_is_endless(rule: Rule, field: FieldId, start: State)
 }
 
 spec fn keeps_adding(rule: Rule, field: FieldId) -> Bool {
-  rule.watches.has(field) and rule.conditions.is_empty() and rule.effects.get(field) == :add(1)
+  rule.watches.has(field)
+    and rule.conditions.is_empty()
+    and rule.floors.is_empty()
+    and rule.effects.get(field) == :add(1)
 }
 
 proof fn outlasts_limit(rule: Rule, field: FieldId, state: State, turns: Int) {

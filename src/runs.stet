@@ -119,7 +119,7 @@ fn watchers_of(rules: [Rule], field_count: Size) -> List<BitSet> {
 pub fn Shop.would_act(self, state: State, id: RuleId) -> Bool {
   require 0 <= id < @rules.size
   claim every order: Order {
-    if state.stands_for(order) {
+    if state.stands_for(order) and order.is_possible_for(@rules[id]) {
       result == (not @example.idle.has(id) and order.suits(@rules[id]))
     }
   }
@@ -133,7 +133,9 @@ pub fn Shop.after_turn(self, before: State, id: RuleId) -> State {
 
   // It's a turn as running.stet defines one.
   claim every order: Order {
-    if before.stands_for(order) and not @example.idle.has(id) {
+    if before.stands_for(order)
+        and order.is_possible_for(@rules[id])
+        and not @example.idle.has(id) {
       result.stands_for(order.after(@rules[id]))
     }
   }

@@ -99,3 +99,18 @@ pub fn Values.intersection(self, other: Values) -> Values {
 
   Values { spans }
 }
+
+// Returns the values that aren't in the set.
+pub fn Values.complement(self) -> Values {
+  claim every amount: Amount { result.admits(amount) != @admits(amount) }
+
+  var rest = everything()
+  for span in @spans {
+    var outside = List<Span>()
+    if span.low is some(low) { outside.push(Span { high: low - 1 }) }
+    if span.high is some(high) { outside.push(Span { low: high + 1 }) }
+    rest = rest.intersection(Values { spans: outside })
+  }
+
+  rest
+}
