@@ -845,3 +845,23 @@ test "a discount does keep a link if it raises a negative number far enough" wit
     expect run_command("shop.rules --links") == CommandResult { stdout }
   })
 }
+
+// ## Examples whose firing order can't matter
+
+test "18 bonuses that don't compete leave no example undecided" with scenarios {
+  var text = "field points: number tags paid, gold\n", turns = ""
+  for n in 1..=18 {
+    text.add("rule bonus{n} when paid changes then add {n} to points\n")
+    turns.add("    bonus{n}: points is {n * (n + 1) / 2}\n")
+  }
+
+  text.add("rule tier when points changes if points >= 100 then tag gold\n")
+  opening = "19 rules, 18 links kept, 0 dropped.\n\n{all_clear}\n1 example:\n"
+  failure = "  e fails\n{turns}    tier: tagged gold\n    Unmet: not tagged gold\n"
+  with_rules(text, () => {
+    expect run_command("", input: "{text}example e save tagged paid expect tagged gold")
+      == CommandResult { stdout: "{opening}  e passes\n" }
+    expect run_command("", input: "{text}example e save tagged paid expect not tagged gold")
+      == CommandResult { exit_code: 1, stdout: opening + failure }
+  })
+}
