@@ -1,10 +1,12 @@
-import random
-import ./example_model { Survey }
-import ./helpers
+import random { Rng }
+import ./analysis
+import ./example_model { Case, Survey }
+import ./helpers { big, held, points, status, vip }
 import ./loops
+import ./model
 import ./parser
 import ./rules { RuleSet }
-import ./sketches
+import ./sketches { Palette, Sketch, Test }
 
 // A verdict, with just the rules that take turns in its run.
 type Outline =
@@ -15,7 +17,11 @@ type Outline =
   | undecided
 
 fn verdict_on(set: RuleSet) -> Outline {
-  match judge(Shop(set, set.examples[0]), set.priorities, loops.ending(set.rules) is :finishes) {
+  outline(judge(Shop(set, set.examples[0]), set.priorities, loops.ending(set.rules) is :finishes))
+}
+
+fn outline(found: Verdict) -> Outline {
+  match found {
     :passes => :passes
     :always_fails(run) => :always_fails(run.turns.map(turn => turn.rule))
     :depends(run) => :depends(run.turns.map(turn => turn.rule))
@@ -190,4 +196,71 @@ test "and 40 rules beside a loop, with or without a counter" {
   first = each("", "rule counter when {counter}")
   looping = "{first} rule flip when {flip} rule flop when {flop} example e save held expect held"
   expect forty("rule N when held changes then tag N", looping) is :may_never_end(_)
+}
+
+// ## Shops that get the all-clear
+
+fn expect_all_clear_with(shop: model.Shop, cases: [Case], wanted: [Outline]) {
+  text = example_model.file_text(shop, cases)
+  found = analysis.analyze(parser.parse(text))
+  expect (text, found.ending, found.competitors.size) == (text, :finishes, 0)
+  expect (text, found.findings.map(each => outline(each.verdict))) == (text, copy wanted)
+}
+
+test "with no competitors, verdicts are still those of every firing order" (seed: u64) {
+  has_floors = each(false, true)
+  var rng = random.new(seed)
+  for _ in 0..10 {
+    palette = sketches.draw_palette(edit rng, [1, 1, 19_99], has_floors)
+    size = rng.between(2, 7)
+    var shop = example_model.draw_shop(edit rng, palette, size)
+    found = analysis.analyze(parser.parse(shop.file_text()))
+    if found.ending is not :finishes { continue }
+    for each in found.advice.suggestions { shop.priorities.push((each.first, each.second)) }
+
+    var cases = List<Case>(), wanted = List<Outline>()
+    for _ in 0..5 {
+      case = example_model.draw_case(edit rng, shop, palette)
+      survey = case.survey(shop)
+      if survey.is_cut_off { continue }
+      cases.push(case)
+      wanted.push(wanted_by(survey))
+    }
+
+    expect_all_clear_with(shop, cases, wanted)
+  }
+}
+
+// One of a crowd of rules that `vip` triggers. They read what the others write, but don't compete.
+fn draw_member(edit rng: Rng) -> Sketch {
+  free = Test { field: held, comparison: :equal, values: [0] }
+  enough = Test { field: points, comparison: :at_least, values: [rng.between(1, 200)] }
+  match rng.below(8) {
+    0 => Sketch { watches: [vip], tests: [free], actions: [:set(held, 1)] }
+    1 => Sketch { watches: [points], tests: [enough], actions: [:set(big, 1)] }
+    2 => Sketch { watches: [held, big], tests: [], actions: [:set(status, 1)] }
+    else => Sketch { watches: [vip], tests: [], actions: [:add(points, rng.between(1, 20))] }
+  }
+}
+
+fn verdict_of_first_run(shop: model.Shop, case: Case) -> Outline {
+  var state = case.start(shop), takers = List<Int>()
+  while shop.ready(state).first() is some(id) {
+    takers.push(id)
+    state = shop.after_turn(state, id)
+  }
+
+  if case.wishes.all(wish => wish.is_met(state)) { :passes } else { :always_fails(takers) }
+}
+
+test "and they're those of the first run, however many firing orders there are" (seed: u64) {
+  var rng = random.new(seed)
+  never_negative: List<Int> = if rng.chance(0.5) { [points] } else { [] }
+  palette = Palette { fields: [held, points, status, big], unit: 30, never_negative }
+  rules = List.filled_by(36, _ => draw_member(edit rng))
+  shop = model.Shop { rules, priorities: [], together: [palette.fields], never_negative }
+
+  var cases = List.filled_by(4, _ => example_model.draw_case(edit rng, shop, palette))
+  for edit case in cases { (case.given[vip], case.save) = (0, [(vip, 1)]) }
+  expect_all_clear_with(shop, cases, cases.map(case => verdict_of_first_run(shop, case)))
 }
