@@ -44,6 +44,8 @@ The owner has decided these:
   are compared exactly as typed, so é as one character and as two are different.
 - A number written with more than two decimals is bad input, wherever it stands, even if they're zeros.
 - A list of values may have one named `number`, but none named `not`.
+- If the rules are certified and no pair competes, each example passes or fails, however many firing
+  orders there are. Only a single run that's too long to follow may leave it undecided.
 - Examples change no link, loop, certificate or pair.
 - The examples that depend on the firing order are taken in file order. Each is kept if some
   priorities that agree with mine would make it pass along with those already kept. The suggestions

@@ -124,15 +124,23 @@ and without the example it would suggest the opposite. Examples that depend on t
 taken in the file's order, and each is kept if some priorities that agree with yours make it pass
 along with those kept before. Any other gets the line `The suggestions don't fix it.`
 
-**Limits.** A run is followed for 100,000 turns, and the search for a verdict gets 50 million steps,
-which take a few seconds. Trying a turn costs about 20 steps, and one for each waiting rule and each
-field that isn't 0. Rules whose order can't matter to an expectation add little, but more than 10 to 14
-that all compete over it are too many. Additions and subtractions on a field that's never negative count
-as competing, however far it is from 0. Past a limit, an example is undecided, unless a second search
-finds a short run that comes back, or finds that it passes even with no priorities. That run may not be
-the first. The search for priorities that fix an example gets as many steps again, and 4,000 choices in
-a row. Past those, the example isn't kept. Added priorities can lengthen a search, so in a very tangled
-shop an example that passed could become undecided. Its runs would all still pass.
+**When an example is undecided.** If the rules are certified and no pair competes, all firing orders
+end alike, so only the first is followed. An example then passes or fails however many there are, and
+can only be undecided if that one run takes more than 100,000 turns. So **adding the suggested
+priorities often decides an example,** since they leave no pair.
+
+While there's a possible loop or a competing pair anywhere in the file, the firing orders are searched.
+Each run is followed for 100,000 turns, and the search gets 50 million steps, which take a few seconds.
+Trying a turn costs about 20 steps, and one for each waiting rule and each field that isn't 0. Rules that
+have no bearing on an expectation add little. But more than 10 to 17 that wait together and do bear on
+it can be too many, even if they don't compete, as when they all add to points that another rule tests.
+Past a limit, an example is undecided, unless a second search finds a short run that comes back, or finds
+that it passes even with no priorities. That run may not be the first. A counter that grows forever never
+comes back, so it leaves an example undecided too.
+
+The search for priorities that fix an example gets as many steps again, and 4,000 choices in a row. Past
+those, the example isn't kept. Added priorities can lengthen a search or the first run, so in a very
+tangled shop an example that passed could become undecided. Its runs would all still pass.
 
 ## How rules run
 
@@ -183,7 +191,7 @@ proofs, with no limit on an order's numbers.
 **Checked on every call.**
 - A run is played again from its start before it's shown. The command stops if a rule goes out of
   turn, or if the run doesn't fail or come back as it's said to.
-- An example that depends on the firing order is searched again with the suggestions added, and gets
+- An example that depends on the firing order is judged again with the suggestions added, and gets
   `The suggestions don't fix it.` unless it passes.
 
 **Only tested,** against a separate model that tries every firing order, on sampled orders. The random
@@ -196,7 +204,9 @@ runs start from saves of one field and of several, with and without fields that 
 - `together` lines change no link or loop, and hide no pair.
 - A field that's never negative isn't shown below 0 in any starting order, result or email.
 - In shops of up to seven rules, an example's verdict and its run are those that trying every firing
-  order gives. So that one which passes really does is tested, and not proved.
+  order gives, also once no pair competes and only the first run is followed. So that one which passes
+  really does is tested, and not proved. In shops of 36 rules that don't compete, it's held against the
+  model's first run alone.
 - In shops of up to five, the examples that are kept are those that trying every ranking of the rules
   would keep. With the suggestions added they pass, as do those that passed before, and no competitors
   are left. Examples change no link, loop or pair, nor suggestions that already serve them.

@@ -9,7 +9,7 @@ import ./rules { RuleId, RuleSet }
 import ./running
 import ./runs
 import ./together { Cascade }
-import ./verdicts { Verdict }
+import ./verdicts { Known, Verdict }
 
 // A clash that no priority settles. `leaders` is as in races.Race.
 pub data Competitors { clash: Clash, leaders: (RuleId, RuleId) }
@@ -46,23 +46,25 @@ pub fn analyze(set: RuleSet) -> Analysis {
   unsettled = races.find(cascade, clashing, set.priorities)
   ending = loops.ending(set.rules)
 
+  known = known_of(ending, has_competitors: not unsettled.is_empty())
   var judged = List<Verdict>(), open = List<runs.Shop>()
   for example in set.examples {
     shop = runs.Shop(set, example)
-    verdict = verdicts.judge(shop, set.priorities, is_certified: ending is :finishes)
+    verdict = verdicts.judge(shop, set.priorities, known)
     if verdict is :depends(_) { open.push(shop) }
     judged.push(verdict)
   }
 
+  once_settled = known_of(ending, has_competitors: false)
   var advised = advice.settle(cascade, clashing, set.priorities, [])
-  if fixes.needed(open, set.priorities, advised.combined) is some(wanted) {
+  if fixes.needed(open, set.priorities, advised.combined, once_settled) is some(wanted) {
     advised = advice.settle(cascade, clashing, set.priorities, wanted)
   }
 
   findings = List.filled_by(judged.size, id => Finding {
     verdict: judged[id],
     stays_unsettled: judged[id] is :depends(_)
-      and not verdicts.passes(runs.Shop(set, set.examples[id]), advised.combined),
+      and not verdicts.passes(runs.Shop(set, set.examples[id]), advised.combined, once_settled),
   })
 
   Analysis {
@@ -74,6 +76,16 @@ pub fn analyze(set: RuleSet) -> Analysis {
     }),
     advice: advised,
     findings,
+  }
+}
+
+fn known_of(ending: Ending, has_competitors: Bool) -> Known {
+  if ending is not :finishes {
+    :nothing
+  } else if has_competitors {
+    :all_end
+  } else {
+    :all_end_alike
   }
 }
 

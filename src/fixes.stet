@@ -9,11 +9,17 @@ import ./rules { RuleId }
 import ./runs { Shop, State }
 import ./scopes
 import ./search { Budget, Outlook }
-import ./verdicts
+import ./verdicts { Known }
 
 // Takes examples that depend on the firing order, and keeps each one that can pass along with those
 // kept before it. Returns priorities that make the kept ones pass, or none if `usual` does.
-pub fn needed(shops: [Shop], existing: Priorities, usual: Priorities) -> List<Priority>? {
+// `known` is about the runs that `usual` allows.
+pub fn needed(
+  shops: [Shop],
+  existing: Priorities,
+  usual: Priorities,
+  known: Known,
+) -> List<Priority>? {
   var goals = List<Outlook>(), wanted = List<Priority>(), is_usual_enough = true
   for shop in shops {
     kept_count = goals.size
@@ -27,7 +33,7 @@ pub fn needed(shops: [Shop], existing: Priorities, usual: Priorities) -> List<Pr
 
     if found is some(all_wanted) {
       wanted = all_wanted
-      is_usual_enough = is_usual_enough and verdicts.passes(shop, usual)
+      is_usual_enough = is_usual_enough and verdicts.passes(shop, usual, known)
     } else {
       goals.truncate(kept_count)
     }

@@ -13,8 +13,7 @@ pub data Turn { rule: RuleId, changes: List<(FieldId, Value)> = [], emails: List
 pub data Run { turns: List<Turn>, unmet: List<ExpectationId> }
 
 pub fn failing(shop: Shop, priorities: Priorities, takers: [RuleId]) -> Run {
-  (turns, states) = play(shop, priorities, takers)
-  last = states[takers.size]
+  (turns, last) = play(shop, priorities, takers, _ => {})
   unmet =
     List.filled_by(shop.example.expectations.size, id => id).filter(id => not shop.meets(last, id))
   if unmet.is_empty() or not last.waiting.is_empty() { panic("a run to be shown doesn't fail") }
@@ -22,27 +21,32 @@ pub fn failing(shop: Shop, priorities: Priorities, takers: [RuleId]) -> Run {
 }
 
 pub fn endless(shop: Shop, priorities: Priorities, takers: [RuleId]) -> Run {
-  (turns, states) = play(shop, priorities, takers)
-  last = states[takers.size]
-  if not states[..takers.size].any(s => s.values == last.values and s.waiting == last.waiting) {
+  var earlier = List<State>()
+  (turns, last) = play(shop, priorities, takers, state => earlier.push(state))
+  if not earlier.any(s => s.values == last.values and s.waiting == last.waiting) {
     panic("a run to be shown doesn't come back")
   }
 
   Run { turns, unmet: [] }
 }
 
-// Returns the turns, and the states from the start to the end.
-fn play(shop: Shop, priorities: Priorities, takers: [RuleId]) -> (List<Turn>, List<State>) {
-  var turns = List<Turn>(), states: List<State> = [shop.start]
-  for at, id in takers {
-    before = states[at]
-    if not before.ready(priorities).has(id) { panic("a run to be shown has a rule out of turn") }
-    after = shop.after_turn(before, id)
-    turns.push(turn(shop, id, before, after))
-    states.push(after)
+// Visits the state before each turn, and returns the turns and the last state.
+fn play(
+  shop: Shop,
+  priorities: Priorities,
+  takers: [RuleId],
+  visit: fn(State),
+) -> (List<Turn>, State) {
+  var turns = List<Turn>(), state = copy shop.start
+  for id in takers {
+    visit(state)
+    if not state.ready(priorities).has(id) { panic("a run to be shown has a rule out of turn") }
+    after = shop.after_turn(state, id)
+    turns.push(turn(shop, id, state, after))
+    state = after
   }
 
-  (turns, states)
+  (turns, state)
 }
 
 fn turn(shop: Shop, id: RuleId, before: State, after: State) -> Turn {

@@ -26,6 +26,19 @@ pub fn Budget.spend_on(edit self, state: State) {
   @spend(steps_per_turn + state.values.size + state.waiting.size)
 }
 
+// Follows the scope's run in which the ready rule that's earliest in the file always goes next.
+// Returns the rules that take turns, and the state that it ends in.
+pub fn first_run(shop: Shop, priorities: Priorities, scope: Scope) -> (List<RuleId>, State) {
+  var state = scope.part_of(shop.start), takers = List<RuleId>()
+  for _ in 0..=max_turns {
+    taker = state.ready(priorities).first() else return (takers, state)
+    takers.push(taker)
+    state = scope.part_of(shop.after_turn(state, taker))
+  }
+
+  fail Limit.turns
+}
+
 // Trying `enough` orders still finds every ending, and a run that never ends if there is one. But
 // only trying them `all` is sure to find the first such run.
 pub type Orders = all | enough

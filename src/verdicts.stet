@@ -8,10 +8,17 @@ import ./search { Budget, Outlook, Search }
 
 pub type Verdict = passes | always_fails(Run) | depends(Run) | may_never_end(Run) | undecided
 
-// `is_certified` says that the rules are known to finish.
-pub fn judge(shop: Shop, priorities: Priorities, is_certified: Bool) -> Verdict {
+// What's known already of the runs that the priorities allow. They all end if the rules are
+// certified, and they end alike if no pair competes either.
+pub type Known = nothing | all_end | all_end_alike
+
+pub fn judge(shop: Shop, priorities: Priorities, known: Known) -> Verdict {
+  if known is :all_end_alike and first_run_passes(shop, priorities) is some(is_passed) {
+    return if is_passed { :passes } else { first_failure(shop, priorities) }
+  }
+
   var budget = Budget()
-  if not is_certified {
+  if known is :nothing {
     endless = first_endless_run(shop, priorities, edit budget) catch _ {
       some(short_endless_run(shop, priorities) else return :undecided)
     }
@@ -27,7 +34,11 @@ pub fn judge(shop: Shop, priorities: Priorities, is_certified: Bool) -> Verdict 
 }
 
 // Whether an example whose runs all end is found to pass.
-pub fn passes(shop: Shop, priorities: Priorities) -> Bool {
+pub fn passes(shop: Shop, priorities: Priorities, known: Known) -> Bool {
+  if known is :all_end_alike and first_run_passes(shop, priorities) is some(is_passed) {
+    return is_passed
+  }
+
   var budget = Budget()
   search.doubts(shop, priorities, edit budget).is_empty() catch _ { passes_unranked(shop) }
 }
@@ -36,6 +47,28 @@ pub fn passes(shop: Shop, priorities: Priorities) -> Bool {
 fn passes_unranked(shop: Shop) -> Bool {
   var budget = Budget()
   search.doubts(shop, Priorities(shop.rules.size), edit budget).is_empty() catch _ { false }
+}
+
+// ## When one run stands for all
+
+// Returns none if the run is too long. A search may still decide then, as it takes each expectation
+// alone. The rules that are given as disabled don't matter here: one that doesn't act is as good as
+// left out, and leaving out a rule makes no others compete.
+fn first_run_passes(shop: Shop, priorities: Priorities) -> Bool? {
+  expected = List.filled_by(shop.example.expectations.size, id => id)
+  (_, last) = search.first_run(shop, priorities, Cast(shop).deciding(shop, expected)) catch _ {
+    return none
+  }
+
+  expected.all(id => shop.meets(last, id))
+}
+
+fn first_failure(shop: Shop, priorities: Priorities) -> Verdict {
+  (takers, _) = search.first_run(shop, priorities, scopes.whole(shop, [])) catch _ {
+    return :undecided
+  }
+
+  :always_fails(replays.failing(shop, priorities, takers))
 }
 
 // ## Whether the runs end

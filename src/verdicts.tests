@@ -16,8 +16,10 @@ type Outline =
   | may_never_end(List<RuleId>)
   | undecided
 
+// This always searches, as if some pair competed.
 fn verdict_on(set: RuleSet) -> Outline {
-  outline(judge(Shop(set, set.examples[0]), set.priorities, loops.ending(set.rules) is :finishes))
+  known: Known = if loops.ending(set.rules) is :finishes { :all_end } else { :nothing }
+  outline(judge(Shop(set, set.examples[0]), set.priorities, known))
 }
 
 fn outline(found: Verdict) -> Outline {
@@ -263,4 +265,21 @@ test "and they're those of the first run, however many firing orders there are" 
   var cases = List.filled_by(4, _ => example_model.draw_case(edit rng, shop, palette))
   for edit case in cases { (case.given[vip], case.save) = (0, [(vip, 1)]) }
   expect_all_clear_with(shop, cases, cases.map(case => verdict_of_first_run(shop, case)))
+}
+
+// Each rule triggers all those above it, so the first run has 131,071 turns. The last rule has one.
+test "a run that's too long to follow leaves an example undecided, unless it's not needed" {
+  var text = List.filled_by(17, n => "field f{n}: number\n").join("")
+  for n in 0..17 {
+    watched = List.filled_by(16 - n, below => " or f{n + below + 1}").join("")
+    text.add("rule r{n} when held{watched} changes then add 1 to f{n}\n")
+  }
+
+  (expected, wanted) = each(
+    ("f16 is 1", Outline.passes),
+    ("f16 is 2", Outline.undecided),
+    ("f0 > 0", Outline.undecided),
+  )
+  set = parser.parse("{text}example e save held expect {expected}")
+  expect outline(judge(Shop(set, set.examples[0]), set.priorities, :all_end_alike)) == wanted
 }

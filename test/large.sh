@@ -111,3 +111,20 @@ expect_line "300 competing pairs:"
 
 grep '^  priority ' report >> rules
 expect_exit 0
+
+# 300 bonuses don't compete with the rule that reads their sum, so 40 examples take one run each.
+echo "field points: number tags paid, gold" > rules
+for n in $(seq 1 300); do echo "rule bonus$n when paid changes then add $n to points"; done >> rules
+echo "rule tier when points changes if points >= 100 then tag gold" >> rules
+for n in $(seq 1 40); do
+  echo "example e$n given points is $n save tagged paid expect tagged gold"
+done >> rules
+expect_exit 0
+
+# One run also shows that the usual suggestion serves an example, which then needs no others.
+echo "field points: number tags paid, gold example e save tagged paid expect tagged gold" > rules
+for n in $(seq 1 18); do echo "rule bonus$n when paid changes then add $n to points"; done >> rules
+echo "rule tier when points changes if points >= 100 then tag gold" >> rules
+echo "rule strip when paid changes then untag gold" >> rules
+expect_exit 1
+[ "$(grep -e '^  priority ' -e "don't fix" report)" = "  priority strip before tier" ]
