@@ -865,3 +865,42 @@ test "18 bonuses that don't compete leave no example undecided" with scenarios {
       == CommandResult { exit_code: 1, stdout: opening + failure }
   })
 }
+
+// ## Rules that never act
+
+const dead_note = "dead never acts: its condition can't hold.\n"
+
+test "a rule that never acts keeps no link between others" with scenarios {
+  text = comp_and_insure + """
+    field points: number, never negative
+    rule dead when vip changes if points < 0 then set total to 600
+    """
+  stdout = "4 rules, 1 link kept, 1 dropped.\n{dead_note}\n{comp_links}\n{all_clear}"
+  with_rules(text, () => {
+    expect run_command("shop.rules --links") == CommandResult { stdout }
+  })
+}
+
+test "nor does it cause a pair by watching a change that's undone" with scenarios {
+  text = """
+    tags t
+    rule a when held changes if held then release, untag t
+    rule b when t or held changes if held then tag t
+    rule dead when t changes if held and not held then email z
+    """
+  stdout = "3 rules, 1 link kept, 4 dropped.\n{dead_note}\n{all_clear}"
+  with_rules(text, () => { expect run_command("shop.rules") == CommandResult { stdout } })
+}
+
+test "nor by being the only rule to disable another" with scenarios {
+  text = """
+    tags vip, big, seen
+    rule flag when vip or big or seen changes if not tagged big then tag big
+    rule look when vip changes then tag seen
+    rule note when seen changes then email note
+    rule dead when vip changes if held and not held then disable flag
+    priority note before look
+    """
+  stdout = "4 rules, 2 links kept, 1 dropped.\n{dead_note}\n{all_clear}"
+  with_rules(text, () => { expect run_command("shop.rules") == CommandResult { stdout } })
+}
