@@ -3,6 +3,7 @@ import random { Rng }
 import ./helpers
 import ./model { Shop, State }
 import ./parser
+import ./priorities { Priority }
 import ./sketches { Palette, Test }
 
 fn draw_shop(edit rng: Rng, palette: Palette, has_saves: Bool) -> Shop {
@@ -185,6 +186,43 @@ test "nor does one in a random shop" (seed: u64) {
 
     pairs = analysis_of(shop).competitors
     expect pairs.all(pair => pair.clash.first != idle and pair.clash.second != idle)
+  }
+}
+
+// What's found of the first `count` rules, apart from the orders that their pairs are shown on.
+fn findings_on(
+  shop: Shop,
+  count: Int,
+) -> (List<Link>, Ending, List<(RuleId, RuleId)>, List<Priority>) {
+  found = analysis_of(shop)
+  pairs = found.competitors.map(pair => (pair.clash.first, pair.clash.second))
+  (found.links.filter(link => link.to < count), found.ending, pairs, found.advice.suggestions)
+}
+
+test "adding one changes no other link, loop or pair, except by its priorities" (seed: u64) {
+  has_floors = each(false, true)
+  var rng = random.new(seed)
+  for round in 0..40 {
+    palette = sketches.draw_palette(edit rng, [1], has_floors)
+    var without = draw_shop(edit rng, palette, has_saves: round % 2 == 0)
+    count = without.rules.size
+
+    var idle = sketches.draw_rule(edit rng, palette, count), shop = copy without
+    idle.tests.push(Test { field: helpers.points, comparison: :below, values: [0] })
+    if not palette.never_negative.has(helpers.points) {
+      idle.tests.push(Test { field: helpers.points, comparison: :at_least, values: [0] })
+    }
+
+    shop.rules.push(idle)
+    for _ in 0..3 { draw_priority(edit rng, edit shop) }
+    for a in 0..count {
+      for b in 0..count {
+        if shop.outranks(a, b) { without.priorities.push_unique((a, b)) }
+      }
+    }
+
+    text = shop.file_text()
+    expect (text, findings_on(shop, count)) == (text, findings_on(without, count))
   }
 }
 
