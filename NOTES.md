@@ -46,6 +46,8 @@ The owner has decided these:
 - A list of values may have one named `number`, but none named `not`.
 - If the rules are certified and no pair competes, each example passes or fails, however many firing
   orders there are. Only a single run that's too long to follow may leave it undecided.
+- A rule whose condition can never hold is pointed out. It keeps no link between other rules, and
+  causes no loop or pair, whatever it watches, writes or disables. Priorities that name it still count.
 - Examples change no link, loop, certificate or pair.
 - The examples that depend on the firing order are taken in file order. Each is kept if some
   priorities that agree with mine would make it pass along with those already kept. The suggestions
@@ -77,7 +79,6 @@ These are the program's own:
 - A rule may write each field only once. Its emails quote the values after all of its writes.
 - Two emails are the same if they have the same name and quote the same values of the same fields.
 - Existing priorities that contradict each other are refused as bad input.
-- A rule whose condition can never hold is pointed out, but doesn't change the exit code.
 - A cycle of kept links isn't a loop if it disables or falsifies one of its own rules for good, or
   only rewrites the same values.
 - Rules that can all trigger one another are one loop, shown as one cycle and a list of the rest.

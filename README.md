@@ -202,6 +202,9 @@ runs start from saves of one field and of several, with and without fields that 
   they if you keep adding a suggestion or its opposite until none are left.
 - Rules are only refused the certificate if there's a cycle of kept links to show for it.
 - `together` lines change no link or loop, and hide no pair.
+- A rule that never acts changes no other link, loop or pair, except through priorities that name it.
+- A third rule only keeps a contradicted link, or its cycle, if its action can take the field from a
+  value that fails the test to one that passes.
 - A field that's never negative isn't shown below 0 in any starting order, result or email.
 - In shops of up to seven rules, an example's verdict and its run are those that trying every firing
   order gives, also once no pair competes and only the first run is followed. So that one which passes

@@ -1,4 +1,5 @@
 // The pairs of rules whose order would matter if there were no priorities.
+import ./links
 import ./priorities { Priorities }
 import ./rules { FieldId, Rule, RuleId, RuleSet }
 import ./samples
@@ -30,9 +31,11 @@ spec fn Clash.has_a_cause(self, rules: [Rule], cascade: Cascade) -> Bool {
 pub fn find(set: RuleSet, cascade: Cascade) -> List<Clash> {
   claim every clash in result { clash.has_a_cause(set.rules, cascade) }
 
-  var watcher_counts = List.filled(set.fields.size, 0)
+  var watcher_counts = List.filled(set.fields.size, 0), written = Set<FieldId>()
   for rule in set.rules {
+    if not links.can_act(rule) { continue }
     for field in rule.watches { watcher_counts[field] += 1 }
+    written.extend(rule.effects.keys())
   }
 
   var found = List<Clash>()
@@ -45,7 +48,11 @@ pub fn find(set: RuleSet, cascade: Cascade) -> List<Clash> {
       if not companions.has(second) { continue }
       if not (affects(a, b) or affects(b, a) or cascade.are_linked(first, second)) { continue }
 
-      pair = Pair { rules: [a, b], observed: observed_fields(a, b, watcher_counts) }
+      // A rule that starts out disabled, and stays so, can't make the firing order matter.
+      always_on = (a.conditions.keys() + b.conditions.keys()).filter(
+        field => set.fields[field].kind is :switch and not written.has(field)
+      )
+      pair = Pair { rules: [a, b], observed: observed_fields(a, b, watcher_counts), always_on }
       match worst_verdict(set, pair) {
         :same => {}
         :same_after_rerun(example) => found.push(Clash { first, second, heals: true, example })

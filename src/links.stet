@@ -66,7 +66,7 @@ pub fn restores(helper: Rule, reader: Rule, field: FieldId) -> Bool {
   wanted = reader.accepted(field)
   var failing = helper.accepted(field).intersection(wanted.complement())
   if helper.floors.has(field) { failing = failing.intersection(values.at_least(0)) }
-  effect.image(failing).overlaps(wanted)
+  effect.image(failing).overlaps(wanted) and can_act(helper)
 }
 
 // Returns the fields on which the reader's condition, once false, stays false.

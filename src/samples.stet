@@ -81,6 +81,7 @@ fn candidates(pair: Pair, field: FieldId, declared: Field) -> List<Value> {
       [0] + later.sorted()
     }
     :tag | :hold => [values.off, values.on]
+    :switch if pair.always_on.has(field) => [values.on]
     :switch => [values.on, values.off]
   }
 }

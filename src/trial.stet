@@ -8,8 +8,9 @@ pub type Order = Map<FieldId, Value>
 // One of a pair's two rules.
 pub type Side = Int where 0 <= it <= 1
 
-// `observed` are the fields that some third rule watches.
-pub data Pair { rules: [Rule; 2], observed: List<FieldId> }
+// `observed` are the fields that some third rule watches, and `always_on` are the switches that
+// nothing ever turns. Rules that never act count for neither.
+pub data Pair { rules: [Rule; 2], observed: List<FieldId>, always_on: List<FieldId> = [] }
 
 // Something that's true after a run. Two runs with the same facts have the same future.
 pub type Fact =
