@@ -73,7 +73,7 @@ pub fn Effect.image(self, start: Values) -> Values {
     if start.admits(before) { result.admits(@outcome(before)) }
   }
 
-  Values { spans: start.spans.map(span => @span_image(span)) }
+  Values(start.spans.map(span => @span_image(span)))
 }
 
 // No effect turns a larger value into a smaller result, so it's enough to move a span's ends.

@@ -40,10 +40,10 @@ pub data RuleSet {
 
 pub fn ids(rules: [Rule]) -> List<RuleId> { List.filled_by(rules.size, id => RuleId(id)) }
 
+const any_value = values.everything()
+
 // Returns the values of a field that let the rule act.
-pub fn Rule.accepted(self, field: FieldId) -> Values {
-  @conditions.get(field) else values.everything()
-}
+pub fn Rule.accepted(self, field: FieldId) -> read Values { @conditions.get(field) else any_value }
 
 pub fn Rule.add_condition(edit self, field: FieldId, allowed: Values) {
   @conditions[field] = @accepted(field).intersection(allowed)

@@ -44,7 +44,34 @@ fn Span.intersection(self, other: Span) -> Span {
   }
 }
 
-pub data Values { spans: List<Span> }
+// Whether the span has no value as large as this one.
+fn Span.is_below(self, value: Value) -> Bool { @high is some(high) and high < value }
+
+fn Span.ends_by(self, other: Span) -> Bool {
+  theirs = other.high else return true
+  @high is some(high) and high <= theirs
+}
+
+// Whether the span starts no later than the other, and ends no later. They may overlap.
+pub spec fn Span.precedes(self, other: Span) -> Bool {
+  (if @low is some(low) { other.low is some(theirs) and low <= theirs }) and @ends_by(other)
+}
+
+pub spec fn are_in_order(spans: [Span]) -> Bool {
+  every later in 0..spans.size {
+    every earlier in 0..later { spans[earlier].precedes(spans[later]) }
+  }
+}
+
+// A rule may list thousands of values, so they're kept in order, to be searched and merged.
+pub type Values { pub readonly spans: List<Span> }
+  claim are_in_order(@spans)
+
+pub fn Values.new(take spans: List<Span>) -> Values {
+  proved require are_in_order(spans)
+
+  Values { spans }
+}
 
 pub fn everything() -> Values { Values { spans: [Span {}] } }
 pub fn at_least(low: Value) -> Values { Values { spans: [Span { low }] } }
@@ -52,7 +79,9 @@ pub fn at_most(high: Value) -> Values { Values { spans: [Span { high }] } }
 pub fn between(low: Value, high: Value) -> Values { Values { spans: [Span { low, high }] } }
 
 pub fn one_of(listed: [Value]) -> Values {
-  Values { spans: listed.map(value => Span { low: value, high: value }) }
+  var distinct = listed.sorted()
+  distinct.dedup()
+  Values { spans: distinct.map(value => Span { low: value, high: value }) }
 }
 
 pub fn all_but(value: Value) -> Values {
@@ -66,7 +95,7 @@ pub spec fn Values.admits(self, amount: Amount) -> Bool {
 pub fn Values.has(self, value: Value) -> Bool {
   claim result == @admits(Amount { value })
 
-  @spans.any(span => span.has(value))
+  @spans.get(@spans.partition_point(span => span.is_below(value)))?.has(value) else false
 }
 
 // Returns a value that's in both sets, if there is one.
@@ -77,13 +106,25 @@ fn Values.common_member(self, other: Values) -> Value? {
     every amount: Amount { not (@admits(amount) and other.admits(amount)) }
   }
 
-  for mine in @spans {
-    for theirs in other.spans {
-      if mine.intersection(theirs).member() is some(value) { return value }
+  var mine = 0, theirs = 0
+  while mine < @spans.size and theirs < other.spans.size {
+    invariant every amount: Amount {
+      if @admits(amount) and other.admits(amount) {
+        @admits_from(mine, amount) and other.admits_from(theirs, amount)
+      }
     }
+
+    decreases @spans.size - mine + other.spans.size - theirs
+
+    if @spans[mine].intersection(other.spans[theirs]).member() is some(value) { return value }
+    if @spans[mine].ends_by(other.spans[theirs]) { mine += 1 } else { theirs += 1 }
   }
 
   none
+}
+
+spec fn Values.admits_from(self, first: Int, amount: Amount) -> Bool {
+  any at in max(first, 0)..@spans.size { @spans[at].admits(amount) }
 }
 
 pub fn Values.overlaps(self, other: Values) -> Bool { @common_member(other) is not none }
@@ -93,9 +134,27 @@ pub fn Values.intersection(self, other: Values) -> Values {
     result.admits(amount) == (@admits(amount) and other.admits(amount))
   }
 
-  spans = @spans.flat_map(mine => {
-    other.spans.map(theirs => mine.intersection(theirs)).filter(span => span.member() is not none)
-  })
+  var spans = List<Span>(), mine = 0, theirs = 0
+  while mine < @spans.size and theirs < other.spans.size {
+    invariant are_in_order(spans)
+    invariant if mine < @spans.size and theirs < other.spans.size {
+      every span in spans {
+        span.precedes(@spans[mine].intersection(other.spans[theirs]))
+      }
+    }
+
+    invariant every amount: Amount {
+      (@admits(amount) and other.admits(amount))
+        == ((any span in spans { span.admits(amount) })
+          or (@admits_from(mine, amount) and other.admits_from(theirs, amount)))
+    }
+
+    decreases @spans.size - mine + other.spans.size - theirs
+
+    shared = @spans[mine].intersection(other.spans[theirs])
+    if shared.member() is not none { spans.push(shared) }
+    if @spans[mine].ends_by(other.spans[theirs]) { mine += 1 } else { theirs += 1 }
+  }
 
   Values { spans }
 }
@@ -104,13 +163,38 @@ pub fn Values.intersection(self, other: Values) -> Values {
 pub fn Values.complement(self) -> Values {
   claim every amount: Amount { result.admits(amount) != @admits(amount) }
 
-  var rest = everything()
-  for span in @spans {
-    var outside = List<Span>()
-    if span.low is some(low) { outside.push(Span { high: low - 1 }) }
-    if span.high is some(high) { outside.push(Span { low: high + 1 }) }
-    rest = rest.intersection(Values { spans: outside })
+  var gaps = List<Span>(), start: Value? = none
+  for done, span in @spans {
+    invariant are_in_order(gaps)
+    invariant if done == 0 {
+      start is none and gaps.is_empty()
+    } else {
+      @spans[done - 1].high is some(high) and start is some(next) and next == high + 1
+    }
+
+    invariant every gap in gaps {
+      gap.precedes(Span { low: start })
+        and gap.high is some(high)
+        and every at in done..@spans.size { @spans[at].low is some(low) and high < low }
+    }
+
+    invariant every amount: Amount {
+      if any gap in gaps { gap.admits(amount) } {
+        not @admits(amount)
+      } else {
+        @admits(amount) or Span { low: start }.admits(amount)
+      }
+    }
+
+    if span.low is some(low) {
+      gap = Span { low: start, high: low - 1 }
+      if gap.member() is not none { gaps.push(gap) }
+    }
+
+    high = span.high else return Values { spans: gaps }
+    start = high + 1
   }
 
-  rest
+  gaps.push(Span { low: start })
+  Values { spans: gaps }
 }
