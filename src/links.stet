@@ -64,7 +64,7 @@ pub fn restores(helper: Rule, reader: Rule, field: FieldId) -> Bool {
 
   effect = helper.effects.get(field) else return false
   wanted = reader.accepted(field)
-  var failing = helper.accepted(field).intersection(wanted.complement())
+  var failing = helper.accepted(field).without(wanted)
   if helper.floors.has(field) { failing = failing.intersection(values.at_least(0)) }
   effect.image(failing).overlaps(wanted) and can_act(helper)
 }

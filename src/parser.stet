@@ -101,7 +101,7 @@ fn Parser.kind(edit self) -> (Kind, Bool) {
     if not choices.add(name.text) { fail @error(name, "is listed twice") }
   }
 
-  (:choice(choices.keys()), false)
+  (:choice(choices), false)
 }
 
 fn Parser.declare(edit self, name: Name, take kind: Kind, is_never_negative: Bool = false) {
@@ -134,10 +134,7 @@ fn Parser.rule(edit self) {
   while @tokens.eat_word("or") { rule.watches.push_unique(@field()) }
   @tokens.expect_word("changes")
 
-  if @tokens.eat_word("if") {
-    @condition(edit rule)
-    while @tokens.eat_word("and") { @condition(edit rule) }
-  }
+  if @tokens.eat_word("if") { @condition(edit rule) }
 
   @tokens.expect_word("then")
   @action(edit rule)
@@ -150,9 +147,17 @@ fn Parser.rule(edit self) {
 // ## Conditions
 
 fn Parser.condition(edit self, edit rule: Rule) {
-  (field, allowed) = @field_test()
-  rule.add_condition(field, allowed)
-  if @fields[field].is_never_negative { rule.add_condition(field, values.at_least(0)) }
+  var tests = Map<FieldId, List<Values>>()
+  loop {
+    (field, allowed) = @field_test()
+    tests.get_or_insert(field, []).push(allowed)
+    if not @tokens.eat_word("and") { break }
+  }
+
+  for field, sets in tests {
+    rule.add_condition(field, values.common_to(sets))
+    if @fields[field].is_never_negative { rule.add_condition(field, values.at_least(0)) }
+  }
 }
 
 fn Parser.field_test(edit self) -> (FieldId, Values) {
@@ -177,12 +182,9 @@ fn Parser.choice_test(edit self, field: FieldId, choice_count: Size) -> Values {
   @tokens.expect_word("is")
   is_negated = @tokens.eat_word("not")
   var listed: List<Value> = [@value(field)]
-  while @tokens.eat_word("or") { listed.push_unique(@value(field)) }
-  if not is_negated { return values.one_of(listed.sorted()) }
-
-  var rest = values.between(0, choice_count - 1)
-  for value in listed { rest = rest.intersection(values.all_but(value)) }
-  rest
+  while @tokens.eat_word("or") { listed.push(@value(field)) }
+  named = values.one_of(listed)
+  if is_negated { values.between(0, choice_count - 1).without(named) } else { named }
 }
 
 // Numbers are whole hundredths, so "below 5" is "at most 4.99".
@@ -300,9 +302,11 @@ fn Parser.field_where(edit self, wanted: Str, is_wanted: fn(Kind) -> Bool) -> Fi
 
 fn Parser.value(edit self, field: FieldId) -> Value {
   :choice(choices) = @fields[field].kind else return @tokens.number()
-  wanted = "one of {choices.join(", ")}"
-  name = @tokens.name(wanted)
-  choices.find(name.text) else fail @error(name, "isn't {wanted}")
+  name = @tokens.word()
+  if choices.position(name.text) is some(position) { return position }
+
+  wanted = "one of {choices.keys().join(", ")}"
+  fail if name.text.is_empty() { @tokens.expected(wanted) } else { @error(name, "isn't {wanted}") }
 }
 
 // Reads a value that the field is to hold. A test may name any.

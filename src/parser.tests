@@ -117,7 +117,7 @@ test "names may have combining marks, and are compared exactly as typed" {
 
 test "`number` may start a list of values, and alone declares a number" {
   fields = parse("field size: number, letter field total: number tags vip, big").fields
-  expect fields[1].kind == :choice(["number", "letter"])
+  expect fields[1].kind is :choice(choices) and choices.keys() == ["number", "letter"]
   expect fields[2].kind == :number
 }
 
@@ -132,8 +132,8 @@ test "`number, never negative` declares a number, and any other list is still a 
   expect fields[1..] == [
     Field { name: "total", kind: :number, is_never_negative: true },
     Field { name: "margin", kind: :number },
-    Field { name: "answer", kind: :choice(["number", "never"]) },
-    Field { name: "negative", kind: :choice(["number", "never", "negative"]) },
+    Field { name: "answer", kind: :choice(Set.of(["number", "never"])) },
+    Field { name: "negative", kind: :choice(Set.of(["number", "never", "negative"])) },
   ]
 }
 
@@ -278,6 +278,7 @@ test mistake {
   "rule a when totl changes"                     => "13: 'totl' isn't declared above"
   "rule a when vip changes"                      => "24: expected 'then', but found the end"
   "rule a when vip changes if status is lost"    => "38: 'lost' isn't one of new, paid, shipped"
+  "rule a when vip changes if status is ,"       => "38: expected one of new, paid, shipped, but found ','"
   "rule a when vip changes if status > 1"        => "35: expected 'is', but found '>'"
   "rule a when vip changes then refund"          => "30: 'refund' isn't an action"
   "rule a when vip changes then tag total"       => "34: 'total' isn't a tag"

@@ -11,7 +11,7 @@ pub type RuleId = Int
 // Tags, the hold, and whether a rule is enabled (its switch) are fields like any other. So
 // disabling a rule is just a write that its condition reads, and the analysis has no special case
 // for it.
-pub type Kind = number | choice(List<Text>) | tag | hold | switch
+pub type Kind = number | choice(Set<Text>) | tag | hold | switch
 
 pub data Field { name: Text, kind: Kind, is_never_negative: Bool = false }
 

@@ -159,8 +159,18 @@ pub fn Values.intersection(self, other: Values) -> Values {
   Values { spans }
 }
 
+// Returns the values that are in all of the sets. It goes by halves, since taking one set at a time
+// would copy the spans so far for each.
+pub fn common_to(sets: [Values]) -> Values {
+  if sets.is_empty() { return everything() }
+  if sets is [only] { return only }
+  common_to(sets[..sets.size / 2]).intersection(common_to(sets[sets.size / 2..]))
+}
+
+pub fn Values.without(self, other: Values) -> Values { @intersection(other.complement()) }
+
 // Returns the values that aren't in the set.
-pub fn Values.complement(self) -> Values {
+fn Values.complement(self) -> Values {
   claim every amount: Amount { result.admits(amount) != @admits(amount) }
 
   var gaps = List<Span>(), start: Value? = none

@@ -49,7 +49,7 @@ fn setting(field: Field, value: Value) -> Text {
   is_on = value == values.on
   match field.kind {
     :number => "{field.name} is {number(value)}"
-    :choice(choices) => "{field.name} is {choices[Int(value)]}"
+    :choice(choices) => "{field.name} is {choices.key_at(Int(value))}"
     :tag => if is_on { "tagged {field.name}" } else { "not tagged {field.name}" }
     :hold => if is_on { "held" } else { "not held" }
     :switch => if is_on { "{field.name} is enabled" } else { "{field.name} is disabled" }
