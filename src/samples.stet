@@ -7,7 +7,7 @@
 import ./effects { Effect, whole }
 import ./rules { Email, Field, FieldId }
 import ./trial { Order, Pair, Side }
-import ./values { Value }
+import ./values { Value, Values }
 
 // The stages that a trial can reach after the start, which is stage 0. Each is an earlier stage and
 // then one rule's action: A, B, AA, AB, BA, BB, ABA and BAB.
@@ -76,14 +76,28 @@ fn candidates(pair: Pair, field: FieldId, declared: Field) -> List<Value> {
     :number if declared.is_never_negative =>
       everyday_numbers + boundary_numbers(pair, field).filter(number => number >= 0)
     :number => everyday_numbers + boundary_numbers(pair, field)
-    :choice(choices) => {
-      later = boundary_numbers(pair, field).filter(position => 0 < position < choices.size)
-      [0] + later.sorted()
-    }
+    :choice(choices) => telling_choices(pair, field, choices.size)
     :tag | :hold => [values.off, values.on]
     :switch if pair.always_on.has(field) => [values.on]
     :switch => [values.on, values.off]
   }
+}
+
+// A value from a list that neither rule sets only differs from another in whose tests it passes. So
+// the first of each such class will do.
+fn telling_choices(pair: Pair, field: FieldId, choice_count: Size) -> List<Value> {
+  var written = List<Value>()
+  for rule in pair.rules {
+    if rule.effects.get(field) is some(:set(value)) { written.push_unique(value) }
+  }
+
+  var classes: List<Values> = [values.between(0, choice_count - 1).without(values.one_of(written))]
+  for rule in pair.rules {
+    accepted = rule.accepted(field)
+    classes = classes.flat_map(class => [class.intersection(accepted), class.without(accepted)])
+  }
+
+  (written + classes.filter_map(class => class.spans.first()?.low)).sorted()
 }
 
 // Returns the numbers on each side of every point where a signature can change. Here a boundary is
