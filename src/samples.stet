@@ -83,21 +83,24 @@ fn candidates(pair: Pair, field: FieldId, declared: Field) -> List<Value> {
   }
 }
 
-// A value from a list that neither rule sets only differs from another in whose tests it passes. So
-// the first of each such class will do.
+// A list's values only differ in whose tests they pass, and which rules set them. So the first of
+// each such class will do.
 fn telling_choices(pair: Pair, field: FieldId, choice_count: Size) -> List<Value> {
-  var written = List<Value>()
+  claim every value in result { 0 <= value < choice_count }
+
+  var dividers = List<Values>()
   for rule in pair.rules {
-    if rule.effects.get(field) is some(:set(value)) { written.push_unique(value) }
+    dividers.push(rule.accepted(field))
+    if rule.effects.get(field) is some(:set(value)) { dividers.push(values.one_of([value])) }
   }
 
-  var classes: List<Values> = [values.between(0, choice_count - 1).without(values.one_of(written))]
-  for rule in pair.rules {
-    accepted = rule.accepted(field)
-    classes = classes.flat_map(class => [class.intersection(accepted), class.without(accepted)])
+  listed = values.between(0, choice_count - 1)
+  var classes: List<Values> = [values.everything()]
+  for divider in dividers {
+    classes = classes.flat_map(class => [class.intersection(divider), class.without(divider)])
   }
 
-  (written + classes.filter_map(class => class.spans.first()?.low)).sorted()
+  classes.filter_map(class => class.common_member(listed)).sorted()
 }
 
 // Returns the numbers on each side of every point where a signature can change. Here a boundary is

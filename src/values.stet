@@ -98,8 +98,8 @@ pub fn Values.has(self, value: Value) -> Bool {
   @spans.get(@spans.partition_point(span => span.is_below(value)))?.has(value) else false
 }
 
-// Returns a value that's in both sets, if there is one.
-fn Values.common_member(self, other: Values) -> Value? {
+// Returns a value that's in both sets, if there is one. It's the least, if they have a least.
+pub fn Values.common_member(self, other: Values) -> Value? {
   claim if result is some(value) {
     @admits(Amount { value }) and other.admits(Amount { value })
   } else {
