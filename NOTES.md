@@ -26,7 +26,7 @@ None. The owner's answers to earlier questions come first under "Other rules".
 The owner has decided these:
 - A cycle is feasible if one whole lap can set off another. So `if tries < 3 then add 1 to tries` is
   a possible loop if it watches `tries`, although it ends. A cycle that runs down before a second lap
-  is certified, although a rule of it may act, and email, twice.
+  may be certified, although a rule of it may act, and email, twice. It needn't be.
 - A condition is tested on the rule's turn, which may be after other rules have run. So a link that a
   written value contradicts is still kept if a third rule could put the value right in between,
   unseen by the waiting rule. That takes an action which can turn a value that the field can hold, and

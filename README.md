@@ -161,7 +161,8 @@ pair's example may start from an order that never arises while both rules are wa
 priority may not be needed.
 
 **Proved,** of the rules once they've been read. src/running.stet defines a turn and a run for these
-proofs, with no limit on an order's numbers.
+proofs. An order's numbers have no limit there, except that a `never negative` field is taken to be 0 or
+more whenever a rule writes it.
 - Certified rules finish: on every order, whichever rules are waiting, and whichever goes next.
 - Certified rules have no feasible cycle: on no order can the rules of a cycle, each triggering the
   next with no others in between, go round twice. A cycle that can isn't certified, even if it stops
@@ -223,6 +224,8 @@ compete with each other take 15 s and 500 MB. Two chains of triggers whose last 
 slower: 300 rules take a second, and 1,000 take 40 s. 2,000 separate rules that one save triggers take
 a second. An example whose save triggers 1,000 separate rules and a competing pair takes a second, and
 one that reaches a limit takes up to 6 s and 600 MB. 500 examples that each need a priority take 12 s.
+Sixteen rules that split 40,000 ZIP codes into eight zones take a tenth of a second, and the time grows
+about in step with the lists.
 
 ## The code
 
