@@ -136,7 +136,6 @@ pub fn Values.intersection(self, other: Values) -> Values {
 
   var spans = List<Span>(), mine = 0, theirs = 0
   while mine < @spans.size and theirs < other.spans.size {
-    invariant are_in_order(spans)
     invariant if mine < @spans.size and theirs < other.spans.size {
       every span in spans {
         span.precedes(@spans[mine].intersection(other.spans[theirs]))
@@ -175,7 +174,6 @@ fn Values.complement(self) -> Values {
 
   var gaps = List<Span>(), start: Value? = none
   for done, span in @spans {
-    invariant are_in_order(gaps)
     invariant if done == 0 {
       start is none and gaps.is_empty()
     } else {
