@@ -148,7 +148,8 @@ The report is about a shop that works like this. NOTES.md has the details.
 
 1. A save from outside changes one field of an order, or several that are on one `together` line. All
    of its values are written before any rule runs.
-2. Whenever a field changes, the rules that watch it start waiting, unless they already are.
+2. Whenever a field changes, the rules that watch it start waiting, unless they already are. Writing
+   the value that a field already has is no change.
 3. Any waiting rule may go next, unless another waiting rule has priority over it, directly or
    through a chain of priorities.
 4. On its turn a rule stops waiting. If it's enabled and its condition holds just then, it does all
