@@ -35,7 +35,7 @@ pub spec fn lists_writes(rules: [Rule], id: RuleId, writes: [Write]) -> Bool {
 }
 
 pub spec fn lists_renewers(rules: [Rule], id: RuleId, effect: Effect, write: Write) -> Bool {
-  if effect is not :set(_) { return write.renewers.has(id) }
+  if effect.operation is not :set(_) { return write.renewers.has(id) }
   every other in 0..rules.size {
     if rules[other].effects.get(write.field) is some(theirs) and theirs != effect {
       write.renewers.has(other)

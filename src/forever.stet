@@ -44,7 +44,7 @@ pub spec fn Run.taker(self, turn: Int) -> RuleId {
 }
 
 pub spec fn Run.acts(self, id: RuleId, turn: Int) -> Bool {
-  @taker(turn) == id and 0 <= id < @rules.size and @order(turn).suits(@rules[id])
+  @taker(turn) == id and 0 <= id < @rules.size and @order(turn).lets_act(@rules[id])
 }
 
 pub spec fn Run.acts_from(self, id: RuleId, first: Int) -> Bool {
@@ -201,7 +201,7 @@ pub proof fn some_rule_recurs(run: Run, steady: Int, turn: Int) {
 }
 
 proof fn idle_turn_leaves_fewer(rules: [Rule], state: State, taker: RuleId) {
-  require 0 <= taker < rules.size, state.waiting.has(taker), not state.order.suits(rules[taker])
+  require 0 <= taker < rules.size, state.waiting.has(taker), not state.order.lets_act(rules[taker])
 
   claim state.after_turn(rules, taker).waiting.size < state.waiting.size
 }

@@ -43,7 +43,7 @@ proof fn takes_turn(rules: [Rule], circuit: Circuit, turn: Int) {
   spec next = circuit.taker(turn + 1)
   spec order = circuit.order(rules, turn)
   claim 0 <= taker < rules.size and 0 <= next < rules.size and group_of(circuit).has(taker)
-  claim order.suits(rules[taker]) and order.wakes(rules[taker], rules[next])
+  claim order.lets_act(rules[taker]) and order.wakes(rules[taker], rules[next])
   claim identical(circuit.order(rules, turn + 1), order.after(rules[taker]))
 }
 
@@ -128,7 +128,7 @@ proof fn stays_set(rules: [Rule], circuit: Circuit, write: Write, turn: Int, end
   require is_write_of(rules, circuit.taker(turn), write), not has_any(circuit, write.renewers)
   decreases end - turn
 
-  claim rules[circuit.taker(turn)].effects.get(write.field) is some(:set(written))
+  claim rules[circuit.taker(turn)].effects.get(write.field)?.operation is some(:set(written))
     and value(rules, circuit, write.field, end).value == written
 
   takes_turn(rules, circuit, end - 1)

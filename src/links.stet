@@ -2,6 +2,7 @@
 import ./rules { FieldId, Rule, RuleId }
 import ./running { Order, Turns, can_set_off, left_by, passes }
 import ./values { Amount }
+import ./effects
 
 // Whether some order meets all of the rule's conditions.
 pub fn can_act(rule: Rule) -> Bool {
@@ -18,11 +19,9 @@ pub fn may_change(rule: Rule, field: FieldId) -> Bool {
     if passes(rule, field, before) and left_by(rule, field, before) != before { result }
   }
 
-  match rule.effects.get(field) else return false {
-    :set(written) => rule.accepted(field).overlaps(values.all_but(written))
-    :add(amount) => amount != 0
-    :floored_add(_) | :scale(_) => true
-  }
+  effect = rule.effects.get(field) else return false
+  :set(written) = effect.operation else return effect != effects.no_change
+  rule.accepted(field).overlaps(values.all_but(written))
 }
 
 // Whether the reader's condition on a field is sure to be false just after the writer has acted,
@@ -64,9 +63,7 @@ pub fn restores(helper: Rule, reader: Rule, field: FieldId) -> Bool {
 
   effect = helper.effects.get(field) else return false
   wanted = reader.accepted(field)
-  var failing = helper.accepted(field).without(wanted)
-  if helper.floors.has(field) { failing = failing.intersection(values.at_least(0)) }
-  effect.image(failing).overlaps(wanted) and can_act(helper)
+  effect.can_take(helper.accepted(field).without(wanted), wanted) and can_act(helper)
 }
 
 // Returns the fields on which the reader's condition, once false, stays false.
@@ -145,7 +142,8 @@ pub spec fn Link.is_true_of(self, rules: [Rule]) -> Bool {
 }
 
 spec fn writes_refused_value(writer: Rule, reader: Rule, field: FieldId) -> Bool {
-  writer.effects.get(field) is some(:set(value)) and not passes(reader, field, Amount { value })
+  writer.effects.get(field)?.operation is some(:set(value))
+    and not passes(reader, field, Amount { value })
 }
 
 // Whether the reader's test of a field always fails just after the writer has acted.

@@ -68,7 +68,7 @@ fn upkeep_of(rules: [Rule], id: RuleId) -> Upkeep {
 fn write_of(rules: [Rule], id: RuleId, field: FieldId, effect: Effect) -> Write {
   claim result.field == field and certificate.lists_renewers(rules, id, effect, result)
 
-  if effect is not :set(_) { return Write { field, renewers: [id] } }
+  if effect.operation is not :set(_) { return Write { field, renewers: [id] } }
   renewers =
     ids(rules).filter(other => rules[other].effects.get(field) is some(theirs) and theirs != effect)
   Write { field, renewers }

@@ -2,7 +2,7 @@
 part example_parser
 
 import scan { ParseError }
-import ./effects { Effect, Share }
+import ./effects { Effect, Operation, Share }
 import ./examples { EmailTest, Example, Expectation, Test }
 import ./priorities { Priorities }
 import ./rules { Email, Field, FieldId, Kind, Rule, RuleId, RuleSet, Save }
@@ -140,6 +140,10 @@ fn Parser.rule(edit self) {
   @action(edit rule)
   while @tokens.eat_symbol(",") or @tokens.eat_word("and") { @action(edit rule) }
 
+  for field in Set.of(rule.used_fields()) {
+    if @fields[field].is_never_negative { rule.keep_to_floor(field) }
+  }
+
   @rule_ids[name.text] = @rules.size
   @rules.push(rule)
 }
@@ -154,10 +158,7 @@ fn Parser.condition(edit self, edit rule: Rule) {
     if not @tokens.eat_word("and") { break }
   }
 
-  for field, sets in tests {
-    rule.add_condition(field, values.common_to(sets))
-    if @fields[field].is_never_negative { rule.add_condition(field, values.at_least(0)) }
-  }
+  for field, sets in tests { rule.add_condition(field, values.common_to(sets)) }
 }
 
 fn Parser.field_test(edit self) -> (FieldId, Values) {
@@ -207,21 +208,16 @@ fn Parser.action(edit self, edit rule: Rule) {
     return
   }
 
-  (field, effect) = @write(verb)
+  (field, operation) = @write(verb)
   if rule.effects.has(field) {
     fail @tokens.error_at(verb.offset, "this rule already changes '{@fields[field].name}'")
   }
 
-  if @fields[field].is_never_negative {
-    rule.effects[field] = effect.floored(rule.accepted(field))
-    rule.floors.push(field)
-  } else {
-    rule.effects[field] = effect
-  }
+  rule.effects[field] = Effect { operation }
 }
 
 // Reads the rest of an action that writes a field.
-fn Parser.write(edit self, verb: Name) -> (FieldId, Effect) {
+fn Parser.write(edit self, verb: Name) -> (FieldId, Operation) {
   match verb.text {
     "tag" => (@tag(), :set(values.on))
     "untag" => (@tag(), :set(values.off))
@@ -253,7 +249,7 @@ fn Parser.write(edit self, verb: Name) -> (FieldId, Effect) {
   }
 }
 
-fn Parser.discount(edit self) -> Effect {
+fn Parser.discount(edit self) -> Operation {
   offset = @tokens.offset()
   amount = @tokens.number()
   if amount <= 0 {

@@ -43,11 +43,11 @@ test "a test of a long list only takes room for the values that it names" (seed:
   expect allowed.spans.size <= named_count + 1
 }
 
-fn effect(action: Str, field: FieldId) -> Effect? {
-  shop(["total changes then {action}"]).rules[0].effects.get(field)
+fn operation(action: Str, field: FieldId) -> Operation? {
+  shop(["total changes then {action}"]).rules[0].effects.get(field)?.operation
 }
 
-test effect {
+test operation {
   "tag vip", vip                   => :set(1)
   "untag vip", vip                 => :set(0)
   "tag vip and hold", held         => :set(1)
@@ -72,8 +72,8 @@ test "disabling a rule writes a switch that the rule tests" {
   set = shop(["total changes then disable r1", "total changes then enable r1"])
   switch = set.fields.size - 1
   expect set.fields[switch] == Field { name: "r1", kind: :switch }
-  expect set.rules[0].effects.get(switch) == :set(0)
-  expect set.rules[1].effects.get(switch) == :set(1)
+  expect set.rules[0].effects.get(switch) == Effect { operation: :set(0) }
+  expect set.rules[1].effects.get(switch) == Effect { operation: :set(1) }
   expect set.rules[1].accepted(switch) == values.one_of([1])
   expect set.rules[0].conditions.is_empty()
 }

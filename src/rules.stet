@@ -13,6 +13,7 @@ pub type RuleId = Int
 // for it.
 pub type Kind = number | choice(Set<Text>) | tag | hold | switch
 
+// `Rule.keep_to_floor` explains fields that are never negative.
 pub data Field { name: Text, kind: Kind, is_never_negative: Bool = false }
 
 // An email quotes its fields as they are after all of its rule's writes.
@@ -24,7 +25,6 @@ pub data Rule {
   conditions: Map<FieldId, Values> = Map(),
   effects: Map<FieldId, Effect> = Map(),
   emails: List<Email> = [],
-  floors: List<FieldId> = [],  // the fields that it writes which are never negative
 }
 
 // One save from outside can change some or all of these fields. Any field can also change alone.
@@ -47,6 +47,22 @@ pub fn Rule.accepted(self, field: FieldId) -> read Values { @conditions.get(fiel
 
 pub fn Rule.add_condition(edit self, field: FieldId, allowed: Values) {
   @conditions[field] = @accepted(field).intersection(allowed)
+}
+
+// Fits a rule that has just been read to a field that's never negative.
+//
+// The owner's declaration, `Field.is_never_negative`, is the one source of that. It's read wherever
+// an order's values are made up: the parser refuses to store a negative one, and samples.stet picks
+// none. But links, loops and turns are worked out from the rules alone, so this builds it into the
+// two things that a rule can do with the field:
+// - Its test accepts nothing below 0, so a rule that needs `total < 0` is seen never to act.
+// - Its write is floored, so it stops at 0, and is known not to start below it.
+//
+// Neither could stand in for the other, as a rule may test a field without writing it. And giving
+// every writer a test would make rules that only add to a total seem to depend on each other.
+pub fn Rule.keep_to_floor(edit self, field: FieldId) {
+  if @conditions.has(field) { @add_condition(field, values.at_least(0)) }
+  if @effects.get(field) is some(effect) { @effects[field] = effect.floored(@accepted(field)) }
 }
 
 // Returns the fields whose values matter to the rule's turn: those it tests, writes or quotes.

@@ -1,5 +1,6 @@
 // How a shop runs its rules, as README.md gives it. This is what the claims about links and loops
 // are claims of, so it uses nothing of the analysis. None of it is built.
+import ./effects { Effect }
 import ./rules { FieldId, Rule, RuleId }
 import ./values { Amount }
 
@@ -18,24 +19,28 @@ pub spec fn left_by(rule: Rule, field: FieldId, before: Amount) -> Amount {
   if rule.effects.get(field) is some(effect) { effect.outcome(before) } else { before }
 }
 
-// No order is below 0 in a field that's never negative, so no rule ever writes one from there.
-pub spec fn Order.is_possible_for(self, rule: Rule) -> Bool {
-  every field in rule.floors { @at(field).value >= 0 }
-}
-
+// Whether the rule's condition holds.
 pub spec fn Order.suits(self, rule: Rule) -> Bool {
-  @is_possible_for(rule) and every field, _ in rule.conditions { passes(rule, field, @at(field)) }
+  every field, _ in rule.conditions { passes(rule, field, @at(field)) }
 }
 
-// On its turn, a rule does all of its actions at once if its condition holds, and otherwise none.
+// An Order may hold anything, but no real one is below 0 in a field that's never negative. So the
+// claims leave out turns that would write such a field from there.
+pub spec fn Order.is_possible_for(self, rule: Rule) -> Bool {
+  every field, effect in rule.effects { effect.can_start_from(@at(field)) }
+}
+
+pub spec fn Order.lets_act(self, rule: Rule) -> Bool { @is_possible_for(rule) and @suits(rule) }
+
+// On its turn, a rule does all of its actions at once, or none of them.
 pub spec fn Order.after(self, rule: Rule) -> Order {
   opaque
 
   claim every field: FieldId {
-    result.at(field) == if @suits(rule) { left_by(rule, field, @at(field)) } else { @at(field) }
+    result.at(field) == if @lets_act(rule) { left_by(rule, field, @at(field)) } else { @at(field) }
   }
 
-  if not @suits(rule) { return self }
+  if not @lets_act(rule) { return self }
   var amounts = @amounts
   for field, effect in rule.effects {
     amounts = amounts.with_entry(field, effect.outcome(@at(field)))
@@ -108,8 +113,8 @@ pub spec fn have_no_feasible_cycle(rules: [Rule]) -> Bool {
 // A check on the definitions above: a rule that adds to what it watches is a feasible cycle,
 // whatever its limit, if that leaves room for two steps.
 pub proof fn counting_is_a_cycle(rule: Rule, field: FieldId, start: Order) {
-  require rule.watches.has(field), rule.effects.get(field) == :add(1)
-  require start.suits(rule), start.after(rule).suits(rule)
+  require rule.watches.has(field), rule.effects.get(field) == Effect { operation: :add(1) }
+  require start.lets_act(rule), start.after(rule).lets_act(rule)
 
   claim not have_no_feasible_cycle([rule])
 
@@ -169,8 +174,8 @@ pub proof fn adding_forever_is_endless(rule: Rule, field: FieldId, start: State)
 spec fn keeps_adding(rule: Rule, field: FieldId) -> Bool {
   rule.watches.has(field)
     and rule.conditions.is_empty()
-    and rule.floors.is_empty()
-    and rule.effects.get(field) == :add(1)
+    and rule.effects.all((_, effect) => not effect.is_floored)
+    and rule.effects.get(field) == Effect { operation: :add(1) }
 }
 
 proof fn outlasts_limit(rule: Rule, field: FieldId, state: State, turns: Int) {

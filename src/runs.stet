@@ -119,7 +119,7 @@ fn watchers_of(rules: [Rule], field_count: Size) -> List<BitSet> {
 pub fn Shop.would_act(self, state: State, id: RuleId) -> Bool {
   require 0 <= id < @rules.size
   claim every order: Order {
-    if state.stands_for(order) and order.is_possible_for(@rules[id]) {
+    if state.stands_for(order) {
       result == (not @example.idle.has(id) and order.suits(@rules[id]))
     }
   }

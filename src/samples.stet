@@ -91,7 +91,9 @@ fn telling_choices(pair: Pair, field: FieldId, choice_count: Size) -> List<Value
   var dividers = List<Values>()
   for rule in pair.rules {
     dividers.push(rule.accepted(field))
-    if rule.effects.get(field) is some(:set(value)) { dividers.push(values.one_of([value])) }
+    if rule.effects.get(field)?.operation is some(:set(value)) {
+      dividers.push(values.one_of([value]))
+    }
   }
 
   listed = values.between(0, choice_count - 1)
@@ -139,14 +141,13 @@ fn boundary_numbers(pair: Pair, field: FieldId) -> List<Value> {
 // Returns the boundaries around the values that an effect leaves as they are, and those that a
 // written constant, or the 0 where a subtraction stops, may go on to be.
 fn equality_boundaries(effect: Effect, writes: [Effect]) -> List<Value> {
-  match effect {
+  match effect.operation {
     :set(written) => writes.flat_map(next => [next.apply(written), next.apply(written) + 1])
-    :add(_) => []
-    :floored_add(amount) if amount > 0 => []
-    :floored_add(_) => {
+    :add(amount) if effect.is_floored and amount < 0 => {
       after_zero = writes.map(next => next.apply(0))
       (after_zero + after_zero.map(value => effect.apply(value))).flat_map(end => [end, end + 1])
     }
+    :add(_) => []
     :scale(share) => [-whole / 2, whole / 2].map(half => Value(half.floor_div(whole - share) + 1))
   }
 }
@@ -155,9 +156,9 @@ fn equality_boundaries(effect: Effect, writes: [Effect]) -> List<Value> {
 // doesn't depend on the value before it, so there any will do. So will any where a floor keeps all
 // values at the boundary or above.
 fn boundary_before(effect: Effect, boundary: Value) -> Value {
-  match effect {
+  match effect.operation {
     :set(written) => written
-    :add(amount) | :floored_add(amount) => boundary - amount
+    :add(amount) => boundary - amount
     :scale(share) => (boundary * whole - whole / 2 + share - 1).floor_div(share)
   }
 }

@@ -83,7 +83,8 @@ fn may_act(shop: Shop, writers: [BitSet], actors: BitSet, id: RuleId) -> Bool {
   rule.conditions.all((field, allowed) => {
     allowed.has(shop.start.at(field)) or writers[field].iter().any(writer => {
       if not actors.has(writer) { return false }
-      if shop.rules[writer].effects[field] is :set(value) { allowed.has(value) } else { true }
+      :set(value) = shop.rules[writer].effects[field].operation else return true
+      allowed.has(value)
     })
   })
 }

@@ -234,7 +234,7 @@ proof fn write_is_renewed(run: Run, steady: Int, write: Write, turn: Int) {
   claim has_recurring(run, write.renewers)
 
   steps(run, steady, write.field, turn)
-  if run.rules[source].effects[write.field] is not :set(_) { return }
+  if run.rules[source].effects[write.field].operation is not :set(_) { return }
 
   // It wrote the same value before, so another write has come in between.
   prove every earlier in steady..turn {
@@ -252,7 +252,7 @@ proof fn stays_set(run: Run, steady: Int, source: RuleId, write: Write, first: I
   spec effect = run.rules[source].effects[write.field]
 
   require certificate.lists_renewers(run.rules, source, effect, write)
-  require effect is :set(written) and value(run, write.field, first).value == written
+  require effect.operation is :set(written) and value(run, write.field, first).value == written
   decreases end - first
 
   claim value(run, write.field, end) == value(run, write.field, first)

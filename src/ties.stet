@@ -52,10 +52,9 @@ fn commute(a: Effect, b: Effect) -> Bool {
     if result and before.value >= 0 { a.outcome(b.outcome(before)) == b.outcome(a.outcome(before)) }
   }
 
-  match (a, b) {
-    (:add(_), :add(_)) => true
-    (:floored_add(ours), :floored_add(theirs)) => (ours < 0) == (theirs < 0)
-    (:floored_add(_), :add(0)) | (:add(0), :floored_add(_)) => true
-    else => a == b
-  }
+  (:add(ours), :add(theirs)) = (a.operation, b.operation) else return a == b
+  if a == effects.no_change or b == effects.no_change { return true }
+
+  // Near a floor, it matters whether an addition or a subtraction goes first.
+  a.is_floored == b.is_floored and (not a.is_floored or (ours < 0) == (theirs < 0))
 }

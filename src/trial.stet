@@ -69,10 +69,9 @@ fn Run.take_turn(edit self, pair: Pair, side: Side) {
 // A percentage and other arithmetic can agree on most numbers and be a cent apart on a few, which
 // samples could miss. So such a field only counts as the same if the same steps led to it.
 pub fn Pair.mixes_rounding(self, field: FieldId) -> Bool {
-  match (@rules[0].effects.get(field), @rules[1].effects.get(field)) {
+  match (@rules[0].effects.get(field)?.operation, @rules[1].effects.get(field)?.operation) {
     (some(:scale(a)), some(:scale(b))) => a != b
     (some(:scale(_)), some(:add(amount))) | (some(:add(amount)), some(:scale(_))) => amount != 0
-    (some(:scale(_)), some(:floored_add(_))) | (some(:floored_add(_)), some(:scale(_))) => true
     else => false
   }
 }

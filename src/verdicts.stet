@@ -97,7 +97,7 @@ fn short_endless_run(shop: Shop, priorities: Priorities) -> List<RuleId>? {
     var everything = whole_order(shop, priorities), budget = Budget(search.max_steps / 10)
     run = everything.find(shop.start, edit budget, (_, turns, edit left) => {
       last = try turns.last()
-      counts = shop.rules[last].effects.any((_, effect) => effect is :add(_) | :floored_add(_))
+      counts = shop.rules[last].effects.any((_, effect) => effect.operation is :add(_))
       if not counts { return none }
       left.spend(turns.size)
       if turns.count(taker => taker == last) > allowed { false } else { none }
