@@ -4,11 +4,11 @@ import ./priorities { Priorities }
 import ./rules { FieldId, Rule, RuleId, RuleSet }
 import ./samples
 import ./together { Cascade }
-import ./trial { Example, Pair }
+import ./trial { Contrast, Pair }
 
 // `first` is the one that's earlier in the file. If the clash `heals`, the two ways always end
 // alike once the rule that went first has had another turn.
-pub data Clash { first: RuleId, second: RuleId, heals: Bool, example: Example }
+pub data Clash { first: RuleId, second: RuleId, heals: Bool, contrast: Contrast }
 
 // Whether the writer writes a field that the other rule tests, writes or quotes.
 pub spec fn touches(writer: Rule, other: Rule) -> Bool {
@@ -53,10 +53,10 @@ pub fn find(set: RuleSet, cascade: Cascade) -> List<Clash> {
         field => set.fields[field].kind is :switch and not written.has(field)
       )
       pair = Pair { rules: [a, b], observed: observed_fields(a, b, watcher_counts), always_on }
-      match worst_verdict(set, pair) {
+      match worst_agreement(set, pair) {
         :same => {}
-        :same_after_rerun(example) => found.push(Clash { first, second, heals: true, example })
-        :differs(example) => found.push(Clash { first, second, heals: false, example })
+        :same_after_rerun(contrast) => found.push(Clash { first, second, heals: true, contrast })
+        :differs(contrast) => found.push(Clash { first, second, heals: false, contrast })
       }
     }
   }
@@ -77,22 +77,22 @@ fn observed_fields(a: Rule, b: Rule, watcher_counts: [Int]) -> List<FieldId> {
   written.filter(field => watcher_counts[field] > watched.count(each => each == field))
 }
 
-fn worst_verdict(set: RuleSet, pair: Pair) -> trial.Verdict {
-  var worst = trial.Verdict.same
+fn worst_agreement(set: RuleSet, pair: Pair) -> trial.Agreement {
+  var worst = trial.Agreement.same
   for start in samples.orders(set.fields, pair) {
-    verdict = pair.verdict_on(start)
-    match verdict {
+    agreement = pair.agreement_on(start)
+    match agreement {
       :same => {}
-      :same_after_rerun(_) => if worst is :same { worst = verdict }
-      :differs(example) if is_plain_to_see(example) => return verdict
-      :differs(_) => if worst is not :differs(_) { worst = verdict }
+      :same_after_rerun(_) => if worst is :same { worst = agreement }
+      :differs(contrast) if is_plain_to_see(contrast) => return agreement
+      :differs(_) => if worst is not :differs(_) { worst = agreement }
     }
   }
 
   worst
 }
 
-// A different value or email makes a better example than a difference in what happens next.
-fn is_plain_to_see(example: Example) -> Bool {
-  example.outcomes.any(facts => facts.any(fact => fact is :holds(_, _) | :sent(_, _)))
+// A different value or email is easier to follow than a difference in what happens next.
+fn is_plain_to_see(contrast: Contrast) -> Bool {
+  contrast.outcomes.any(facts => facts.any(fact => fact is :holds(_, _) | :sent(_, _)))
 }

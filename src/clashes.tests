@@ -38,32 +38,32 @@ test "the writes of both rules are observed, but not by those two" {
   expect observed_fields(rules[0], rules[1], [2, 1, 1, 1, 1, 1]) == [helpers.held, total]
 }
 
-test "a pair gets the worst of its samples' verdicts, wherever that comes" (seed: u64) {
+test "a pair gets the worst of its samples' agreements, wherever that comes" (seed: u64) {
   var rng = random.new(seed)
   for _ in 0..40 {
     palette = sketches.draw_palette(edit rng, [1, 19_99])
     drawn = sketches.draw(edit rng, palette, 2)
     set = shop([drawn[0].text(), drawn[1].text()])
     pair = Pair { rules: [set.rules[0], set.rules[1]], observed: palette.fields }
-    verdicts = samples.orders(set.fields, pair).map(start => pair.verdict_on(start))
-    worst = worst_verdict(set, pair)
-    expect (worst is :same) == verdicts.all(verdict => verdict is :same)
-    expect (worst is :differs(_)) == verdicts.any(verdict => verdict is :differs(_))
+    agreements = samples.orders(set.fields, pair).map(start => pair.agreement_on(start))
+    worst = worst_agreement(set, pair)
+    expect (worst is :same) == agreements.all(agreement => agreement is :same)
+    expect (worst is :differs(_)) == agreements.any(agreement => agreement is :differs(_))
   }
 }
 
 test "two percentages are shown on a total that rounds differently" {
   found =
     clashes_in(["vip changes then discount total by 10%", "vip changes then discount total by 15%"])
-  example = found[0].example
-  expect example.start[total] == 49_95
-  expect example.outcomes[0].has(:holds(total, 38_22))
-  expect example.outcomes[1].has(:holds(total, 38_21))
+  contrast = found[0].contrast
+  expect contrast.start[total] == 49_95
+  expect contrast.outcomes[0].has(:holds(total, 38_22))
+  expect contrast.outcomes[1].has(:holds(total, 38_21))
 }
 
 // The total that a clash is shown on, if there is one.
 fn floored_clash(a: Str, b: Str) -> values.Value? {
-  clashes_in(["vip changes {a}", "vip changes {b}"], [total]).first()?.example.start.get(total)
+  clashes_in(["vip changes {a}", "vip changes {b}"], [total]).first()?.contrast.start.get(total)
 }
 
 test floored_clash {

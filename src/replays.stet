@@ -3,11 +3,15 @@
 import ./priorities { Priorities }
 import ./rules { FieldId, RuleId }
 import ./runs { ExpectationId, Shop, State }
-import ./trial { Message }
+import ./trial
 import ./values { Value }
 
 // `changes` has the real changes, in the rule's order.
-pub data Turn { rule: RuleId, changes: List<(FieldId, Value)> = [], emails: List<Message> = [] }
+pub data Turn {
+  rule: RuleId,
+  changes: List<(FieldId, Value)> = [],
+  emails: List<rules.Message> = [],
+}
 
 // `unmet` is empty if the run doesn't end.
 pub data Run { turns: List<Turn>, unmet: List<ExpectationId> }
@@ -54,10 +58,6 @@ fn turn(shop: Shop, id: RuleId, before: State, after: State) -> Turn {
 
   rule = shop.rules[id]
   changed = rule.effects.keys().filter(field => after.at(field) != before.at(field))
-  emails = rule.emails.map(email => Message {
-    name: email.name,
-    quoted: email.quotes.map(field => (field, after.at(field))),
-  })
-
+  emails = rule.emails.map(email => email.message(field => after.at(field)))
   Turn { rule: id, changes: changed.map(field => (field, after.at(field))), emails }
 }

@@ -88,10 +88,10 @@ fn competition(set: RuleSet, competitors: Competitors) -> Text {
   clash = competitors.clash
   pair = names(set, [clash.first, clash.second])
   var text = "  {pair.join(" and ")}\n"
-  text.add("    Starting from: {wording.order(set.fields, clash.example.start)}\n")
+  text.add("    Starting from: {wording.order(set.fields, clash.contrast.start)}\n")
 
   // An outcome with nothing of its own is worded by contrast with the other, so it goes last.
-  outcomes = clash.example.outcomes
+  outcomes = clash.contrast.outcomes
   for side in [0, 1].sorted_by(each => outcomes[each].is_empty()) {
     text.add("      {pair[side]} first: {wording.outcome(set.fields, pair, outcomes[side])}\n")
   }

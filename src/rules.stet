@@ -19,6 +19,13 @@ pub data Field { name: Text, kind: Kind, is_never_negative: Bool = false }
 // An email quotes its fields as they are after all of its rule's writes.
 pub data Email { name: Text, quotes: List<FieldId> }
 
+// An email as it's sent, with the values that it quotes.
+pub data Message { name: Text, quoted: List<(FieldId, Value)> }
+
+pub fn Email.message(self, value_of: fn(FieldId) -> Value) -> Message {
+  Message { name: @name, quoted: @quotes.map(field => (field, value_of(field))) }
+}
+
 pub data Rule {
   name: Text,
   watches: List<FieldId> = [],

@@ -3,10 +3,10 @@
 // A rule tests and writes each field without regard to the others. So all that a field's starting
 // value adds to a trial is its *signature*: which tests it fails and which comparisons it makes
 // unequal, at each stage. An order's signature is the union of its fields', and orders with the
-// same signature get the same verdict, so one of each is enough.
+// same signature agree or differ alike, so one of each is enough.
 import ./effects { Effect, whole }
 import ./rules { Email, Field, FieldId }
-import ./trial { Order, Pair, Side }
+import ./trial { Sample, Pair, Side }
 import ./values { Value, Values }
 
 // The stages that a trial can reach after the start, which is stage 0. Each is an earlier stage and
@@ -22,19 +22,19 @@ const later_stages: List<(Int, Side)> = [
   (5, 1),
 ]
 
-// These are tried first, as they make examples that are easy to follow and often show rounding.
+// These are tried first, as they're easy to follow in a report and often show rounding.
 const everyday_numbers: List<Value> = [100_00, 10_00, 1000_00, 19_99, 49_95, 999_99]
 
-pub fn orders(fields: [Field], pair: Pair) -> List<Order> {
+pub fn orders(fields: [Field], pair: Pair) -> List<Sample> {
   claim every order in result { is_allowed(fields, order) }
 
-  var by_signature = Map<Signature?, Order>()
-  by_signature[none] = Order()
+  var by_signature = Map<Signature?, Sample>()
+  by_signature[none] = Sample()
   for field in Set.of(pair.rules.flat_map(rule => rule.used_fields())) {
     invariant every _, order in by_signature { is_allowed(fields, order) }
 
     options = distinct_values(pair, field, fields[field])
-    var extended = Map<Signature?, Order>()
+    var extended = Map<Signature?, Sample>()
     for so_far, order in by_signature {
       for added, value in options {
         invariant every _, each in extended { is_allowed(fields, each) }
@@ -51,7 +51,7 @@ pub fn orders(fields: [Field], pair: Pair) -> List<Order> {
 }
 
 // Whether the order has nothing below 0 in a field that's never negative.
-spec fn is_allowed(fields: [Field], order: Order) -> Bool {
+spec fn is_allowed(fields: [Field], order: Sample) -> Bool {
   every field, value in order {
     if fields.get(field) is some(declared) and declared.is_never_negative { value >= 0 }
   }

@@ -5,9 +5,9 @@ import ./rules { RuleSet }
 import ./sketches { Palette, Sketch }
 
 // 0 if the pair gives the same result on all the orders, 1 if that takes a rerun, and otherwise 2.
-fn worst_verdict(pair: Pair, starts: [Order]) -> Int? {
+fn worst_agreement(pair: Pair, starts: [Sample]) -> Int? {
   starts
-    .map(start => match pair.verdict_on(start) {
+    .map(start => match pair.agreement_on(start) {
       :same => 0
       :same_after_rerun(_) => 1
       :differs(_) => 2
@@ -15,8 +15,8 @@ fn worst_verdict(pair: Pair, starts: [Order]) -> Int? {
     .max()
 }
 
-fn every_small_order(pair: Pair, never_negative: [Int] = []) -> List<Order> {
-  var starts: List<Order> = [Order()]
+fn every_small_order(pair: Pair, never_negative: [Int] = []) -> List<Sample> {
+  var starts: List<Sample> = [Sample()]
   for field in Set.of(pair.rules.flat_map(rule => rule.used_fields())) {
     starts = starts.flat_map(start => sketches.values_of(field, 8).map(value => {
       var longer = start
@@ -32,12 +32,12 @@ fn pair_of(set: RuleSet, palette: Palette) -> Pair {
   Pair { rules: [set.rules[0], set.rules[1]], observed: palette.fields[..1] }
 }
 
-// Whether one of the orders gets a worse verdict than any of the two rules' samples does.
-fn samples_miss(drawn: [Sketch], palette: Palette, others: fn(Pair) -> List<Order>) -> Bool {
+// Whether one of the orders gets a worse agreement than any of the two rules' samples does.
+fn samples_miss(drawn: [Sketch], palette: Palette, others: fn(Pair) -> List<Sample>) -> Bool {
   set = shop([drawn[0].text(), drawn[1].text()], palette.never_negative)
   pair = pair_of(set, palette)
   sampled = orders(set.fields, pair)
-  worst_verdict(pair, sampled) != worst_verdict(pair, sampled + others(pair))
+  worst_agreement(pair, sampled) != worst_agreement(pair, sampled + others(pair))
 }
 
 test "no order shows a difference that the samples miss" (seed: u64) {
@@ -66,7 +66,7 @@ test "nor does one with real prices" (seed: u64) {
   }
 }
 
-// A missing sample seldom changes a pair's worst verdict. So the next two test each half of the
+// A missing sample seldom changes a pair's worst agreement. So the next two test each half of the
 // argument at the top of samples.stet.
 test "every number has the signature of one of the samples" (seed: u64) {
   never_negative: List<Int> = if each(false, true) { [total] } else { [] }
@@ -108,7 +108,7 @@ test "so does every number of a field that's never negative, for each pair of wr
   expect Set.of(distinct_values(pair, total, set.fields[total]).keys()) == every_signature
 }
 
-fn order_signature(pair: Pair, order: Order) -> Signature? {
+fn order_signature(pair: Pair, order: Sample) -> Signature? {
   var so_far: Signature? = none
   for field, value in order {
     added = signature(pair, field, value)
@@ -118,12 +118,12 @@ fn order_signature(pair: Pair, order: Order) -> Signature? {
   so_far
 }
 
-fn signatures_decide(pair: Pair, tried: [Order]) -> Bool {
+fn signatures_decide(pair: Pair, tried: [Sample]) -> Bool {
   alike = tried.group_by(order => order_signature(pair, order))
-  alike.all((_, starts) => Set.of(starts.map(start => worst_verdict(pair, [start]))).size == 1)
+  alike.all((_, starts) => Set.of(starts.map(start => worst_agreement(pair, [start]))).size == 1)
 }
 
-test "orders with the same signature get the same verdict" (seed: u64) {
+test "orders with the same signature agree or differ alike" (seed: u64) {
   never_negative: List<Int> = if each(false, true) { [total] } else { [] }
   var rng = random.new(seed)
   for _ in 0..40 {
@@ -152,7 +152,7 @@ test "a difference at one total in all the numbers is found" {
     "vip changes if total is 7654.32 then hold",
   ])
   pair = Pair { rules: [set.rules[0], set.rules[1]], observed: [] }
-  differing = orders(set.fields, pair).filter(start => pair.verdict_on(start) is :differs(_))
+  differing = orders(set.fields, pair).filter(start => pair.agreement_on(start) is :differs(_))
   expect differing.map(start => start[total]).sorted() == [7654_32, 9005_08]
 }
 

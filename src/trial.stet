@@ -2,8 +2,8 @@
 import ./rules { FieldId, Rule }
 import ./values { Value }
 
-// The fields of an order that two rules test, write or quote.
-pub type Order = Map<FieldId, Value>
+// An order to try a pair on. It has just the fields that the two rules test, write or quote.
+pub type Sample = Map<FieldId, Value>
 
 // One of a pair's two rules.
 pub type Side = Int where 0 <= it <= 1
@@ -12,26 +12,26 @@ pub type Side = Int where 0 <= it <= 1
 // nothing ever turns. Rules that never act count for neither.
 pub data Pair { rules: [Rule; 2], observed: List<FieldId>, always_on: List<FieldId> = [] }
 
-// Something that's true after a run. Two runs with the same facts have the same future.
+// Something that's true after a trial. Two trials with the same facts have the same future.
 pub type Fact =
   | holds(FieldId, Value)
-  | sent(Message, times: Int)
+  | sent(rules.Message, times: Int)
   | changed_back(FieldId)  // It's as it began, but the rules that watch it were triggered.
   | waits_again(Side)
   | rounded(FieldId, steps: List<Side>)  // See `Pair.mixes_rounding`.
 
-pub data Message { name: Text, quoted: List<(FieldId, Value)> }
-
-// `outcomes[side]` has the facts that only hold if that side goes first.
-pub data Example { start: Order, outcomes: [List<Fact>; 2] }
+// How the two ways differ on one sample. `outcomes[side]` has the facts that only hold if that side
+// goes first.
+pub data Contrast { start: Sample, outcomes: [List<Fact>; 2] }
 
 // With `same_after_rerun`, the second rule triggers the first again, and the two ways only agree
 // once that has had another turn.
-pub type Verdict = same | same_after_rerun(Example) | differs(Example)
+pub type Agreement = same | same_after_rerun(Contrast) | differs(Contrast)
 
-data Run {
-  order: Order,
-  sent: Map<Message, Int> = Map(),
+// A sample, as the two rules take their turns on it.
+data Trial {
+  order: Sample,
+  sent: Map<rules.Message, Int> = Map(),
   changed: Set<FieldId> = Set(),
   is_triggered: [Bool; 2] = [true, true],
   acted: List<Side> = [],
@@ -39,11 +39,11 @@ data Run {
 
 // A triggered rule that fails its test of a watched field doesn't count as waiting, because it
 // can't act before it's triggered again.
-fn can_wait(rule: Rule, order: Order) -> Bool {
+fn can_wait(rule: Rule, order: Sample) -> Bool {
   rule.conditions.all((field, allowed) => not rule.watches.has(field) or allowed.has(order[field]))
 }
 
-fn Run.take_turn(edit self, pair: Pair, side: Side) {
+fn Trial.take_turn(edit self, pair: Pair, side: Side) {
   if not @is_triggered[side] { return }
   @is_triggered[side] = false
   rule = pair.rules[side]
@@ -60,10 +60,7 @@ fn Run.take_turn(edit self, pair: Pair, side: Side) {
     }
   }
 
-  for email in rule.emails {
-    quoted = email.quotes.map(field => (field, @order[field]))
-    @sent.increment(Message { name: email.name, quoted })
-  }
+  for email in rule.emails { @sent.increment(email.message(field => @order[field])) }
 }
 
 // A percentage and other arithmetic can agree on most numbers and be a cent apart on a few, which
@@ -76,7 +73,7 @@ pub fn Pair.mixes_rounding(self, field: FieldId) -> Bool {
   }
 }
 
-fn Run.facts(self, pair: Pair, start: Order) -> List<Fact> {
+fn Trial.facts(self, pair: Pair, start: Sample) -> List<Fact> {
   var facts = @sent.map((message, times) => Fact.sent(message, times))
   for field, value in @order {
     facts.push(:holds(field, value))
@@ -95,20 +92,20 @@ fn Run.facts(self, pair: Pair, start: Order) -> List<Fact> {
 }
 
 // Returns the facts once each rule has had a turn, and once the first has had any second turn.
-fn Pair.run(self, start: Order, first: Side) -> [List<Fact>; 2] {
-  var run = Run { order: start }
-  run.take_turn(self, first)
-  run.take_turn(self, 1 - first)
-  before_rerun = run.facts(self, start)
-  run.take_turn(self, first)
-  [before_rerun, run.facts(self, start)]
+fn Pair.facts_after(self, start: Sample, first: Side) -> [List<Fact>; 2] {
+  var trial = Trial { order: start }
+  trial.take_turn(self, first)
+  trial.take_turn(self, 1 - first)
+  before_rerun = trial.facts(self, start)
+  trial.take_turn(self, first)
+  [before_rerun, trial.facts(self, start)]
 }
 
-pub fn Pair.verdict_on(self, start: Order) -> Verdict {
+pub fn Pair.agreement_on(self, start: Sample) -> Agreement {
   if not @rules.all(rule => can_wait(rule, start)) { return :same }
 
-  forward = @run(start, 0)
-  backward = @run(start, 1)
+  forward = @facts_after(start, 0)
+  backward = @facts_after(start, 1)
   if agree(forward[0], backward[0]) { return :same }
   if forward.any(facts => backward.any(others => agree(facts, others))) {
     return :same_after_rerun(contrast(start, forward[0], backward[0]))
@@ -119,8 +116,8 @@ pub fn Pair.verdict_on(self, start: Order) -> Verdict {
 
 fn agree(a: [Fact], b: [Fact]) -> Bool { a.size == b.size and a.all(fact => b.has(fact)) }
 
-fn contrast(start: Order, a: [Fact], b: [Fact]) -> Example {
-  Example {
+fn contrast(start: Sample, a: [Fact], b: [Fact]) -> Contrast {
+  Contrast {
     start,
     outcomes: [a.filter(fact => not b.has(fact)), b.filter(fact => not a.has(fact))],
   }

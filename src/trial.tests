@@ -1,23 +1,24 @@
 import ./helpers { big, held, points, shop, status, total, vip }
 
 // A new order for 100 with no tags, in a shop where some third rule watches the hold.
-fn verdict(a: Str, b: Str) -> Verdict {
+fn agreement(a: Str, b: Str) -> Agreement {
   rules = shop([a, b]).rules
-  var start = Order()
+  var start = Sample()
   for field in [held, points, status, vip, big] { start[field] = 0 }
   start[total] = 10_000
-  Pair { rules: [rules[0], rules[1]], observed: [held] }.verdict_on(start)
+  Pair { rules: [rules[0], rules[1]], observed: [held] }.agreement_on(start)
 }
 
 fn outcomes(a: Str, b: Str) -> (List<Fact>, List<Fact>)? {
-  :differs(example) = verdict(a, b) else return none
-  (example.outcomes[0], example.outcomes[1])
+  :differs(contrast) = agreement(a, b) else return none
+  (contrast.outcomes[0], contrast.outcomes[1])
 }
 
 test "writes to one field only clash if they end differently" {
   add = "vip changes then add 1 to points"
-  expect verdict(add, "vip changes then add 2 to points") == :same
-  expect verdict("vip changes if not held then hold", "vip changes if not held then hold") == :same
+  expect agreement(add, "vip changes then add 2 to points") == :same
+  expect agreement("vip changes if not held then hold", "vip changes if not held then hold")
+    == :same
   expect outcomes(add, "vip changes then set points to 5")
     == ([:holds(points, 500)], [:holds(points, 600)])
 }
@@ -28,17 +29,17 @@ test "one rule can spoil the other's condition" {
 }
 
 test "an email only clashes with a write if it quotes the field" {
-  expect verdict("vip changes then email note", "vip changes then hold, email other") == :same
-  expect verdict("vip changes then email note (held)", "vip changes then hold") is :differs(_)
+  expect agreement("vip changes then email note", "vip changes then hold, email other") == :same
+  expect agreement("vip changes then email note (held)", "vip changes then hold") is :differs(_)
 }
 
 test "a rule that's triggered again may repeat itself, or catch up" {
   tagger = "vip changes then tag big"
-  note = Message { name: "note", quoted: [] }
+  note = rules.Message { name: "note", quoted: [] }
   expect outcomes(tagger, "vip or big changes then email note")
     == ([:sent(note, 1)], [:sent(note, 2)])
-  expect verdict(tagger, "vip or big changes if tagged big then hold") == :same
-  expect verdict(tagger, "vip or big changes then hold") is :same_after_rerun(_)
+  expect agreement(tagger, "vip or big changes if tagged big then hold") == :same
+  expect agreement(tagger, "vip or big changes then hold") is :same_after_rerun(_)
 }
 
 test "a change that's undone counts if a third rule watches it" {
@@ -46,7 +47,7 @@ test "a change that's undone counts if a third rule watches it" {
     "total changes if not tagged vip then hold",
     "total changes then tag vip, release",
   ) == ([:changed_back(held)], [])
-  expect verdict(
+  expect agreement(
     "total changes if not tagged vip then tag big",
     "total changes then tag vip, untag big",
   ) == :same
@@ -54,8 +55,8 @@ test "a change that's undone counts if a third rule watches it" {
 
 test "different percentages don't pass just because one total rounds alike" {
   sale = "vip changes then discount total by 10%"
-  expect verdict(sale, sale) == :same
-  expect verdict(sale, "vip changes then discount total by 20%") is :differs(_)
-  expect verdict(sale, "vip changes then add 0.01 to total") is :differs(_)
-  expect verdict(sale, "vip changes then discount total by 0.01") is :differs(_)
+  expect agreement(sale, sale) == :same
+  expect agreement(sale, "vip changes then discount total by 20%") is :differs(_)
+  expect agreement(sale, "vip changes then add 0.01 to total") is :differs(_)
+  expect agreement(sale, "vip changes then discount total by 0.01") is :differs(_)
 }

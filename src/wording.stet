@@ -1,10 +1,10 @@
 // Describes an order, and what became of it, in the words of a rule file.
 import ./replays { Turn }
 import ./rules { Field, FieldId }
-import ./trial { Fact, Message, Order }
+import ./trial { Fact, Sample }
 import ./values { Value }
 
-pub fn order(fields: [Field], start: Order) -> Text {
+pub fn order(fields: [Field], start: Sample) -> Text {
   start.keys().sorted().map(id => setting(fields[id], start[id])).join(", ")
 }
 
@@ -32,7 +32,7 @@ fn shows_value(facts: [Fact], field: FieldId) -> Bool {
   facts.any(fact => fact is :holds(id, _) and id == field)
 }
 
-fn email(fields: [Field], message: Message) -> Text {
+fn email(fields: [Field], message: rules.Message) -> Text {
   if message.quoted.is_empty() { return message.name }
   "{message.name} ({message.quoted.map(((id, value)) => setting(fields[id], value)).join(", ")})"
 }

@@ -14,7 +14,7 @@ expect worded([]) == "that doesn't happen"
 expect worded([:holds(status, 1), :holds(vip, 0), :holds(held, 1)])
   == "status is paid, not tagged vip, held"
 
-expect worded([:sent(Message { name: "bill", quoted: [(total, 950)] }, 2)])
+expect worded([:sent(rules.Message { name: "bill", quoted: [(total, 950)] }, 2)])
   == "email bill (total is 9.50) is sent twice"
 
 expect worded([:changed_back(held)]) == "held changes and changes back, triggering its watchers"
