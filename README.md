@@ -161,7 +161,7 @@ The analysis errs toward warning. A reported loop may stop for a reason that it 
 pair's example may start from an order that never arises while both rules are waiting. So a suggested
 priority may not be needed.
 
-**Proved,** of the rules once they've been read. src/running.stet defines a turn and a run for these
+**Proved,** of the rules once they've been read. src/semantics.stet defines a turn and a run for these
 proofs. An order's numbers have no limit there, except that a `never negative` field is taken to be 0 or
 more whenever a rule writes it.
 - Certified rules finish: on every order, whichever rules are waiting, and whichever goes next.
@@ -235,11 +235,11 @@ src/analysis.stet ties the parts together.
 | Modules | Job |
 |-|-|
 | tokens, parser, example_parser; rules, examples, values, effects, priorities | the file, and what it's read into |
-| links, loops, endless | what triggers what, and whether that ends |
-| together, samples, trial, clashes | which rules meet, and whether their order matters |
+| links, loops, suspects | what triggers what, and whether that ends |
+| cascades, samples, trial, clashes | which rules meet, and whether their order matters |
 | races, advice | what the priorities leave open, and what would settle it |
 | runs, replays; scopes, ties, search | how an example runs, and which firing orders need trying |
 | verdicts, fixes | what comes of an example, and which priorities would make it pass |
 | report, wording, main | the command |
-| running, certificate | for proofs: how a shop runs, and what the table in endless has to say of it |
-| forever, soundness; laps; growth | for proofs: why certified rules finish and have no feasible cycle, and why the analysis ends |
+| semantics, certificate | for proofs: how a shop runs, and what the table in suspects has to say of it |
+| recurrence, soundness; laps; growth | for proofs: why certified rules finish and have no feasible cycle, and why the analysis ends |

@@ -5,7 +5,7 @@ import ./growth
 import ./priorities { Priorities, Priority }
 import ./races
 import ./rules { RuleId }
-import ./together { Cascade }
+import ./cascades { Cascade }
 
 // `combined` has both the existing priorities and the suggested ones.
 pub data Advice { suggestions: List<Priority>, combined: Priorities }

@@ -6,9 +6,9 @@ import ./links { Link }
 import ./loops { Ending }
 import ./races
 import ./rules { RuleId, RuleSet }
-import ./running
+import ./semantics
 import ./runs
-import ./together { Cascade }
+import ./cascades { Cascade }
 import ./verdicts { Known, Verdict }
 
 // A clash that no priority settles. `leaders` is as in races.Race.
@@ -27,8 +27,8 @@ pub data Analysis {
 }
 
 pub fn analyze(set: RuleSet) -> Analysis {
-  claim if result.ending is :finishes { running.always_finish(set.rules) }
-  claim if result.ending is :finishes { running.have_no_feasible_cycle(set.rules) }
+  claim if result.ending is :finishes { semantics.always_finish(set.rules) }
+  claim if result.ending is :finishes { semantics.have_no_feasible_cycle(set.rules) }
   claim links.misses_nothing(set.rules, result.links)
   claim every link in result.links { link.is_true_of(set.rules) }
   claim every pair in result.competitors {

@@ -180,12 +180,12 @@ test "nor does one in a random shop" (seed: u64) {
   for _ in 0..20 {
     palette = sketches.draw_palette(edit rng, [1])
     var shop = draw_shop(edit rng, palette, has_saves)
-    (idle, field) = (rng.below(shop.rules.size), rng.below(sketches.field_names.size))
-    shop.rules[idle].tests.push(Test { field, comparison: :equal, values: [1] })
-    shop.rules[idle].tests.push(Test { field, comparison: :unequal, values: [1] })
+    (dead, field) = (rng.below(shop.rules.size), rng.below(sketches.field_names.size))
+    shop.rules[dead].tests.push(Test { field, comparison: :equal, values: [1] })
+    shop.rules[dead].tests.push(Test { field, comparison: :unequal, values: [1] })
 
     pairs = analysis_of(shop).competitors
-    expect pairs.all(pair => pair.clash.first != idle and pair.clash.second != idle)
+    expect pairs.all(pair => pair.clash.first != dead and pair.clash.second != dead)
   }
 }
 
@@ -207,13 +207,13 @@ test "adding one changes no other link, loop or pair, except by its priorities" 
     var without = draw_shop(edit rng, palette, has_saves: round % 2 == 0)
     count = without.rules.size
 
-    var idle = sketches.draw_rule(edit rng, palette, count), shop = copy without
-    idle.tests.push(Test { field: helpers.points, comparison: :below, values: [0] })
+    var dead = sketches.draw_rule(edit rng, palette, count), shop = copy without
+    dead.tests.push(Test { field: helpers.points, comparison: :below, values: [0] })
     if not palette.never_negative.has(helpers.points) {
-      idle.tests.push(Test { field: helpers.points, comparison: :at_least, values: [0] })
+      dead.tests.push(Test { field: helpers.points, comparison: :at_least, values: [0] })
     }
 
-    shop.rules.push(idle)
+    shop.rules.push(dead)
     for _ in 0..3 { draw_priority(edit rng, edit shop) }
     for a in 0..count {
       for b in 0..count {

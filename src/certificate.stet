@@ -1,6 +1,6 @@
-// What the table in endless.stet has to say about the rules. None of this is built.
+// What the table in suspects.stet has to say about the rules. None of this is built.
 import ./effects { Effect }
-import ./endless { Need, Upkeep, Write }
+import ./suspects { Need, Upkeep, Write }
 import ./links
 import ./rules { FieldId, Rule, RuleId }
 

@@ -3,7 +3,7 @@ import ./links
 import ./priorities { Priorities }
 import ./rules { FieldId, Rule, RuleId, RuleSet }
 import ./samples
-import ./together { Cascade }
+import ./cascades { Cascade }
 import ./trial { Contrast, Pair }
 
 // `first` is the one that's earlier in the file. If the clash `heals`, the two ways always end

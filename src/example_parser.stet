@@ -39,7 +39,7 @@ fn Parser.finish(self, draft: Draft, rules: [Rule]) -> Example {
     if @switches.get(rule.text) is some(switch) {
       example.given[switch.field] = value
     } else if value == values.off {
-      example.idle.add(id)
+      example.disabled.add(id)
     }
   }
 

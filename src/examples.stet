@@ -8,7 +8,7 @@ pub data Example {
 
   // The rules that are given as disabled, but have no switch, since no rule disables or enables
   // them. Adding one for an example's sake would change the analysis.
-  idle: Set<RuleId> = Set(),
+  disabled: Set<RuleId> = Set(),
 
   save: Map<FieldId, Value> = Map(),
   expectations: List<Expectation> = [],

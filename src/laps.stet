@@ -1,10 +1,10 @@
 // Why certified rules have no feasible cycle. The rules of a cycle that goes round twice are a
 // group that keeps going by the table. None of this is built.
 import ./certificate { is_need_to_pass, is_table_of, lists_renewers }
-import ./endless { Group, Need, Upkeep, Write, keeps_going }
+import ./suspects { Group, Need, Upkeep, Write, keeps_going }
 import ./links
 import ./rules { FieldId, Rule, RuleId }
-import ./running { Circuit, left_by, passes }
+import ./semantics { Circuit, left_by, passes }
 import ./values { Amount }
 
 pub proof fn no_group_means_no_cycle(rules: [Rule], upkeeps: [Upkeep]) {
@@ -13,7 +13,7 @@ pub proof fn no_group_means_no_cycle(rules: [Rule], upkeeps: [Upkeep]) {
     if keeps_going(upkeeps, group) { not group.has(rule) }
   }
 
-  claim running.have_no_feasible_cycle(rules)
+  claim semantics.have_no_feasible_cycle(rules)
 
   prove every circuit: Circuit { not circuit.goes_round_twice(rules) } by {
     cycle_keeps_going(rules, circuit, upkeeps)
@@ -62,8 +62,8 @@ proof fn cycle_keeps_going(rules: [Rule], circuit: Circuit, upkeeps: [Upkeep]) {
 
   prove every turn, id in circuit.cycle {
     0 <= id < upkeeps.size
-      and endless.is_triggered_from(upkeeps, group_of(circuit), upkeeps[id])
-      and endless.has_needs_met(group_of(circuit), upkeeps[id])
+      and suspects.is_triggered_from(upkeeps, group_of(circuit), upkeeps[id])
+      and suspects.has_needs_met(group_of(circuit), upkeeps[id])
   } by {
     previous = if turn > 0 { turn - 1 } else { circuit.cycle.size - 1 }
     is_triggered(rules, circuit, upkeeps, id, previous)
@@ -77,7 +77,7 @@ proof fn is_triggered(rules: [Rule], circuit: Circuit, upkeeps: [Upkeep], id: Ru
   require circuit.goes_round_twice(rules), is_table_of(rules, upkeeps)
   require 0 <= turn < circuit.cycle.size, id == circuit.taker(turn + 1), 0 <= id < rules.size
 
-  spec is_so = endless.is_triggered_from(upkeeps, group_of(circuit), upkeeps[id])
+  spec is_so = suspects.is_triggered_from(upkeeps, group_of(circuit), upkeeps[id])
   claim is_so
 
   source = circuit.taker(turn)
@@ -143,7 +143,7 @@ proof fn needs_are_met(rules: [Rule], circuit: Circuit, upkeep: Upkeep, turn: In
   require circuit.goes_round_twice(rules), 0 <= turn < circuit.cycle.size
   require 0 <= id < rules.size, certificate.describes(rules, id, upkeep)
 
-  claim endless.has_needs_met(group_of(circuit), upkeep)
+  claim suspects.has_needs_met(group_of(circuit), upkeep)
 
   again = turn + circuit.cycle.size
   takes_turn(rules, circuit, again)

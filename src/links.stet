@@ -1,6 +1,6 @@
 // Which rules can trigger which others.
 import ./rules { FieldId, Rule, RuleId }
-import ./running { Order, Turns, can_set_off, left_by, passes }
+import ./semantics { Order, Turns, can_set_off, left_by, passes }
 import ./values { Amount }
 import ./effects
 

@@ -3,11 +3,11 @@ import bitset { BitSet }
 import graph { Graph }
 import ./certificate
 import ./effects { Effect }
-import ./endless { Need, Upkeep, Write }
+import ./suspects { Need, Upkeep, Write }
 import ./laps
 import ./links
 import ./rules { FieldId, Rule, RuleId, ids }
-import ./running
+import ./semantics
 import ./soundness
 
 // Rules that can all trigger one another. `cycle` is a shortest way from the first of them back to
@@ -17,11 +17,11 @@ pub data Loop { cycle: List<RuleId>, others: List<RuleId> }
 pub type Ending = finishes | may_loop(List<Loop>)
 
 pub fn ending(rules: [Rule]) -> Ending {
-  claim if result is :finishes { running.always_finish(rules) }
-  claim if result is :finishes { running.have_no_feasible_cycle(rules) }
+  claim if result is :finishes { semantics.always_finish(rules) }
+  claim if result is :finishes { semantics.have_no_feasible_cycle(rules) }
 
   upkeeps = upkeeps_of(rules)
-  live = endless.suspects(upkeeps)
+  live = suspects.find(upkeeps)
   if not live.list().is_empty() { return :may_loop(loops_among(upkeeps, live)) }
 
   proof soundness.no_group_means_finishing(rules, upkeeps)
@@ -32,7 +32,9 @@ pub fn ending(rules: [Rule]) -> Ending {
 fn loops_among(upkeeps: [Upkeep], live: BitSet) -> List<Loop> {
   sources = List.filled_by(upkeeps.size, rule => {
     upkeep = upkeeps[rule]
-    upkeep.sources.filter(source => live.has(rule) and endless.feeds(upkeeps, live, source, upkeep))
+    upkeep.sources.filter(
+      source => live.has(rule) and suspects.feeds(upkeeps, live, source, upkeep)
+    )
   })
 
   triggering = Graph.of_lists(sources).reversed()

@@ -325,7 +325,7 @@ test "an example may stand above the rules, emails and `together` line that it r
     Example {
       name: "first",
       given: Map.of_pairs([(total, -150), (held, 1), (switch, 0)]),
-      idle: Set.of([1]),
+      disabled: Set.of([1]),
       save: Map.of_pairs([(status, 1), (vip, 0)]),
       expectations: [
         Expectation { text: "total>=5.00", test: :field(total, values.at_least(500)) },
@@ -349,7 +349,7 @@ test "`X is disabled` is about a field with that value, or else a rule" {
     rule fee when held changes then hold
     example e given sync is disabled, fee is disabled, fee is high save sync is enabled expect held
     """).examples[0]
-  expect example.given == Map.of_pairs([(1, 1), (2, 1)]) and example.idle == Set.of([1])
+  expect example.given == Map.of_pairs([(1, 1), (2, 1)]) and example.disabled == Set.of([1])
 }
 
 fn example_mistake(text: Str) -> Text {

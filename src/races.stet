@@ -8,7 +8,7 @@ import ./clashes { Clash }
 import ./growth { room }
 import ./priorities { Priorities }
 import ./rules { RuleId }
-import ./together { Cascade }
+import ./cascades { Cascade }
 
 // The `leaders` can be waiting together with no priority between them, and which goes first decides
 // the clash at this position in the list. Usually they're the clash's own rules.
@@ -59,7 +59,7 @@ fn direct_races(
   found: [Clash],
   edit remaining: Remaining,
 ) -> List<Race> {
-  proved require together.is_irreflexive(companions)
+  proved require cascades.is_irreflexive(companions)
   claim every race in result { priorities.leaves_open(race.leaders) }
 
   var races = List<Race>()

@@ -3,7 +3,7 @@ import bitset { BitSet }
 import ./examples { EmailTest, Example }
 import ./priorities { Priorities }
 import ./rules { FieldId, Rule, RuleId, RuleSet }
-import ./running { Order }
+import ./semantics { Order }
 import ./values { Amount, Value }
 
 // A position in an example's list of expectations.
@@ -20,7 +20,7 @@ pub fn State.at(self, field: FieldId) -> Value {
   @values.first_where(entry => entry.0 == field)?.1 else 0
 }
 
-// Whether the state has the values of one of the orders that running.stet speaks of.
+// Whether the state has the values of one of the orders that semantics.stet speaks of.
 pub spec fn State.stands_for(self, order: Order) -> Bool {
   every field: FieldId { order.at(field).value == @at(field) }
 }
@@ -120,22 +120,22 @@ pub fn Shop.would_act(self, state: State, id: RuleId) -> Bool {
   require 0 <= id < @rules.size
   claim every order: Order {
     if state.stands_for(order) {
-      result == (not @example.idle.has(id) and order.suits(@rules[id]))
+      result == (not @example.disabled.has(id) and order.suits(@rules[id]))
     }
   }
 
-  not @example.idle.has(id)
+  not @example.disabled.has(id)
     and @rules[id].conditions.all((field, allowed) => allowed.has(state.at(field)))
 }
 
 pub fn Shop.after_turn(self, before: State, id: RuleId) -> State {
   require 0 <= id < @rules.size
 
-  // It's a turn as running.stet defines one.
+  // It's a turn as semantics.stet defines one.
   claim every order: Order {
     if before.stands_for(order)
         and order.is_possible_for(@rules[id])
-        and not @example.idle.has(id) {
+        and not @example.disabled.has(id) {
       result.stands_for(order.after(@rules[id]))
     }
   }
@@ -147,7 +147,7 @@ pub fn Shop.after_turn(self, before: State, id: RuleId) -> State {
         or any field in watcher.watches { result.at(field) != before.at(field) })
   }
 
-  claim if @example.idle.has(id) { result.values == before.values }
+  claim if @example.disabled.has(id) { result.values == before.values }
 
   var state = copy before, waiting = before.waiting_set()
   waiting.remove(id)
@@ -166,7 +166,7 @@ pub fn Shop.after_turn(self, before: State, id: RuleId) -> State {
 
 fn State.written_by(self, rule: Rule) -> State {
   claim every field: FieldId {
-    result.at(field) == running.left_by(rule, field, Amount { value: @at(field) }).value
+    result.at(field) == semantics.left_by(rule, field, Amount { value: @at(field) }).value
   }
 
   var state = copy self

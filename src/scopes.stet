@@ -75,7 +75,7 @@ pub fn Cast.new(shop: Shop) -> Cast {
 // Whether the save and these actors may trigger a rule, and let each of its tests pass.
 fn may_act(shop: Shop, writers: [BitSet], actors: BitSet, id: RuleId) -> Bool {
   rule = shop.rules[id]
-  if shop.example.idle.has(id) { return false }
+  if shop.example.disabled.has(id) { return false }
   if not (shop.start.waiting.has(id) or under(writers, rule.watches).has_any(actors)) {
     return false
   }

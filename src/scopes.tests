@@ -1,6 +1,6 @@
 import random
 import ./example_model
-import ./helpers { shop }
+import ./helpers
 import ./parser
 import ./sketches
 
@@ -16,9 +16,9 @@ const written = [
 ]
 
 fn deciders(expectation: ExpectationId) -> List<Size> {
-  set = shop(written)
-  running = Shop(set, set.examples[0])
-  Cast(running).deciding(running, [expectation]).rules.list()
+  set = helpers.shop(written)
+  shop = Shop(set, set.examples[0])
+  Cast(shop).deciding(shop, [expectation]).rules.list()
 }
 
 test "a scope leaves out the rules that can't act, and those that can't change the answer" {
@@ -29,9 +29,9 @@ test "a scope leaves out the rules that can't act, and those that can't change t
 }
 
 test "each cycle of triggers has a scope, with the rules that lead to it" {
-  set = shop(written)
-  running = Shop(set, set.examples[0])
-  expect Cast(running).cycles(running).map(scope => scope.rules.list()) == [[0, 1, 2, 3], [4]]
+  set = helpers.shop(written)
+  shop = Shop(set, set.examples[0])
+  expect Cast(shop).cycles(shop).map(scope => scope.rules.list()) == [[0, 1, 2, 3], [4]]
 }
 
 test "a turn outside a scope changes nothing in it, and one inside needs nothing else" (seed: u64) {
@@ -42,16 +42,16 @@ test "a turn outside a scope changes nothing in it, and one inside needs nothing
     slow = example_model.draw_shop(edit rng, palette, 5)
     case = example_model.draw_case(edit rng, slow, palette)
     set = parser.parse(example_model.file_text(slow, [case]))
-    running = Shop(set, set.examples[0])
-    cast = Cast(running)
+    shop = Shop(set, set.examples[0])
+    cast = Cast(shop)
 
-    for scope in cast.cycles(running) + [cast.deciding(running, [0])] {
-      var state = running.start
+    for scope in cast.cycles(shop) + [cast.deciding(shop, [0])] {
+      var state = shop.start
       for _ in 0..20 {
         id = rng.choice(state.waiting) else break
         var part = scope.part_of(state)
-        if scope.rules.has(id) { part = scope.part_of(running.after_turn(part, id)) }
-        state = running.after_turn(state, id)
+        if scope.rules.has(id) { part = scope.part_of(shop.after_turn(part, id)) }
+        state = shop.after_turn(state, id)
         expect scope.part_of(state) == part
       }
     }

@@ -39,16 +39,16 @@ pub fn first_run(shop: Shop, priorities: Priorities, scope: Scope) -> (List<Rule
   fail Limit.turns
 }
 
-// Trying `enough` orders still finds every ending, and a run that never ends if there is one. But
-// only trying them `all` is sure to find the first such run.
-pub type Orders = all | enough
+// Trying `enough` firing orders still finds every ending, and a run that never ends if there is
+// one. But only trying them `all` is sure to find the first such run.
+pub type Coverage = all | enough
 
 // It remembers its answers, so each search is only asked one question.
 pub type Search {
   shop: read Shop,
   priorities: read Priorities,
   pub readonly scope: Scope,
-  orders: Orders,
+  coverage: Coverage,
   ties: Map<RuleId, Ties> = Map(),
 
   // Whether there's a run from each state. Those of the current run count as having one, so a run
@@ -59,8 +59,13 @@ pub type Search {
 // A state of the current run, as its position in `known`.
 data Fork { position: Int, untried: List<RuleId> }
 
-pub fn Search.new(shop: Shop, priorities: Priorities, take scope: Scope, orders: Orders) -> Search {
-  Search { shop, priorities, scope, orders }
+pub fn Search.new(
+  shop: Shop,
+  priorities: Priorities,
+  take scope: Scope,
+  coverage: Coverage,
+) -> Search {
+  Search { shop, priorities, scope, coverage }
 }
 
 // Returns the first run that comes back to a state, or that `judge` accepts. Given a state and the
@@ -106,7 +111,7 @@ pub fn Search.find(
 // Valmari, "Stubborn Sets for Reduced State Space Generation" (1989).
 fn Search.worth_trying(edit self, state: State, edit budget: Budget) -> List<RuleId> {
   ready = state.ready(@priorities)
-  if @orders is :all or ready.size < 2 { return ready }
+  if @coverage is :all or ready.size < 2 { return ready }
 
   // One that fails its test of a field that it watches can't act until it's triggered again.
   stalled = ready.first_where(id => {

@@ -2,11 +2,11 @@
 // keeps going by the table. So if the table has no such group, every run ends. None of this is
 // built.
 import ./certificate { is_need_to_pass, is_table_of }
-import ./endless { Group, Need, Upkeep, Write, keeps_going }
-import ./forever { Run, acts_again, takes_turn }
+import ./suspects { Group, Need, Upkeep, Write, keeps_going }
+import ./recurrence { LongestRun, acts_again, takes_turn }
 import ./links
 import ./rules { FieldId, Rule, RuleId }
-import ./running { State, Time, left_by, passes }
+import ./semantics { Snapshot, Time, left_by, passes }
 import ./values { Amount }
 
 pub proof fn no_group_means_finishing(rules: [Rule], upkeeps: [Upkeep]) {
@@ -15,19 +15,19 @@ pub proof fn no_group_means_finishing(rules: [Rule], upkeeps: [Upkeep]) {
     if keeps_going(upkeeps, group) { not group.has(rule) }
   }
 
-  claim running.always_finish(rules)
+  claim semantics.always_finish(rules)
 
-  prove every start: State { start.finishes(rules) } by {
-    run = Run { rules, start }
-    forever.becomes_steady(run)
+  prove every start: Snapshot { start.finishes(rules) } by {
+    run = LongestRun { rules, start }
+    recurrence.becomes_steady(run)
     prove every time: Time { not run.is_steady(time.turns) } by {
-      forever.some_rule_recurs(run, time.turns, time.turns)
+      recurrence.some_rule_recurs(run, time.turns, time.turns)
       recurring_rules_keep_going(run, time.turns, upkeeps)
     }
   }
 }
 
-spec fn recurring(run: Run) -> Group {
+spec fn recurring(run: LongestRun) -> Group {
   opaque
 
   claim every id: RuleId {
@@ -37,21 +37,21 @@ spec fn recurring(run: Run) -> Group {
   Group { members: range_list(0, run.rules.size).filter(id => run.recurs(id)) }
 }
 
-proof fn recurring_rules_keep_going(run: Run, steady: Int, upkeeps: [Upkeep]) {
+proof fn recurring_rules_keep_going(run: LongestRun, steady: Int, upkeeps: [Upkeep]) {
   require run.is_steady(steady), is_table_of(run.rules, upkeeps)
 
   claim keeps_going(upkeeps, recurring(run))
 
   prove every id in 0..upkeeps.size {
     if run.recurs(id) {
-      endless.is_triggered_from(upkeeps, recurring(run), upkeeps[id])
+      suspects.is_triggered_from(upkeeps, recurring(run), upkeeps[id])
     }
   } by {
     is_triggered(run, steady, upkeeps, id)
   }
 
   prove every id in 0..upkeeps.size {
-    if run.recurs(id) { endless.has_needs_met(recurring(run), upkeeps[id]) }
+    if run.recurs(id) { suspects.has_needs_met(recurring(run), upkeeps[id]) }
   } by {
     prove every need in upkeeps[id].needs {
       if is_broken(run, need) { has_recurring(run, need.menders) }
@@ -61,20 +61,20 @@ proof fn recurring_rules_keep_going(run: Run, steady: Int, upkeeps: [Upkeep]) {
   }
 }
 
-spec fn has_recurring(run: Run, ids: [RuleId]) -> Bool {
+spec fn has_recurring(run: LongestRun, ids: [RuleId]) -> Bool {
   any id in ids { 0 <= id < run.rules.size and run.recurs(id) }
 }
 
-spec fn is_broken(run: Run, need: Need) -> Bool {
+spec fn is_broken(run: LongestRun, need: Need) -> Bool {
   any breaker: RuleId { run.recurs(breaker) and need.breakers.has(breaker) }
 }
 
-spec fn value(run: Run, field: FieldId, turn: Int) -> Amount { run.order(turn).at(field) }
+spec fn value(run: LongestRun, field: FieldId, turn: Int) -> Amount { run.order(turn).at(field) }
 
 spec fn is_field(field: Int) -> Bool { Int.min_value() <= field <= Int.max_value() }
 
 // A field is only ever changed by a recurring rule's action.
-proof fn steps(run: Run, steady: Int, field: FieldId, turn: Int) {
+proof fn steps(run: LongestRun, steady: Int, field: FieldId, turn: Int) {
   require run.is_steady(steady), steady <= turn, is_field(field)
 
   spec taker = run.taker(turn)
@@ -92,20 +92,20 @@ proof fn steps(run: Run, steady: Int, field: FieldId, turn: Int) {
 
 // ## Each is triggered by another
 
-spec fn wakes(run: Run, id: RuleId, turn: Int) -> Bool {
+spec fn wakes(run: LongestRun, id: RuleId, turn: Int) -> Bool {
   0 <= id < run.rules.size
     and 0 <= run.taker(turn) < run.rules.size
     and run.order(turn).wakes(run.rules[run.taker(turn)], run.rules[id])
 }
 
-spec fn is_last_trigger(run: Run, id: RuleId, turn: Int, end: Int) -> Bool {
+spec fn is_last_trigger(run: LongestRun, id: RuleId, turn: Int, end: Int) -> Bool {
   wakes(run, id, turn) and every field in run.rules[id].watches {
     value(run, field, turn + 1) == value(run, field, end)
   }
 }
 
 // A rule that has had a turn, and is waiting again, has been triggered since.
-proof fn has_last_trigger(run: Run, id: RuleId, first: Int, end: Int) {
+proof fn has_last_trigger(run: LongestRun, id: RuleId, first: Int, end: Int) {
   require run.is_endless(), 0 <= first < end, run.taker(first) == id, run.state(end).waiting.has(id)
   decreases end - first
 
@@ -116,7 +116,7 @@ proof fn has_last_trigger(run: Run, id: RuleId, first: Int, end: Int) {
   if not wakes(run, id, end - 1) { has_last_trigger(run, id, first, end - 1) }
 }
 
-spec fn all_have_acted(run: Run, steady: Int, count: Int, time: Time) -> Bool {
+spec fn all_have_acted(run: LongestRun, steady: Int, count: Int, time: Time) -> Bool {
   steady <= time.turns and every id in 0..count {
     if run.recurs(id) {
       any turn in steady..time.turns { run.acts(id, turn) }
@@ -124,7 +124,7 @@ spec fn all_have_acted(run: Run, steady: Int, count: Int, time: Time) -> Bool {
   }
 }
 
-proof fn all_act(run: Run, steady: Int, count: Int) {
+proof fn all_act(run: LongestRun, steady: Int, count: Int) {
   claim any time: Time { all_have_acted(run, steady, count, time) }
 
   if count <= 0 {
@@ -145,11 +145,11 @@ proof fn all_act(run: Run, steady: Int, count: Int) {
   }
 }
 
-proof fn is_triggered(run: Run, steady: Int, upkeeps: [Upkeep], id: RuleId) {
+proof fn is_triggered(run: LongestRun, steady: Int, upkeeps: [Upkeep], id: RuleId) {
   require run.is_steady(steady), is_table_of(run.rules, upkeeps)
   require 0 <= id < upkeeps.size, run.recurs(id)
 
-  spec is_so = endless.is_triggered_from(upkeeps, recurring(run), upkeeps[id])
+  spec is_so = suspects.is_triggered_from(upkeeps, recurring(run), upkeeps[id])
   claim is_so
 
   // Take two of its actions, late enough that whatever triggers it in between has acted before.
@@ -178,7 +178,7 @@ proof fn is_triggered(run: Run, steady: Int, upkeeps: [Upkeep], id: RuleId) {
 }
 
 proof fn trigger_is_listed(
-  run: Run,
+  run: LongestRun,
   steady: Int,
   upkeeps: [Upkeep],
   id: RuleId,
@@ -191,7 +191,7 @@ proof fn trigger_is_listed(
     any earlier in steady..turn { run.acts(run.taker(turn), earlier) }
   }
 
-  spec is_so = endless.is_triggered_from(upkeeps, recurring(run), upkeeps[id])
+  spec is_so = suspects.is_triggered_from(upkeeps, recurring(run), upkeeps[id])
   claim is_so
 
   source = run.taker(turn)
@@ -218,7 +218,7 @@ proof fn trigger_is_listed(
   }
 }
 
-proof fn write_is_renewed(run: Run, steady: Int, write: Write, turn: Int) {
+proof fn write_is_renewed(run: LongestRun, steady: Int, write: Write, turn: Int) {
   spec source = run.taker(turn)
 
   require run.is_steady(steady), run.acts(source, turn), run.rules[source].effects.has(write.field)
@@ -245,7 +245,14 @@ proof fn write_is_renewed(run: Run, steady: Int, write: Write, turn: Int) {
   }
 }
 
-proof fn stays_set(run: Run, steady: Int, source: RuleId, write: Write, first: Int, end: Int) {
+proof fn stays_set(
+  run: LongestRun,
+  steady: Int,
+  source: RuleId,
+  write: Write,
+  first: Int,
+  end: Int,
+) {
   require run.is_steady(steady), steady <= first <= end, not has_recurring(run, write.renewers)
   require 0 <= source < run.rules.size, run.rules[source].effects.has(write.field)
 
@@ -264,7 +271,7 @@ proof fn stays_set(run: Run, steady: Int, source: RuleId, write: Write, first: I
 
 // ## Each has its needs met
 
-proof fn need_is_met(run: Run, steady: Int, id: RuleId, need: Need) {
+proof fn need_is_met(run: LongestRun, steady: Int, id: RuleId, need: Need) {
   require run.is_steady(steady), 0 <= id < run.rules.size, run.recurs(id)
   require certificate.is_need_of(run.rules, id, need), is_broken(run, need)
 
@@ -282,7 +289,7 @@ proof fn need_is_met(run: Run, steady: Int, id: RuleId, need: Need) {
 }
 
 proof fn test_is_mended(
-  run: Run,
+  run: LongestRun,
   steady: Int,
   id: RuleId,
   field: FieldId,
@@ -312,7 +319,7 @@ proof fn test_is_mended(
 }
 
 proof fn stays_failed(
-  run: Run,
+  run: LongestRun,
   steady: Int,
   rule: Rule,
   field: FieldId,

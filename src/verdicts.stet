@@ -125,8 +125,8 @@ fn judge_endings(shop: Shop, priorities: Priorities, edit budget: Budget) -> Ver
   }) else panic("an expectation is missed in its scope, but in no whole run")
 
   // Each expectation may be met by some run, and yet no run meet them all.
-  var together = Search(shop, priorities, Cast(shop).deciding(shop, doubted), :enough)
-  passing = together.find(shop.start, edit budget, (state, _, edit left) => {
+  var jointly = Search(shop, priorities, Cast(shop).deciding(shop, doubted), :enough)
+  passing = jointly.find(shop.start, edit budget, (state, _, edit left) => {
     for edit doubt in doubts {
       if not doubt.may_be_met(state, edit left) { return false }
     }

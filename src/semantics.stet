@@ -124,21 +124,21 @@ pub proof fn counting_is_a_cycle(rule: Rule, field: FieldId, start: Order) {
 
 // ## Finishing
 
-pub spec data State { order: Order, waiting: List<RuleId> }
+pub spec data Snapshot { order: Order, waiting: List<RuleId> }
 
 // Priorities are left out. They only forbid some turns, so they can't make a run longer.
-pub spec fn State.after_turn(self, rules: [Rule], taker: RuleId) -> State {
+pub spec fn Snapshot.after_turn(self, rules: [Rule], taker: RuleId) -> Snapshot {
   require 0 <= taker < rules.size
 
   triggered = range_list(0, rules.size).filter(id => @order.wakes(rules[taker], rules[id]))
-  State {
+  Snapshot {
     order: @order.after(rules[taker]),
     waiting: @waiting.filter(id => id != taker) + triggered,
   }
 }
 
 // Whether no rule is left waiting after this many turns at most, whichever goes next each time.
-pub spec fn State.ends_within(self, rules: [Rule], turns: Int) -> Bool {
+pub spec fn Snapshot.ends_within(self, rules: [Rule], turns: Int) -> Bool {
   decreases max(turns, 0)
 
   every taker in 0..rules.size {
@@ -150,18 +150,18 @@ pub spec fn State.ends_within(self, rules: [Rule], turns: Int) -> Bool {
 
 pub spec data Time { turns: Int }
 
-pub spec fn State.finishes(self, rules: [Rule]) -> Bool {
+pub spec fn Snapshot.finishes(self, rules: [Rule]) -> Bool {
   any limit: Time { @ends_within(rules, limit.turns) }
 }
 
 // What the certificate promises, for any order, and with any of the rules waiting.
 pub spec fn always_finish(rules: [Rule]) -> Bool {
-  every start: State { start.finishes(rules) }
+  every start: Snapshot { start.finishes(rules) }
 }
 
 // A check on the definitions above: a rule that keeps adding to what it watches doesn't finish,
 // although it never comes back to the same state.
-pub proof fn adding_forever_is_endless(rule: Rule, field: FieldId, start: State) {
+pub proof fn adding_forever_is_endless(rule: Rule, field: FieldId, start: Snapshot) {
   require keeps_adding(rule, field), start.waiting.has(0)
 
   claim not start.finishes([rule])
@@ -178,7 +178,7 @@ spec fn keeps_adding(rule: Rule, field: FieldId) -> Bool {
     and rule.effects.get(field) == Effect { operation: :add(1) }
 }
 
-proof fn outlasts_limit(rule: Rule, field: FieldId, state: State, turns: Int) {
+proof fn outlasts_limit(rule: Rule, field: FieldId, state: Snapshot, turns: Int) {
   require keeps_adding(rule, field), state.waiting.has(0)
   decreases max(turns, 0)
 

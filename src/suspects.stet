@@ -137,7 +137,7 @@ fn outlasts_itself(upkeeps: [Upkeep], live: BitSet, rule: RuleId) -> Bool {
   rest.has(rule)
 }
 
-pub fn suspects(upkeeps: [Upkeep]) -> BitSet {
+pub fn find(upkeeps: [Upkeep]) -> BitSet {
   claim every group: Group {
     if keeps_going(upkeeps, group) { is_within(group, result) }
   }

@@ -1,32 +1,32 @@
 // If a state doesn't finish, then a run from it goes on forever, and after a while only the rules
 // that never stop are acting in it. This is about any rules at all, and none of it is built.
 import ./rules { Rule, RuleId }
-import ./running { Order, State, Time }
+import ./semantics { Order, Snapshot, Time }
 
 // The run that always gives the turn to a rule that keeps it from finishing.
-pub spec data Run { rules: List<Rule>, start: State } where rules.size <= Size.max_items()
+pub spec data LongestRun { rules: List<Rule>, start: Snapshot } where rules.size <= Size.max_items()
 
-pub spec fn Run.is_endless(self) -> Bool {
+pub spec fn LongestRun.is_endless(self) -> Bool {
   opaque
 
   not @start.finishes(@rules)
 }
 
-spec fn prolongs(rules: [Rule], state: State, id: RuleId) -> Bool {
+spec fn prolongs(rules: [Rule], state: Snapshot, id: RuleId) -> Bool {
   opaque
 
   0 <= id < rules.size and state.waiting.has(id) and not state.after_turn(rules, id).finishes(rules)
 }
 
 // Returns the last of the first `count` rules that prolongs the run, or else -1.
-spec fn prolonger(rules: [Rule], state: State, count: Int) -> RuleId {
+spec fn prolonger(rules: [Rule], state: Snapshot, count: Int) -> RuleId {
   claim prolongs(rules, state, result) or every id in 0..count { not prolongs(rules, state, id) }
 
   if count <= 0 { return -1 }
   if prolongs(rules, state, count - 1) { count - 1 } else { prolonger(rules, state, count - 1) }
 }
 
-pub spec fn Run.state(self, turn: Int) -> State {
+pub spec fn LongestRun.state(self, turn: Int) -> Snapshot {
   opaque
 
   if turn <= 0 { return @start }
@@ -35,31 +35,31 @@ pub spec fn Run.state(self, turn: Int) -> State {
   if 0 <= taker < @rules.size { before.after_turn(@rules, taker) } else { before }
 }
 
-pub spec fn Run.order(self, turn: Int) -> Order { @state(turn).order }
+pub spec fn LongestRun.order(self, turn: Int) -> Order { @state(turn).order }
 
-pub spec fn Run.taker(self, turn: Int) -> RuleId {
+pub spec fn LongestRun.taker(self, turn: Int) -> RuleId {
   opaque
 
   prolonger(@rules, @state(turn), @rules.size)
 }
 
-pub spec fn Run.acts(self, id: RuleId, turn: Int) -> Bool {
+pub spec fn LongestRun.acts(self, id: RuleId, turn: Int) -> Bool {
   @taker(turn) == id and 0 <= id < @rules.size and @order(turn).lets_act(@rules[id])
 }
 
-pub spec fn Run.acts_from(self, id: RuleId, first: Int) -> Bool {
+pub spec fn LongestRun.acts_from(self, id: RuleId, first: Int) -> Bool {
   any time: Time { time.turns >= first and @acts(id, time.turns) }
 }
 
 // Whether the rule acts again and again.
-pub spec fn Run.recurs(self, id: RuleId) -> Bool {
+pub spec fn LongestRun.recurs(self, id: RuleId) -> Bool {
   opaque
 
   every time: Time { @acts_from(id, time.turns) }
 }
 
 // Whether all the rules that ever stop have stopped by this turn.
-pub spec fn Run.is_steady(self, turn: Int) -> Bool {
+pub spec fn LongestRun.is_steady(self, turn: Int) -> Bool {
   @is_endless()
     and turn >= 0
     and every id in 0..@rules.size { @recurs(id) or not @acts_from(id, turn) }
@@ -67,7 +67,7 @@ pub spec fn Run.is_steady(self, turn: Int) -> Bool {
 
 // ## There's always another turn
 
-proof fn more_turns_do(rules: [Rule], state: State, turns: Int, more: Int) {
+proof fn more_turns_do(rules: [Rule], state: Snapshot, turns: Int, more: Int) {
   require state.ends_within(rules, turns), turns <= more
   decreases max(turns, 0)
 
@@ -82,7 +82,7 @@ proof fn more_turns_do(rules: [Rule], state: State, turns: Int, more: Int) {
   }
 }
 
-spec fn choices_end(rules: [Rule], state: State, count: Int, limit: Time) -> Bool {
+spec fn choices_end(rules: [Rule], state: Snapshot, count: Int, limit: Time) -> Bool {
   require count <= rules.size
 
   limit.turns >= 0 and every id in 0..count {
@@ -91,7 +91,7 @@ spec fn choices_end(rules: [Rule], state: State, count: Int, limit: Time) -> Boo
 }
 
 // There are only so many choices of who goes next, so the largest of their limits does for all.
-proof fn one_limit_does(rules: [Rule], state: State, count: Int) {
+proof fn one_limit_does(rules: [Rule], state: Snapshot, count: Int) {
   require 0 <= count <= rules.size, every id in 0..count { not prolongs(rules, state, id) }
 
   claim any limit: Time { choices_end(rules, state, count, limit) }
@@ -113,7 +113,7 @@ proof fn one_limit_does(rules: [Rule], state: State, count: Int) {
   }
 }
 
-proof fn some_rule_prolongs(rules: [Rule], state: State) {
+proof fn some_rule_prolongs(rules: [Rule], state: Snapshot) {
   claim state.finishes(rules) or prolongs(rules, state, prolonger(rules, state, rules.size))
 
   if prolongs(rules, state, prolonger(rules, state, rules.size)) { return }
@@ -125,13 +125,13 @@ proof fn some_rule_prolongs(rules: [Rule], state: State) {
   }
 }
 
-proof fn finishes_by(rules: [Rule], state: State, limit: Time) {
+proof fn finishes_by(rules: [Rule], state: Snapshot, limit: Time) {
   require state.ends_within(rules, limit.turns)
 
   claim state.finishes(rules)
 }
 
-proof fn never_finishes(run: Run, turn: Int) {
+proof fn never_finishes(run: LongestRun, turn: Int) {
   require run.is_endless(), turn >= 0
 
   claim prolongs(run.rules, run.state(turn), run.taker(turn))
@@ -141,7 +141,7 @@ proof fn never_finishes(run: Run, turn: Int) {
   some_rule_prolongs(run.rules, run.state(turn))
 }
 
-pub proof fn takes_turn(run: Run, turn: Int) {
+pub proof fn takes_turn(run: LongestRun, turn: Int) {
   require run.is_endless(), turn >= 0
 
   claim 0 <= run.taker(turn) < run.rules.size and run.state(turn).waiting.has(run.taker(turn))
@@ -152,17 +152,17 @@ pub proof fn takes_turn(run: Run, turn: Int) {
 
 // ## It settles into a group of rules that never stop
 
-pub proof fn acts_again(run: Run, id: RuleId, time: Time) {
+pub proof fn acts_again(run: LongestRun, id: RuleId, time: Time) {
   require run.recurs(id)
 
   claim run.acts_from(id, time.turns)
 }
 
-spec fn have_stopped(run: Run, count: Int, time: Time) -> Bool {
+spec fn have_stopped(run: LongestRun, count: Int, time: Time) -> Bool {
   time.turns >= 0 and every id in 0..count { run.recurs(id) or not run.acts_from(id, time.turns) }
 }
 
-proof fn stoppers_stop(run: Run, count: Int) {
+proof fn stoppers_stop(run: LongestRun, count: Int) {
   claim any time: Time { have_stopped(run, count, time) }
 
   if count <= 0 { return }
@@ -178,7 +178,7 @@ proof fn stoppers_stop(run: Run, count: Int) {
   }
 }
 
-pub proof fn becomes_steady(run: Run) {
+pub proof fn becomes_steady(run: LongestRun) {
   require run.is_endless()
 
   claim any time: Time { run.is_steady(time.turns) }
@@ -187,7 +187,7 @@ pub proof fn becomes_steady(run: Run) {
 }
 
 // A turn on which nothing acts leaves fewer rules waiting, so those can't go on forever.
-pub proof fn some_rule_recurs(run: Run, steady: Int, turn: Int) {
+pub proof fn some_rule_recurs(run: LongestRun, steady: Int, turn: Int) {
   require run.is_steady(steady), steady <= turn
   decreases run.state(turn).waiting.size
 
@@ -195,12 +195,12 @@ pub proof fn some_rule_recurs(run: Run, steady: Int, turn: Int) {
 
   takes_turn(run, turn)
   if not run.acts(run.taker(turn), turn) {
-    idle_turn_leaves_fewer(run.rules, run.state(turn), run.taker(turn))
+    empty_turn_leaves_fewer(run.rules, run.state(turn), run.taker(turn))
     some_rule_recurs(run, steady, turn + 1)
   }
 }
 
-proof fn idle_turn_leaves_fewer(rules: [Rule], state: State, taker: RuleId) {
+proof fn empty_turn_leaves_fewer(rules: [Rule], state: Snapshot, taker: RuleId) {
   require 0 <= taker < rules.size, state.waiting.has(taker), not state.order.lets_act(rules[taker])
 
   claim state.after_turn(rules, taker).waiting.size < state.waiting.size

@@ -4,7 +4,7 @@ import ./growth { total_room }
 import ./links { Link }
 import ./priorities { Priorities }
 import ./rules { FieldId, Rule, RuleId, Save }
-import ./running
+import ./semantics
 
 // Each list has a set of rules for each rule.
 pub type Cascade {
@@ -25,7 +25,7 @@ pub fn Cascade.new(rules: [Rule], found: [Link], saves: [Save]) -> Cascade {
   claim result.triggered.size == rules.size
   claim every from, writer in rules {
     every to, reader in rules {
-      if running.can_set_off(rules, writer, reader) { result.triggered[from].has(to) }
+      if semantics.can_set_off(rules, writer, reader) { result.triggered[from].has(to) }
     }
   }
 
@@ -104,24 +104,25 @@ fn spares(actor: Rule, waiter: Rule) -> Bool {
 pub fn Cascade.companions(self, priorities: Priorities) -> List<BitSet> {
   claim is_irreflexive(result)
 
-  var search = Search { companions: List.filled(@peers.size, BitSet()) }
-  for rule, peers in @peers { search.meet(rule, peers, @compatible[rule]) }
+  var meetings = Meetings { companions: List.filled(@peers.size, BitSet()) }
+  for rule, peers in @peers { meetings.meet(rule, peers, @compatible[rule]) }
 
-  while search.unexplored.pop() is some((actor, waiter)) {
-    invariant is_irreflexive(search.companions)
-    decreases (total_room(search.companions), search.unexplored.size)
+  while meetings.unexplored.pop() is some((actor, waiter)) {
+    invariant is_irreflexive(meetings.companions)
+    decreases (total_room(meetings.companions), meetings.unexplored.size)
 
     if @spared[actor].has(waiter) and not priorities.outranks(waiter, actor) {
-      search.meet(waiter, @triggered[actor], @compatible[waiter])
+      meetings.meet(waiter, @triggered[actor], @compatible[waiter])
     }
   }
 
-  search.companions
+  meetings.companions
 }
 
-data Search { companions: List<BitSet>, unexplored: List<(RuleId, RuleId)> = [] }
+// The pairs that are found to wait together so far, and those whose turns are still to be followed.
+data Meetings { companions: List<BitSet>, unexplored: List<(RuleId, RuleId)> = [] }
 
-fn Search.meet(edit self, rule: RuleId, take others: BitSet, compatible: BitSet) {
+fn Meetings.meet(edit self, rule: RuleId, take others: BitSet, compatible: BitSet) {
   claim if is_irreflexive(old @companions) and not compatible.has(rule) {
     is_irreflexive(@companions)
   }

@@ -9,21 +9,21 @@ fn triggered_by(sources: [List<RuleId>]) -> List<Upkeep> {
 }
 
 test "a cycle and what it triggers are left, but not what leads into it" {
-  expect suspects(triggered_by([[1], [2], []])).is_empty()
-  expect suspects(triggered_by([[], [0, 2], [1], [2]])).list() == [1, 2, 3]
+  expect find(triggered_by([[1], [2], []])).is_empty()
+  expect find(triggered_by([[], [0, 2], [1], [2]])).list() == [1, 2, 3]
 }
 
 test "a cycle ends if it shuts off one of its own rules, unless it also mends that" {
   var upkeeps = triggered_by([[2], [0], [1], []])
   upkeeps[2].needs = [Need { breakers: BitSet.of([0]), menders: [3] }]
-  expect suspects(upkeeps).is_empty()
+  expect find(upkeeps).is_empty()
 
   upkeeps[2].needs[0].menders.push(1)
-  expect suspects(upkeeps).list() == [0, 1, 2]
+  expect find(upkeeps).list() == [0, 1, 2]
 }
 
 test "a cycle ends if one of its writes stops being a change" {
   var upkeeps = triggered_by([[1], [0], []])
   upkeeps[0].writes[0].renewers = [2]
-  expect suspects(upkeeps).is_empty()
+  expect find(upkeeps).is_empty()
 }
