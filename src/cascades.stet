@@ -3,7 +3,7 @@ import bitset { BitSet }
 import ./growth { total_room }
 import ./links { Link }
 import ./priorities { Priorities }
-import ./rules { FieldId, Rule, RuleId, Save }
+import ./rules { FieldId, Rule, RuleId, Save, able_to_act }
 import ./semantics
 
 // Each list has a set of rules for each rule.
@@ -69,13 +69,16 @@ fn watchers(rules: [Rule], save: Save) -> BitSet {
   found
 }
 
+// A rule that never acts is related to none, so it doesn't count as waiting beside another.
 fn relation(rules: [Rule], holds: fn(Rule, Rule) -> Bool) -> List<BitSet> {
   claim is_irreflexive(result)
 
   var related = List.filled(rules.size, BitSet())
-  for a, first in rules {
-    for b, second in rules {
-      if a != b and holds(first, second) { related[a].add(b) }
+  able = able_to_act(rules)
+  for a in able {
+    first = rules[a]
+    for b in able {
+      if a != b and holds(first, rules[b]) { related[a].add(b) }
     }
   }
 
@@ -86,12 +89,9 @@ fn agree_on(a: Rule, b: Rule, field: FieldId) -> Bool {
   a.accepted(field).overlaps(b.accepted(field))
 }
 
-// As in trial.stet, a rule only counts as waiting while its watched fields pass its tests. One
-// that can never act doesn't count at all.
+// As in trial.stet, a rule only counts as waiting while its watched fields pass its tests.
 fn can_both_wait(a: Rule, b: Rule) -> Bool {
-  links.can_act(a)
-    and links.can_act(b)
-    and a.watches.all(field => not b.watches.has(field) or agree_on(a, b, field))
+  a.watches.all(field => not b.watches.has(field) or agree_on(a, b, field))
 }
 
 fn spares(actor: Rule, waiter: Rule) -> Bool {

@@ -1,5 +1,4 @@
 // The pairs of rules whose order would matter if there were no priorities.
-import ./links
 import ./priorities { Priorities }
 import ./rules { FieldId, Rule, RuleId, RuleSet }
 import ./samples
@@ -31,13 +30,7 @@ spec fn Clash.has_a_cause(self, rules: [Rule], cascade: Cascade) -> Bool {
 pub fn find(set: RuleSet, cascade: Cascade) -> List<Clash> {
   claim every clash in result { clash.has_a_cause(set.rules, cascade) }
 
-  var watcher_counts = List.filled(set.fields.size, 0), written = Set<FieldId>()
-  for rule in set.rules {
-    if not links.can_act(rule) { continue }
-    for field in rule.watches { watcher_counts[field] += 1 }
-    written.extend(rule.effects.keys())
-  }
-
+  census = Census(set)
   var found = List<Clash>()
   for first, companions in cascade.companions(Priorities(set.rules.size)) {
     invariant every clash in found { clash.has_a_cause(set.rules, cascade) }
@@ -48,12 +41,7 @@ pub fn find(set: RuleSet, cascade: Cascade) -> List<Clash> {
       if not companions.has(second) { continue }
       if not (affects(a, b) or affects(b, a) or cascade.are_linked(first, second)) { continue }
 
-      // A rule that starts out disabled, and stays so, can't make the firing order matter.
-      always_on = (a.conditions.keys() + b.conditions.keys()).filter(
-        field => set.fields[field].kind is :switch and not written.has(field)
-      )
-      pair = Pair { rules: [a, b], observed: observed_fields(a, b, watcher_counts), always_on }
-      match worst_agreement(set, pair) {
+      match worst_agreement(set, census.pair(a, b)) {
         :same => {}
         :same_after_rerun(contrast) => found.push(Clash { first, second, heals: true, contrast })
         :differs(contrast) => found.push(Clash { first, second, heals: false, contrast })
@@ -68,13 +56,6 @@ fn affects(writer: Rule, other: Rule) -> Bool {
   claim result == touches(writer, other)
 
   other.used_fields().any(field => writer.effects.has(field))
-}
-
-// Returns the fields that two rules write and a third watches.
-fn observed_fields(a: Rule, b: Rule, watcher_counts: [Int]) -> List<FieldId> {
-  written = a.effects.keys() + b.effects.keys()
-  watched = a.watches + b.watches
-  written.filter(field => watcher_counts[field] > watched.count(each => each == field))
 }
 
 fn worst_agreement(set: RuleSet, pair: Pair) -> trial.Agreement {
@@ -95,4 +76,35 @@ fn worst_agreement(set: RuleSet, pair: Pair) -> trial.Agreement {
 // A different value or email is easier to follow than a difference in what happens next.
 fn is_plain_to_see(contrast: Contrast) -> Bool {
   contrast.outcomes.any(facts => facts.any(fact => fact is :holds(_, _) | :sent(_, _)))
+}
+
+// ## The rest of the shop
+
+// What the rules that can act do with each field: how many watch it, and whether it's a switch that
+// none of them turns.
+data Census { watcher_counts: List<Int>, is_fixed_switch: List<Bool> }
+
+fn Census.new(set: RuleSet) -> Census {
+  var watcher_counts = List.filled(set.fields.size, 0)
+  var is_fixed_switch = set.fields.map(field => field.kind is :switch)
+  for id in rules.able_to_act(set.rules) {
+    for field in set.rules[id].watches { watcher_counts[field] += 1 }
+    for field, _ in set.rules[id].effects { is_fixed_switch[field] = false }
+  }
+
+  Census { watcher_counts, is_fixed_switch }
+}
+
+// Sets up two rules that can act for their trials.
+fn Census.pair(self, a: Rule, b: Rule) -> Pair {
+  // A rule that starts out disabled, and stays so, can't make the firing order matter.
+  always_on = (a.conditions.keys() + b.conditions.keys()).filter(field => @is_fixed_switch[field])
+  Pair { rules: [a, b], observed: observed_fields(a, b, @watcher_counts), always_on }
+}
+
+// Returns the fields that two rules write and a third watches.
+fn observed_fields(a: Rule, b: Rule, watcher_counts: [Int]) -> List<FieldId> {
+  written = a.effects.keys() + b.effects.keys()
+  watched = a.watches + b.watches
+  written.filter(field => watcher_counts[field] > watched.count(each => each == field))
 }

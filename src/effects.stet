@@ -85,6 +85,16 @@ pub fn Effect.floored(self, start: Values) -> Effect {
   Effect { operation: if always_empties { :set(0) } else { @operation }, is_floored: true }
 }
 
+// Whether the effect can change a field that holds one of `start`.
+pub fn Effect.may_change(self, start: Values) -> Bool {
+  claim every before: Amount {
+    if start.admits(before) and @outcome(before) != before { result }
+  }
+
+  :set(written) = @operation else return self != no_change
+  start.overlaps(values.all_but(written))
+}
+
 // Whether the effect can take its field from a value in `start` to one in `end`.
 pub fn Effect.can_take(self, start: Values, end: Values) -> Bool {
   claim every before: Amount {

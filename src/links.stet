@@ -2,27 +2,6 @@
 import ./rules { FieldId, Rule, RuleId }
 import ./semantics { Order, Turns, can_set_off, left_by, passes }
 import ./values { Amount }
-import ./effects
-
-// Whether some order meets all of the rule's conditions.
-pub fn can_act(rule: Rule) -> Bool {
-  claim every order: Order {
-    if order.suits(rule) { result }
-  }
-
-  rule.conditions.all((_, allowed) => allowed.overlaps(values.everything()))
-}
-
-// A write is no change if the rule only acts when the field already has that value.
-pub fn may_change(rule: Rule, field: FieldId) -> Bool {
-  claim every before: Amount {
-    if passes(rule, field, before) and left_by(rule, field, before) != before { result }
-  }
-
-  effect = rule.effects.get(field) else return false
-  :set(written) = effect.operation else return effect != effects.no_change
-  rule.accepted(field).overlaps(values.all_but(written))
-}
 
 // Whether the reader's condition on a field is sure to be false just after the writer has acted,
 // because of what the writer wrote there or what it needed to find there.
@@ -44,8 +23,9 @@ fn trigger_field(writer: Rule, reader: Rule) -> FieldId? {
     every order: Order { not order.wakes(writer, reader) }
   }
 
-  field = try reader.watches.first_where(watched => may_change(writer, watched))
-  if can_act(writer) { field } else { none }
+  reader.watches.first_where(
+    field => writer.effect_on(field) is some(effect) and effect.may_change(writer.accepted(field))
+  )
 }
 
 // Whether the writer can be the last rule to trigger the reader before the reader acts. A
@@ -61,9 +41,9 @@ pub fn triggers(writer: Rule, reader: Rule) -> Bool {
 pub fn restores(helper: Rule, reader: Rule, field: FieldId) -> Bool {
   claim if can_mend(helper, reader, field) { result }
 
-  effect = helper.effects.get(field) else return false
+  effect = helper.effect_on(field) else return false
   wanted = reader.accepted(field)
-  effect.can_take(helper.accepted(field).without(wanted), wanted) and can_act(helper)
+  effect.can_take(helper.accepted(field).without(wanted), wanted)
 }
 
 // Returns the fields on which the reader's condition, once false, stays false.

@@ -40,8 +40,9 @@ fn summary(set: RuleSet, found: [Link]) -> Text {
   dropped = found.count(link => link.obstacle is not none)
   kept = (found.size - dropped).with_noun("link", "links")
   var text = "{set.rules.size.with_noun("rule", "rules")}, {kept} kept, {dropped} dropped.\n"
-  for rule in set.rules {
-    if not links.can_act(rule) {
+  able = Set.of(rules.able_to_act(set.rules))
+  for id, rule in set.rules {
+    if not able.has(id) {
       text.add("{rule.name} never acts: its condition can't hold.\n")
     }
   }

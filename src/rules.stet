@@ -2,6 +2,7 @@
 import ./effects { Effect }
 import ./examples { Example }
 import ./priorities { Priorities }
+import ./semantics { Order }
 import ./values { Value, Values }
 
 // Positions in a RuleSet's lists.
@@ -9,8 +10,9 @@ pub type FieldId = Int
 pub type RuleId = Int
 
 // Tags, the hold, and whether a rule is enabled (its switch) are fields like any other. So
-// disabling a rule is just a write that its condition reads, and the analysis has no special case
-// for it.
+// disabling a rule is just a write that its condition reads. A switch only differs in how it
+// starts: it's on unless an example says otherwise, and a pair is only tried with it off if some
+// rule that can act turns it (see `clashes.Census`).
 pub type Kind = number | choice(Set<Text>) | tag | hold | switch
 
 // `Rule.keep_to_floor` explains fields that are never negative.
@@ -79,3 +81,29 @@ pub fn Rule.used_fields(self) -> List<FieldId> {
 
 // Returns the fields that decide when the rule acts: those it watches or tests.
 pub fn Rule.inputs(self) -> List<FieldId> { @watches + @conditions.keys() }
+
+// ## Rules that never act
+//
+// A rule whose condition can never hold must keep no link between other rules, and cause no loop or
+// pair. It can't simply be left out of the set, since links to it are listed as dropped, and in an
+// example it waits and holds up the rules that it outranks.
+//
+// So code that asks what a rule can do to others starts from `effect_on` or `able_to_act`, which
+// leave it out, and not from `effects` or the whole list of rules.
+
+// Whether some order meets all of the rule's conditions.
+fn Rule.can_act(self) -> Bool {
+  claim every order: Order {
+    if order.suits(self) { result }
+  }
+
+  @conditions.all((_, allowed) => allowed.overlaps(any_value))
+}
+
+// Returns what the rule does to a field, or none if it doesn't write it or never acts.
+pub fn Rule.effect_on(self, field: FieldId) -> read Effect? {
+  effect = try @effects.get(field)
+  if @can_act() { effect } else { none }
+}
+
+pub fn able_to_act(rules: [Rule]) -> List<RuleId> { ids(rules).filter(id => rules[id].can_act()) }
