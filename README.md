@@ -239,7 +239,7 @@ src/analysis.stet ties the parts together.
 | cascades, samples, trial, clashes | which rules meet, and whether their order matters |
 | races, advice | what the priorities leave open, and what would settle it |
 | runs, replays; scopes, ties, search | how an example runs, and which firing orders need trying |
-| verdicts, fixes | what comes of an example, and which priorities would make it pass |
+| verdicts, fixes, findings | what comes of an example, and which priorities would make it pass |
 | report, wording, main | the command |
 | semantics, certificate | for proofs: how a shop runs, and what the table in suspects has to say of it |
 | recurrence, soundness; laps; growth | for proofs: why certified rules finish and have no feasible cycle, and why the analysis ends |

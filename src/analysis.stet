@@ -1,22 +1,16 @@
 // Everything that the command finds out about a set of rules.
 import ./advice { Advice }
 import ./clashes { Clash }
-import ./fixes
+import ./findings { Finding }
 import ./links { Link }
 import ./loops { Ending }
 import ./races
 import ./rules { RuleId, RuleSet }
 import ./semantics
-import ./runs
 import ./cascades { Cascade }
-import ./verdicts { Known, Verdict }
 
 // A clash that no priority settles. `leaders` is as in races.Race.
 pub data Competitors { clash: Clash, leaders: (RuleId, RuleId) }
-
-// What's found of an example. It `stays_unsettled` if it depends on the firing order, and the
-// suggestions don't make it pass.
-pub data Finding { verdict: Verdict, stays_unsettled: Bool }
 
 pub data Analysis {
   links: List<Link>,
@@ -46,26 +40,11 @@ pub fn analyze(set: RuleSet) -> Analysis {
   unsettled = races.find(cascade, clashing, set.priorities)
   ending = loops.ending(set.rules)
 
-  known = known_of(ending, has_competitors: not unsettled.is_empty())
-  var judged = List<Verdict>(), open = List<runs.Shop>()
-  for example in set.examples {
-    shop = runs.Shop(set, example)
-    verdict = verdicts.judge(shop, set.priorities, known)
-    if verdict is :depends(_) { open.push(shop) }
-    judged.push(verdict)
-  }
-
-  once_settled = known_of(ending, has_competitors: false)
+  judged = findings.judge(set, ending, has_competitors: not unsettled.is_empty())
   var advised = advice.settle(cascade, clashing, set.priorities, [])
-  if fixes.needed(open, set.priorities, advised.combined, once_settled) is some(wanted) {
+  if judged.wanted(set.priorities, usual: advised.combined) is some(wanted) {
     advised = advice.settle(cascade, clashing, set.priorities, wanted)
   }
-
-  findings = List.filled_by(judged.size, id => Finding {
-    verdict: judged[id],
-    stays_unsettled: judged[id] is :depends(_)
-      and not verdicts.passes(runs.Shop(set, set.examples[id]), advised.combined, once_settled),
-  })
 
   Analysis {
     links: linked,
@@ -74,18 +53,8 @@ pub fn analyze(set: RuleSet) -> Analysis {
       clash: clashing[race.clash],
       leaders: race.leaders,
     }),
+    findings: judged.conclude(advised.combined),
     advice: advised,
-    findings,
-  }
-}
-
-fn known_of(ending: Ending, has_competitors: Bool) -> Known {
-  if ending is not :finishes {
-    :nothing
-  } else if has_competitors {
-    :all_end
-  } else {
-    :all_end_alike
   }
 }
 

@@ -8,39 +8,56 @@ import ./search { Budget, Outlook, Search }
 
 pub type Verdict = passes | always_fails(Run) | depends(Run) | may_never_end(Run) | undecided
 
-// What's known already of the runs that the priorities allow. They all end if the rules are
-// certified, and they end alike if no pair competes either.
+// What's known already of the example's runs that the priorities allow.
 pub type Known = nothing | all_end | all_end_alike
 
 pub fn judge(shop: Shop, priorities: Priorities, known: Known) -> Verdict {
+  var budget = Budget()
+  match take screen(shop, priorities, known, edit budget) {
+    :passes => :passes
+    :first_run_fails => first_failure(shop, priorities)
+    :comes_back(takers) => :may_never_end(replays.endless(shop, priorities, takers))
+    :doubted(doubts) => judge_doubts(shop, priorities, doubts, edit budget) catch _ { :undecided }
+    :undecided => :undecided
+  }
+}
+
+// Whether the example is found to pass. It saves the work of saying how one that doesn't fails.
+pub fn passes(shop: Shop, priorities: Priorities, known: Known) -> Bool {
+  var budget = Budget()
+  screen(shop, priorities, known, edit budget) is :passes
+}
+
+// ## Whether it passes
+
+// An example is `doubted` if all of its runs end, and each of these expectations is missed by one.
+type Screening =
+  | passes
+  | first_run_fails
+  | comes_back(takers: List<RuleId>)
+  | doubted(List<Outlook>)
+  | undecided
+
+fn screen(shop: Shop, priorities: Priorities, known: Known, edit budget: Budget) -> Screening {
+  from shop, priorities
+
   if known is :all_end_alike and first_run_passes(shop, priorities) is some(is_passed) {
-    return if is_passed { :passes } else { first_failure(shop, priorities) }
+    return if is_passed { :passes } else { :first_run_fails }
   }
 
-  var budget = Budget()
   if known is :nothing {
     endless = first_endless_run(shop, priorities, edit budget) catch _ {
       some(short_endless_run(shop, priorities) else return :undecided)
     }
 
-    if endless is some(takers) {
-      return :may_never_end(replays.endless(shop, priorities, takers))
-    }
+    if endless is some(takers) { return :comes_back(takers) }
   }
 
-  judge_endings(shop, priorities, edit budget) catch _ {
-    if passes_unranked(shop) { :passes } else { :undecided }
-  }
-}
-
-// Whether an example whose runs all end is found to pass.
-pub fn passes(shop: Shop, priorities: Priorities, known: Known) -> Bool {
-  if known is :all_end_alike and first_run_passes(shop, priorities) is some(is_passed) {
-    return is_passed
+  doubts = search.doubts(shop, priorities, edit budget) catch _ {
+    return if passes_unranked(shop) { :passes } else { :undecided }
   }
 
-  var budget = Budget()
-  search.doubts(shop, priorities, edit budget).is_empty() catch _ { passes_unranked(shop) }
+  if doubts.is_empty() { :passes } else { :doubted(doubts) }
 }
 
 // Priorities only rule out runs, but they can tie rules together, which makes the search longer.
@@ -51,9 +68,15 @@ fn passes_unranked(shop: Shop) -> Bool {
 
 // ## When one run stands for all
 
-// Returns none if the run is too long. A search may still decide then, as it takes each expectation
-// alone. The rules that are given as disabled don't matter here: one that doesn't act is as good as
-// left out, and leaving out a rule makes no others compete.
+// Whether the first run meets every expectation. If all runs end alike, that's whether the example
+// passes. Only the rules that bear on an expectation are given turns.
+//
+// The analysis found that runs end alike for the whole shop, but an example may give some rules as
+// disabled. It's still true then: a disabled rule changes nothing, just as if it were left out, and
+// leaving out a rule makes no others compete. verdicts.tests checks this, and no proof does.
+//
+// Returns none if the run is too long to follow. A search may still decide the example, since it
+// takes one expectation at a time, and each of those may need fewer rules.
 fn first_run_passes(shop: Shop, priorities: Priorities) -> Bool? {
   expected = List.filled_by(shop.example.expectations.size, id => id)
   (_, last) = search.first_run(shop, priorities, Cast(shop).deciding(shop, expected)) catch _ {
@@ -111,11 +134,14 @@ fn short_endless_run(shop: Shop, priorities: Priorities) -> List<RuleId>? {
   none
 }
 
-// ## How they end
+// ## How it fails
 
-fn judge_endings(shop: Shop, priorities: Priorities, edit budget: Budget) -> Verdict {
-  var doubts = search.doubts(shop, priorities, edit budget)
-  if doubts.is_empty() { return :passes }
+fn judge_doubts(
+  shop: Shop,
+  priorities: Priorities,
+  take doubts: List<Outlook>,
+  edit budget: Budget,
+) -> Verdict {
   doubted = doubts.map(doubt => doubt.id)
 
   var everything = Search(shop, priorities, scopes.whole(shop, doubted), :all)
