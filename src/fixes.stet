@@ -42,9 +42,10 @@ pub fn needed(
   if is_usual_enough { none } else { trimmed(goals, existing, wanted) }
 }
 
-// Leaves out the priorities that the goals can do without, as far as a short search can tell.
+// Leaves out the priorities that the goals can do without, as far as an extra search can tell. If
+// that gives up, the priorities still serve the goals, and only some of them may be needless.
 fn trimmed(goals: [Outlook], existing: Priorities, take wanted: List<Priority>) -> List<Priority> {
-  var budget = Budget(search.max_steps / 10), ranking = joined(existing, wanted)
+  var budget = Budget(search.max_extra_steps), ranking = joined(existing, wanted)
 
   // The links of a chain go before the pair at its ends, or they could be left to stand in for it.
   places = ranking.superiors.map(superiors => superiors.count())

@@ -4,23 +4,29 @@
 // value adds to a trial is its *signature*: which tests it fails and which comparisons it makes
 // unequal, at each stage. An order's signature is the union of its fields', and orders with the
 // same signature agree or differ alike, so one of each is enough.
+import arrays
 import ./effects { Effect, whole }
-import ./rules { Email, Field, FieldId }
+import ./rules { Email, Field, FieldId, Rule }
 import ./trial { Sample, Pair, Side }
 import ./values { Value, Values }
 
-// The stages that a trial can reach after the start, which is stage 0. Each is an earlier stage and
-// then one rule's action: A, B, AA, AB, BA, BB, ABA and BAB.
-const later_stages: List<(Int, Side)> = [
-  (0, 0),
-  (0, 1),
-  (1, 0),
-  (1, 1),
-  (2, 0),
-  (2, 1),
-  (4, 0),
-  (5, 1),
-]
+// How a stage is reached: by one rule's action at an earlier stage.
+data Step { from: Stage, side: Side }
+
+// The points that a trial can reach, named for the rules that have acted by then, where `a` is side
+// 0 and `b` is side 1. A trial has three turns at most: one for each rule, and then another for
+// the one that went first. So `aa` is reached if b's condition fails in between.
+table Stage | step: Step? {
+  start     | none
+  a         | Step { from: :start, side: 0 }
+  b         | Step { from: :start, side: 1 }
+  aa        | Step { from: :a, side: 0 }
+  ab        | Step { from: :a, side: 1 }
+  ba        | Step { from: :b, side: 0 }
+  bb        | Step { from: :b, side: 1 }
+  aba       | Step { from: :ab, side: 0 }
+  bab       | Step { from: :ba, side: 1 }
+}
 
 // These are tried first, as they're easy to follow in a report and often show rounding.
 const everyday_numbers: List<Value> = [100_00, 10_00, 1000_00, 19_99, 49_95, 999_99]
@@ -116,17 +122,18 @@ fn boundary_numbers(pair: Pair, field: FieldId) -> List<Value> {
   }
 
   // Work each boundary back from each stage to the start.
-  var starts = copy boundaries
-  for last_stage in 1..=later_stages.size {
+  var starts = Set<Value>()
+  for last_stage in Stage.all {
     for boundary in boundaries {
       var stage = last_stage, value = boundary
-      while stage > 0 {
-        (earlier, side) = later_stages[stage - 1]
-        if pair.rules[side].effects.get(field) is some(effect) {
+      while stage.step is some(step) {
+        decreases Int(stage)
+
+        if pair.rules[step.side].effects.get(field) is some(effect) {
           value = boundary_before(effect, value)
         }
 
-        stage = earlier
+        stage = step.from
       }
 
       starts.add(value)
@@ -165,15 +172,18 @@ fn boundary_before(effect: Effect, boundary: Value) -> Value {
 
 // ## Signatures
 
-data Stage { value: Value, was_changed: Bool = false, is_reachable: Bool = true }
+// What a field holds at one stage, and whether its tests let a trial get there.
+data Reading { value: Value, was_changed: Bool = false, is_reachable: Bool = true }
 
-fn stages(pair: Pair, field: FieldId, start: Value) -> List<Stage> {
-  var found: List<Stage> = [Stage { value: start }]
-  for (earlier, side) in later_stages {
-    before = found[earlier]
-    rule = pair.rules[side]
+// Returns a reading for each stage.
+fn readings(pair: Pair, field: FieldId, start: Value) -> List<Reading> {
+  var found: List<Reading> = [Reading { value: start }]
+  for stage in Stage.all {
+    step = stage.step else continue
+    before = found[Int(step.from)]
+    rule = pair.rules[step.side]
     value = rule.effects.get(field)?.apply(before.value) else before.value
-    found.push(Stage {
+    found.push(Reading {
       value,
       was_changed: before.was_changed or value != before.value,
       is_reachable: before.is_reachable and rule.accepted(field).has(before.value),
@@ -183,54 +193,82 @@ fn stages(pair: Pair, field: FieldId, start: Value) -> List<Stage> {
   found
 }
 
-// `unreachable` and the words of `by_stage` have a bit for each stage, and those of `by_pair` have
-// one for each pair of stages.
-data Signature { unreachable: u64, by_stage: List<u64>, by_pair: List<u64> }
+// Sets of stages, and of pairs of stages, with a bit for each.
+type Stages = u64
+type StagePairs = u64
 
-fn stage_bits(holds: fn(Int) -> Bool) -> u64 {
+fn stages_where(holds: fn(Int) -> Bool) -> Stages {
   var bits = u64(0)
-  for stage in 0..=later_stages.size {
+  for stage in 0..Stage.all.size {
     if holds(stage) { bits |= 1 << stage }
   }
 
   bits
 }
 
-fn pair_bits(holds: fn(Int, Int) -> Bool) -> u64 {
+fn pairs_where(holds: fn(Int, Int) -> Bool) -> StagePairs {
   var bits = u64(0)
-  for later in 1..=later_stages.size {
-    bits = (bits << later) | stage_bits(earlier => earlier < later and holds(earlier, later))
+  for later in 1..Stage.all.size {
+    bits = (bits << later) | stages_where(earlier => earlier < later and holds(earlier, later))
   }
 
   bits
 }
 
-// This has to have a bit for everything that trial.stet asks about a field.
+// This has to have a bit for everything that trial.stet asks about a field. Each array has an item
+// for each side.
+data Signature { unreachable: Stages, watching: [Watching; 2], differences: Differences }
+
+// Where a field that the rule watches fails its test, and where one has just changed.
+data Watching { failed: Stages = 0, changed: Stages = 0 }
+
+// Which stages can be told apart, and by what.
+data Differences {
+  by_value: StagePairs,
+  by_value_or_observer: StagePairs,  // A third rule also sees a change that's been undone.
+  by_email: [Quoting; 2],
+}
+
+// Where the values that a rule's emails quote differ. Its emails are taken together, or each would
+// double the number of samples. But those that both rules send equally often are kept apart from
+// the rest, as either rule's can stand in for the other's.
+data Quoting { sent_evenly: StagePairs, others: StagePairs }
+
 fn signature(pair: Pair, field: FieldId, start: Value) -> Signature {
-  at = stages(pair, field, start)
-  changed =
-    stage_bits(stage => stage > 0 and at[stage].value != at[later_stages[stage - 1].0].value)
-  unequal = pair_bits((a, b) => at[a].value != at[b].value)
+  at = readings(pair, field, start)
+  unequal = pairs_where((a, b) => at[a].value != at[b].value)
   is_observed = pair.observed.has(field)
-  seen_apart = pair_bits((a, b) => is_observed and at[a].was_changed != at[b].was_changed)
+  seen_apart = pairs_where((a, b) => is_observed and at[a].was_changed != at[b].was_changed)
 
-  var by_stage = List<u64>(), by_pair: List<u64> = [unequal, unequal | seen_apart]
-  for rule in pair.rules {
-    accepted = rule.accepted(field)
-    failed = stage_bits(stage => not accepted.has(at[stage].value))
-    by_stage.extend(if rule.watches.has(field) { [failed, changed] } else { [0, 0] })
-
-    // Emails that need the same stages to agree share a word, or each would double the number of
-    // samples. The exception is one that both rules send equally often, as then either's can stand
-    // in for the other's, so those have a second word.
-    quoting = rule.emails.filter(email => email.quotes.has(field))
-    for is_even in [false, true] {
-      is_quoted = quoting.any(email => is_sent_evenly(pair, email) == is_even)
-      by_pair.push(if is_quoted { unequal } else { 0 })
-    }
+  Signature {
+    unreachable: stages_where(stage => not at[stage].is_reachable),
+    watching: arrays.map(pair.rules, rule => watching(rule, field, at)),
+    differences: Differences {
+      by_value: unequal,
+      by_value_or_observer: unequal | seen_apart,
+      by_email: arrays.map(pair.rules, rule => quoting(pair, rule, field, unequal)),
+    },
   }
+}
 
-  Signature { unreachable: stage_bits(stage => not at[stage].is_reachable), by_stage, by_pair }
+fn watching(rule: Rule, field: FieldId, at: [Reading]) -> Watching {
+  if not rule.watches.has(field) { return Watching {} }
+
+  accepted = rule.accepted(field)
+  Watching {
+    failed: stages_where(stage => not accepted.has(at[stage].value)),
+    changed: stages_where(
+      stage => Stage.all[stage].step is some(step) and at[stage].value != at[Int(step.from)].value
+    ),
+  }
+}
+
+fn quoting(pair: Pair, rule: Rule, field: FieldId, unequal: StagePairs) -> Quoting {
+  emails = rule.emails.filter(email => email.quotes.has(field))
+  Quoting {
+    sent_evenly: if emails.any(email => is_sent_evenly(pair, email)) { unequal } else { 0 },
+    others: if emails.any(email => not is_sent_evenly(pair, email)) { unequal } else { 0 },
+  }
 }
 
 fn is_sent_evenly(pair: Pair, email: Email) -> Bool {
@@ -241,14 +279,32 @@ fn is_sent_evenly(pair: Pair, email: Email) -> Bool {
 // What would happen at a stage that's never reached is left out, so that more orders look alike.
 fn Signature.union(self, other: Signature) -> Signature {
   unreachable = @unreachable | other.unreachable
-  reachable_pairs = pair_bits((a, b) => (unreachable & ((1 << a) | (1 << b))) == 0)
+  reachable_pairs = pairs_where((a, b) => (unreachable & ((1 << a) | (1 << b))) == 0)
   Signature {
     unreachable,
-    by_stage: merged(@by_stage, other.by_stage, ~unreachable),
-    by_pair: merged(@by_pair, other.by_pair, reachable_pairs),
+    watching: arrays.map([0, 1], side => @watching[side].union(other.watching[side], ~unreachable)),
+    differences: @differences.union(other.differences, reachable_pairs),
   }
 }
 
-fn merged(a: [u64], b: [u64], mask: u64) -> List<u64> {
-  List.filled_by(a.size, word => (a[word] | b[word]) & mask)
+fn Watching.union(self, other: Watching, within: Stages) -> Watching {
+  Watching {
+    failed: (@failed | other.failed) & within,
+    changed: (@changed | other.changed) & within,
+  }
+}
+
+fn Differences.union(self, other: Differences, within: StagePairs) -> Differences {
+  Differences {
+    by_value: (@by_value | other.by_value) & within,
+    by_value_or_observer: (@by_value_or_observer | other.by_value_or_observer) & within,
+    by_email: arrays.map([0, 1], side => @by_email[side].union(other.by_email[side], within)),
+  }
+}
+
+fn Quoting.union(self, other: Quoting, within: StagePairs) -> Quoting {
+  Quoting {
+    sent_evenly: (@sent_evenly | other.sent_evenly) & within,
+    others: (@others | other.others) & within,
+  }
 }

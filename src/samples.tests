@@ -84,7 +84,7 @@ test "every number has the signature of one of the samples" (seed: u64) {
       // Where rounding is mixed, a trial goes by the steps taken, and not by which results tie.
       expect sampled.has(own)
         or (pair.mixes_rounding(total)
-          and sampled.any(each => Signature { ..each, by_pair: own.by_pair } == own))
+          and sampled.any(each => Signature { ..each, differences: own.differences } == own))
     }
   }
 }

@@ -11,6 +11,10 @@ pub const max_turns = 100_000
 pub const max_steps = 50_000_000
 const steps_per_turn = 20
 
+// For an extra search, which may improve on an answer that's already safe to give. Giving up on one
+// loses little, so it shouldn't add much to the seconds that a full search may have just taken.
+pub const max_extra_steps = max_steps / 10
+
 pub type Limit = turns | steps
 
 pub type Budget { pub readonly steps: Size }

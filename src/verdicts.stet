@@ -113,11 +113,17 @@ fn first_endless_run(shop: Shop, priorities: Priorities, edit budget: Budget) ->
   })
 }
 
+// The lowest comes first, as it leaves the fewest states to search and gives a shorter run to
+// read. The others are for a loop that only starts once a counter has gone some way. The numbers
+// themselves aren't special: steps of 16 times cover a wide range in just three searches.
+const counter_turn_limits = [4, 64, 1024]
+
 // A counter that grows forever can lead the search away from a run that comes back. So this only
-// gives so many turns to each rule that adds or subtracts.
+// gives so many turns to each rule that adds or subtracts. These are extra searches: if they find
+// nothing, the example is left undecided, as the full search left it.
 fn short_endless_run(shop: Shop, priorities: Priorities) -> List<RuleId>? {
-  for allowed in [4, 64, 1024] {
-    var everything = whole_order(shop, priorities), budget = Budget(search.max_steps / 10)
+  for allowed in counter_turn_limits {
+    var everything = whole_order(shop, priorities), budget = Budget(search.max_extra_steps)
     run = everything.find(shop.start, edit budget, (_, turns, edit left) => {
       last = try turns.last()
       counts = shop.rules[last].effects.any((_, effect) => effect.operation is :add(_))
