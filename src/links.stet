@@ -24,7 +24,7 @@ fn trigger_field(writer: Rule, reader: Rule) -> FieldId? {
   }
 
   reader.watches.first_where(
-    field => writer.effect_on(field) is some(effect) and effect.may_change(writer.accepted(field))
+    field => writer.has_effect(field, effect => effect.may_change(writer.accepted(field)))
   )
 }
 
@@ -41,9 +41,10 @@ pub fn triggers(writer: Rule, reader: Rule) -> Bool {
 pub fn restores(helper: Rule, reader: Rule, field: FieldId) -> Bool {
   claim if can_mend(helper, reader, field) { result }
 
-  effect = helper.effect_on(field) else return false
-  wanted = reader.accepted(field)
-  effect.can_take(helper.accepted(field).without(wanted), wanted)
+  helper.has_effect(field, effect => {
+    wanted = reader.accepted(field)
+    effect.can_take(helper.accepted(field).without(wanted), wanted)
+  })
 }
 
 // Returns the fields on which the reader's condition, once false, stays false.

@@ -88,7 +88,7 @@ pub fn Rule.inputs(self) -> List<FieldId> { @watches + @conditions.keys() }
 // pair. It can't simply be left out of the set, since links to it are listed as dropped, and in an
 // example it waits and holds up the rules that it outranks.
 //
-// So code that asks what a rule can do to others starts from `effect_on` or `able_to_act`, which
+// So code that asks what a rule can do to others starts from `has_effect` or `able_to_act`, which
 // leave it out, and not from `effects` or the whole list of rules.
 
 // Whether some order meets all of the rule's conditions.
@@ -100,10 +100,10 @@ fn Rule.can_act(self) -> Bool {
   @conditions.all((_, allowed) => allowed.overlaps(any_value))
 }
 
-// Returns what the rule does to a field, or none if it doesn't write it or never acts.
-pub fn Rule.effect_on(self, field: FieldId) -> read Effect? {
-  effect = try @effects.get(field)
-  if @can_act() { effect } else { none }
+// Whether the rule can act, and has a wanted effect on the field. It asks the first of those last,
+// since that goes through all of the rule's conditions.
+pub fn Rule.has_effect(self, field: FieldId, is_wanted: fn(Effect) -> Bool) -> Bool {
+  @effects.get(field) is some(effect) and is_wanted(effect) and @can_act()
 }
 
 pub fn able_to_act(rules: [Rule]) -> List<RuleId> { ids(rules).filter(id => rules[id].can_act()) }
