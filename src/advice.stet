@@ -1,11 +1,11 @@
 // Suggests priorities that leave no competitors.
 import graph { Graph }
+import ./cascades { Cascade }
 import ./clashes { Clash }
 import ./growth
 import ./priorities { Priorities, Priority }
 import ./races
 import ./rules { RuleId }
-import ./cascades { Cascade }
 
 // `combined` has both the existing priorities and the suggested ones.
 pub data Advice { suggestions: List<Priority>, combined: Priorities }

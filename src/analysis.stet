@@ -1,5 +1,6 @@
 // Everything that the command finds out about a set of rules.
 import ./advice { Advice }
+import ./cascades { Cascade }
 import ./clashes { Clash }
 import ./findings { Finding }
 import ./links { Link }
@@ -7,7 +8,6 @@ import ./loops { Ending }
 import ./races
 import ./rules { RuleId, RuleSet }
 import ./semantics
-import ./cascades { Cascade }
 
 // A clash that no priority settles. `leaders` is as in races.Race.
 pub data Competitors { clash: Clash, leaders: (RuleId, RuleId) }

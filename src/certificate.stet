@@ -1,8 +1,8 @@
 // What the table in suspects.stet has to say about the rules. None of this is built.
 import ./effects { Effect }
-import ./suspects { Need, Upkeep, Write }
 import ./links
 import ./rules { FieldId, Rule, RuleId }
+import ./suspects { Need, Upkeep, Write }
 
 pub spec fn is_table_of(rules: [Rule], upkeeps: [Upkeep]) -> Bool {
   upkeeps.size == rules.size and every id in 0..rules.size { describes(rules, id, upkeeps[id]) }

@@ -1,8 +1,8 @@
 // The pairs of rules whose order would matter if there were no priorities.
+import ./cascades { Cascade }
 import ./priorities { Priorities }
 import ./rules { FieldId, Rule, RuleId, RuleSet }
 import ./samples
-import ./cascades { Cascade }
 import ./trial { Contrast, Pair }
 
 // `first` is the one that's earlier in the file. If the clash `heals`, the two ways always end

@@ -1,10 +1,10 @@
 // Why certified rules have no feasible cycle. The rules of a cycle that goes round twice are a
 // group that keeps going by the table. None of this is built.
 import ./certificate { is_need_to_pass, is_table_of, lists_renewers }
-import ./suspects { Group, Need, Upkeep, Write, keeps_going }
 import ./links
 import ./rules { FieldId, Rule, RuleId }
 import ./semantics { Circuit, left_by, passes }
+import ./suspects { Group, Need, Upkeep, Write, keeps_going }
 import ./values { Amount }
 
 pub proof fn no_group_means_no_cycle(rules: [Rule], upkeeps: [Upkeep]) {

@@ -3,12 +3,12 @@ import bitset { BitSet }
 import graph { Graph }
 import ./certificate
 import ./effects { Effect }
-import ./suspects { Need, Upkeep, Write }
 import ./laps
 import ./links
 import ./rules { FieldId, Rule, RuleId, ids }
 import ./semantics
 import ./soundness
+import ./suspects { Need, Upkeep, Write }
 
 // Rules that can all trigger one another. `cycle` is a shortest way from the first of them back to
 // itself, with that rule at both ends, and `others` are the rest.

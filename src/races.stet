@@ -4,11 +4,11 @@
 // if B can take its turn ahead of A, the rule that triggers C. The test for that follows Aiken,
 // Widom and Hellerstein, "Behavior of Database Production Rules" (1992).
 import bitset { BitSet }
+import ./cascades { Cascade }
 import ./clashes { Clash }
 import ./growth { room }
 import ./priorities { Priorities }
 import ./rules { RuleId }
-import ./cascades { Cascade }
 
 // The `leaders` can be waiting together with no priority between them, and which goes first decides
 // the clash at this position in the list. Usually they're the clash's own rules.

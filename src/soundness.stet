@@ -2,11 +2,11 @@
 // keeps going by the table. So if the table has no such group, every run ends. None of this is
 // built.
 import ./certificate { is_need_to_pass, is_table_of }
-import ./suspects { Group, Need, Upkeep, Write, keeps_going }
-import ./recurrence { LongestRun, acts_again, takes_turn }
 import ./links
+import ./recurrence { LongestRun, acts_again, takes_turn }
 import ./rules { FieldId, Rule, RuleId }
 import ./semantics { Snapshot, Time, left_by, passes }
+import ./suspects { Group, Need, Upkeep, Write, keeps_going }
 import ./values { Amount }
 
 pub proof fn no_group_means_finishing(rules: [Rule], upkeeps: [Upkeep]) {
