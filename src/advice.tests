@@ -1,10 +1,8 @@
-import ./helpers { shop }
-import ./links
+import ./helpers { cascade_of, priority_lines, shop }
 
 fn suggested(written: [Str], ranked: [(RuleId, RuleId)]) -> List<(RuleId, RuleId)> {
-  var set = shop(written)
-  for (first, second) in ranked { expect set.priorities.add(first, second) }
-  cascade = Cascade(set.rules, links.find(set.rules), set.saves)
+  set = shop(written, rest: priority_lines(ranked))
+  cascade = cascade_of(set)
   advice = settle(cascade, clashes.find(set, cascade), set.priorities, [])
   advice.suggestions.map(each => (each.first, each.second))
 }

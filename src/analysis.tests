@@ -118,7 +118,7 @@ test "rules that wait together in a run, and may still act, are known to meet" (
     palette = sketches.draw_palette(edit rng, [1, 19_99], has_floors)
     shop = draw_shop(edit rng, palette, has_saves)
     set = parser.parse(shop.file_text())
-    companions = Cascade(set.rules, links.find(set.rules), set.saves).companions(set.priorities)
+    companions = helpers.cascade_of(set).companions(set.priorities)
 
     var state = draw_start(edit rng, shop, palette)
     for _ in 0..60 {
@@ -148,29 +148,32 @@ test "`together` lines change no link or loop, and hide no pair" (seed: u64) {
 }
 
 test "rules on separate fields aren't competitors, though one save triggers both" {
-  found = analyze(helpers.shop([
+  written = [
     "vip changes if tagged vip then hold, email note",
-    "big changes if tagged big then add 1 to points, email note together vip, big, held, points",
-  ]))
+    "big changes if tagged big then add 1 to points, email note",
+  ]
+  found = analyze(helpers.shop(written, rest: "together vip, big, held, points"))
   expect found.is_clean()
 }
 
 test "rules on separate fields aren't competitors by way of a dropped link" {
-  found = analyze(helpers.shop([
+  written = [
     "status changes then hold",
     "status or held changes if total > 500 and total < 100 then tag big",
-    "held changes then email note priority r2 before r1",
-  ]))
+    "held changes then email note",
+  ]
+  found = analyze(helpers.shop(written, rest: "priority r2 before r1"))
   expect found.links.any(link => link.from == 0 and link.to == 1 and link.obstacle is not none)
   expect found.competitors.is_empty()
 }
 
 test "a rule that never acts competes with nothing, even on a shared field" {
-  found = analyze(helpers.shop([
+  written = [
     "status changes then hold",
     "status or held changes if total > 500 and total < 100 then release",
-    "held changes then email note priority r2 before r1",
-  ]))
+    "held changes then email note",
+  ]
+  found = analyze(helpers.shop(written, rest: "priority r2 before r1"))
   expect found.is_clean()
 }
 

@@ -1,9 +1,9 @@
-import ./helpers { shop }
+import ./helpers { cascade_of, shop }
 
 // Whether the first two rules can be waiting at once.
-fn meet(written: [Str]) -> Bool {
-  set = shop(written)
-  Cascade(set.rules, links.find(set.rules), set.saves).companions(set.priorities)[0].has(1)
+fn meet(written: [Str], rest: Str = "") -> Bool {
+  set = shop(written, rest: rest)
+  cascade_of(set).companions(set.priorities)[0].has(1)
 }
 
 test "one change triggers together the watchers that its value suits" {
@@ -25,18 +25,17 @@ test "one rule's writes trigger their watchers together" {
 
 test "a save triggers its fields' watchers together, but lines aren't merged" {
   (a, b) = ("vip changes then hold", "big changes then release")
-  expect meet([a, "{b} together big, total, vip"])
-  expect not meet([a, "{b} together vip, total together total, big"])
-  expect not meet([
-    a,
-    "{b} together vip, total together points, big",
-    "total or points changes then hold",
-  ])
+  expect meet([a, b], "together big, total, vip")
+  expect not meet([a, b], "together vip, total together total, big")
+  expect not meet(
+    [a, b, "total or points changes then hold"],
+    "together vip, total together points, big",
+  )
 }
 
 test "a rule may still be waiting far down a chain, unless it has priority" {
   waiter = "total changes then hold"
   chain = ["big changes then release", "vip changes then tag big", "total changes then tag vip"]
   expect meet([waiter] + chain)
-  expect not meet(["{waiter} priority r0 before r2", chain[0], chain[1], chain[2]])
+  expect not meet([waiter] + chain, "priority r0 before r2")
 }

@@ -1,12 +1,11 @@
 import random
-import ./helpers { shop, total }
-import ./links
+import ./helpers { cascade_of, pair_of, shop, total }
 import ./sketches
 import ./values
 
 fn clashes_in(written: [Str], never_negative: [Int] = []) -> List<Clash> {
   set = shop(written, never_negative)
-  find(set, Cascade(set.rules, links.find(set.rules), set.saves))
+  find(set, cascade_of(set))
 }
 
 test "rules don't clash if they only read the same fields, or never meet" {
@@ -44,7 +43,7 @@ test "a pair gets the worst of its samples' agreements, wherever that comes" (se
     palette = sketches.draw_palette(edit rng, [1, 19_99])
     drawn = sketches.draw(edit rng, palette, 2)
     set = shop([drawn[0].text(), drawn[1].text()])
-    pair = Pair { rules: [set.rules[0], set.rules[1]], observed: palette.fields }
+    pair = pair_of(set, observed: palette.fields)
     agreements = samples.orders(set.fields, pair).map(start => pair.agreement_on(start))
     worst = worst_agreement(set, pair)
     expect (worst is :same) == agreements.all(agreement => agreement is :same)

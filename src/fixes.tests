@@ -84,10 +84,12 @@ test "the examples that some ranking could serve are kept, and then pass" (seed:
 // Returns the suggestions, and the examples that they don't fix. The rules are as `helpers.shop`
 // takes them, and each example is what's expected of saving the tag `vip`.
 fn advised(written: [Str], expected: [Str]) -> (List<(RuleId, RuleId)>, List<Int>) {
-  var text = copy helpers.declarations
-  for id, rule in written { text.add("rule r{id} when {rule}\n") }
-  for id, each in expected { text.add("example x{id} save tagged vip expect {each}\n") }
-  found = analysis_of(text)
+  var examples = ""
+  for id, each in expected {
+    examples.add("example x{id} save tagged vip expect {each}\n")
+  }
+
+  found = analysis.analyze(helpers.shop(written, rest: examples))
   unfixed = List.filled_by(expected.size, id => id).filter(id => found.findings[id].stays_unsettled)
   (found.advice.suggestions.map(each => (each.first, each.second)).sorted(), unfixed)
 }

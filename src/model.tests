@@ -20,14 +20,13 @@ pub data State {
 }
 
 pub fn Shop.file_text(self) -> Text {
-  var text = helpers.declarations_with(@never_negative)
-  for id, rule in @rules { text.add("rule r{id} when {rule.text()}\n") }
-  for (first, second) in @priorities { text.add("priority r{first} before r{second}\n") }
+  var rest = helpers.priority_lines(@priorities)
   for fields in @together {
-    text.add("together {fields.map(field => sketches.field_names[field]).join(", ")}\n")
+    rest.add("together {fields.map(field => sketches.field_names[field]).join(", ")}\n")
   }
 
-  text
+  written = @rules.map(rule => rule.text())
+  helpers.shop_text(written.map(rule => rule[..]), @never_negative, rest)
 }
 
 pub fn Shop.outranks(self, first: Int, second: Int) -> Bool {

@@ -1,11 +1,9 @@
-import ./helpers { shop }
-import ./links
+import ./helpers { cascade_of, priority_lines, shop }
 
 // Describes each race as its clash's rules and then its leaders.
 fn races_in(written: [Str], ranked: [(RuleId, RuleId)]) -> List<Text> {
-  var set = shop(written)
-  for (first, second) in ranked { expect set.priorities.add(first, second) }
-  cascade = Cascade(set.rules, links.find(set.rules), set.saves)
+  set = shop(written, rest: priority_lines(ranked))
+  cascade = cascade_of(set)
   found = clashes.find(set, cascade)
   find(cascade, found, set.priorities).map(race => {
     "{found[race.clash].first} and {found[race.clash].second}, led by {race.leaders}"

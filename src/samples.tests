@@ -1,5 +1,5 @@
 import random { Rng }
-import ./helpers { big, held, shop, total, vip }
+import ./helpers { big, held, pair_of, shop, total, vip }
 import ./parser
 import ./rules { RuleSet }
 import ./sketches { Palette, Sketch }
@@ -28,14 +28,10 @@ fn every_small_order(pair: Pair, never_negative: [Int] = []) -> List<Sample> {
   starts.filter(start => start.all((field, value) => value >= 0 or not never_negative.has(field)))
 }
 
-fn pair_of(set: RuleSet, palette: Palette) -> Pair {
-  Pair { rules: [set.rules[0], set.rules[1]], observed: palette.fields[..1] }
-}
-
 // Whether one of the orders gets a worse agreement than any of the two rules' samples does.
 fn samples_miss(drawn: [Sketch], palette: Palette, others: fn(Pair) -> List<Sample>) -> Bool {
   set = shop([drawn[0].text(), drawn[1].text()], palette.never_negative)
-  pair = pair_of(set, palette)
+  pair = pair_of(set, observed: palette.fields[..1])
   sampled = orders(set.fields, pair)
   worst_agreement(pair, sampled) != worst_agreement(pair, sampled + others(pair))
 }
@@ -75,7 +71,7 @@ test "every number has the signature of one of the samples" (seed: u64) {
     palette = Palette { fields: [total], unit: sketches.one_of(edit rng, [1, 7]), never_negative }
     drawn = sketches.draw(edit rng, palette, 2)
     set = shop([drawn[0].text(), drawn[1].text()], never_negative)
-    pair = pair_of(set, palette)
+    pair = pair_of(set, observed: palette.fields[..1])
     sampled = distinct_values(pair, total, set.fields[total]).keys()
     lowest = if never_negative.is_empty() { -10 * palette.unit } else { 0 }
     for number in lowest..=10 * palette.unit {
@@ -103,7 +99,7 @@ test "so does every number of a field that's never negative, for each pair of wr
   ]
   (a, b) = (each(writes), each(writes))
   set = shop(["total changes then {a}", "vip changes then {b}"], never_negative: [total])
-  pair = Pair { rules: [set.rules[0], set.rules[1]], observed: [total] }
+  pair = pair_of(set, observed: [total])
   every_signature = Set.of(List.filled_by(100, number => signature(pair, total, number)))
   expect Set.of(distinct_values(pair, total, set.fields[total]).keys()) == every_signature
 }
@@ -129,7 +125,8 @@ test "orders with the same signature agree or differ alike" (seed: u64) {
   for _ in 0..40 {
     palette = Palette { fields: rng.sample([held, vip, big, total], 3), unit: 1, never_negative }
     drawn = sketches.draw(edit rng, palette, 2)
-    pair = pair_of(shop([drawn[0].text(), drawn[1].text()], never_negative), palette)
+    set = shop([drawn[0].text(), drawn[1].text()], never_negative)
+    pair = pair_of(set, observed: palette.fields[..1])
     expect signatures_decide(pair, every_small_order(pair, never_negative))
   }
 }
@@ -142,7 +139,7 @@ test "so do they if a change is undone, or one rule's email can stand in for the
     ("then {bill}, add 1 to points, email note (points, vip)", "then {bill}, untag vip"),
   )
   set = shop(["status changes {a}", "status changes {b}"])
-  pair = pair_of(set, Palette { fields: [held], unit: 1 })
+  pair = pair_of(set, observed: [held])
   expect signatures_decide(pair, every_small_order(pair))
 }
 
@@ -151,7 +148,7 @@ test "a difference at one total in all the numbers is found" {
     "vip changes then discount total by 15%",
     "vip changes if total is 7654.32 then hold",
   ])
-  pair = Pair { rules: [set.rules[0], set.rules[1]], observed: [] }
+  pair = pair_of(set)
   differing = orders(set.fields, pair).filter(start => pair.agreement_on(start) is :differs(_))
   expect differing.map(start => start[total]).sorted() == [7654_32, 9005_08]
 }
@@ -163,7 +160,7 @@ test "rules with many fields and emails don't need a sample for each combination
     rule a when held changes then {tags.map(tag => "tag {tag}").join(", ")}
     rule b when held changes then {tags.map(tag => "email {tag} ({tag})").join(", ")}
     """)
-  expect orders(set.fields, Pair { rules: [set.rules[0], set.rules[1]], observed: [] }).size == 2
+  expect orders(set.fields, pair_of(set)).size == 2
 }
 
 test "nor do they if both rules send the emails" {
@@ -174,7 +171,7 @@ test "nor do they if both rules send the emails" {
     rule a when held changes then {tags.map(tag => "tag {tag}").join(", ")}, {emails}
     rule b when held changes then {emails}
     """)
-  expect orders(set.fields, Pair { rules: [set.rules[0], set.rules[1]], observed: [] }).size == 2
+  expect orders(set.fields, pair_of(set)).size == 2
 }
 
 // Two rules over the numbers f0, f1 and so on. Each number has an email that quotes it, which each
@@ -204,7 +201,7 @@ test "the samples stay few, however two rules share many fields and emails" (see
   var rng = random.new(seed)
   for field_count in 4..=40 by 4 {
     set = draw_mailers(edit rng, field_count)
-    pair = Pair { rules: [set.rules[0], set.rules[1]], observed: [1, 2] }
+    pair = pair_of(set, observed: [1, 2])
 
     // Most pairs need about 40, and the worst of thousands needed 2,000.
     expect orders(set.fields, pair).size <= 20_000
@@ -222,7 +219,7 @@ test "and emails that share a word of the signature don't hide each other" (seed
       order
     })
 
-    expect signatures_decide(Pair { rules: [set.rules[0], set.rules[1]], observed: [1] }, tried)
+    expect signatures_decide(pair_of(set, observed: [1]), tried)
   }
 }
 
@@ -244,7 +241,7 @@ test "a few of a long list's values stand for all of them" (seed: u64) {
 
   set = parser.parse(text)
   (sku, declared) = (1, set.fields[1])
-  pair = Pair { rules: [set.rules[0], set.rules[1]], observed: [sku] }
+  pair = pair_of(set, observed: [sku])
   every_signature = Set.of(List.filled_by(skus.size, value => signature(pair, sku, value)))
   expect Set.of(distinct_values(pair, sku, declared).keys()) == every_signature
 

@@ -11,12 +11,16 @@ const written = [
   "points changes then add 1 to points",
   "vip or status changes then set status to paid",
   "vip changes if status is shipped then release",
-  "held changes if not tagged vip then set total to 0 example e save tagged vip "
-    + "expect held and tagged vip and emailed note and emailed note (status is new)",
+  "held changes if not tagged vip then set total to 0",
 ]
 
+const example = """
+  example e save tagged vip
+    expect held and tagged vip and emailed note and emailed note (status is new)
+  """
+
 fn deciders(expectation: ExpectationId) -> List<Size> {
-  set = helpers.shop(written)
+  set = helpers.shop(written, rest: example)
   shop = Shop(set, set.examples[0])
   Cast(shop).deciding(shop, [expectation]).rules.list()
 }
@@ -29,7 +33,7 @@ test "a scope leaves out the rules that can't act, and those that can't change t
 }
 
 test "each cycle of triggers has a scope, with the rules that lead to it" {
-  set = helpers.shop(written)
+  set = helpers.shop(written, rest: example)
   shop = Shop(set, set.examples[0])
   expect Cast(shop).cycles(shop).map(scope => scope.rules.list()) == [[0, 1, 2, 3], [4]]
 }

@@ -1,12 +1,11 @@
-import ./helpers { big, held, points, shop, status, total, vip }
+import ./helpers { big, held, pair_of, points, shop, status, total, vip }
 
 // A new order for 100 with no tags, in a shop where some third rule watches the hold.
 fn agreement(a: Str, b: Str) -> Agreement {
-  rules = shop([a, b]).rules
   var start = Sample()
   for field in [held, points, status, vip, big] { start[field] = 0 }
   start[total] = 10_000
-  Pair { rules: [rules[0], rules[1]], observed: [held] }.agreement_on(start)
+  pair_of(shop([a, b]), observed: [held]).agreement_on(start)
 }
 
 fn outcomes(a: Str, b: Str) -> (List<Fact>, List<Fact>)? {

@@ -32,11 +32,9 @@ fn outline(found: Verdict) -> Outline {
   }
 }
 
-// The rules are as `helpers.shop` takes them, and other lines may follow the example.
-fn verdict(written: [Str], example: Str, never_negative: [Int] = []) -> Outline {
-  var text = helpers.declarations_with(never_negative)
-  for id, rule in written { text.add("rule r{id} when {rule}\n") }
-  verdict_on(parser.parse("{text}example e {example}"))
+// The example is written from after its name. The other arguments are as `helpers.shop` takes them.
+fn verdict(written: [Str], example: Str, never_negative: [Int] = [], rest: Str = "") -> Outline {
+  verdict_on(helpers.shop(written, never_negative, "example e {example}\n{rest}"))
 }
 
 fn wanted_by(survey: Survey) -> Outline {
@@ -92,17 +90,16 @@ test "priorities can tie together rules that share no field" {
     "vip changes then tag big",
     "vip changes then untag big",
   ]
-  example = "save tagged vip expect not held and not tagged big priority r1 before r2"
-  expect verdict(rules, example) == :depends([0, 1, 3, 2])
-  expect verdict(rules, "{example} priority r3 before r0") == :always_fails([1, 2, 3, 0])
+  example = "save tagged vip expect not held and not tagged big"
+  expect verdict(rules, example, rest: "priority r1 before r2") == :depends([0, 1, 3, 2])
+  expect verdict(rules, example, rest: "priority r1 before r2 priority r3 before r0")
+    == :always_fails([1, 2, 3, 0])
 }
 
 test "a disabled rule still holds up those that it outranks" {
   rules = ["vip changes then hold", "vip changes then tag big", "vip changes then release"]
-  expect verdict(
-    rules,
-    "given r2 is disabled save tagged vip expect not held priority r2 before r0",
-  ) == :always_fails([1, 2, 0])
+  example = "given r2 is disabled save tagged vip expect not held"
+  expect verdict(rules, example, rest: "priority r2 before r0") == :always_fails([1, 2, 0])
 }
 
 test "a counter is followed as far as the limit on turns" {
@@ -130,8 +127,8 @@ test "a countdown ends at 0 if its field is never negative" {
 
 test "a loop that has to count as it goes never comes back" {
   rules = [flip, flop, "held changes then add 1 to points"]
-  expect verdict(rules, "save held expect held priority r2 before r0 priority r2 before r1")
-    == :undecided
+  counter_first = "priority r2 before r0 priority r2 before r1"
+  expect verdict(rules, "save held expect held", rest: counter_first) == :undecided
 }
 
 // ## More firing orders than could be tried
