@@ -4,34 +4,15 @@ import ./helpers
 import ./model { Shop, State }
 import ./parser
 import ./priorities { Priority }
+import ./shops { Saves, analysis_of, draw_priority, with_suggestions }
 import ./sketches { Palette, Test }
 
-fn draw_shop(edit rng: Rng, palette: Palette, has_saves: Bool) -> Shop {
-  count = rng.between(2, 5)
-  var shop = Shop {
-    rules: sketches.draw(edit rng, palette, count),
-    priorities: [],
-    never_negative: palette.never_negative,
-  }
+const with_or_without_lines: [Saves; 2] = [:no_lines, :drawn_lines]
 
-  for _ in 0..rng.below(2 * count) { draw_priority(edit rng, edit shop) }
-  if has_saves { shop.together = draw_together(edit rng, palette) }
-  shop
+fn draw_small_shop(edit rng: Rng, palette: Palette, saves: Saves) -> Shop {
+  size = rng.between(2, 5)
+  shops.draw(edit rng, palette, size, saves, priorities_per_rule: 2)
 }
-
-fn draw_priority(edit rng: Rng, edit shop: Shop) {
-  (first, second) = (rng.below(shop.rules.size), rng.below(shop.rules.size))
-  if first != second and not shop.outranks(second, first) { shop.priorities.push((first, second)) }
-}
-
-fn draw_together(edit rng: Rng, palette: Palette) -> List<List<Int>> {
-  List.filled_by(rng.between(1, 2), _ => {
-    size = rng.between(2, 4)
-    rng.sample(palette.fields, size)
-  })
-}
-
-fn analysis_of(shop: Shop) -> Analysis { analyze(parser.parse(shop.file_text())) }
 
 // The fields that one save changes: any field alone, or any of those on one `together` line.
 fn draw_save(edit rng: Rng, shop: Shop, palette: Palette) -> List<Int> {
@@ -62,12 +43,7 @@ fn is_cycle_of_kept_links(found: Analysis, cycle: [RuleId]) -> Bool {
 // Returns the first of NOTES.md's rules that the shop's analysis breaks.
 fn broken_promise(shop: Shop, starts: [State]) -> Text? {
   found = analysis_of(shop)
-  var settled = shop
-  for each in found.advice.suggestions {
-    if settled.outranks(each.second, each.first) { return "a suggestion is a contradiction" }
-    settled.priorities.push((each.first, each.second))
-  }
-
+  settled = with_suggestions(shop, found)
   if not analysis_of(settled).competitors.is_empty() { return "the suggestions leave competitors" }
 
   if found.ending is :may_loop(reported) {
@@ -91,11 +67,11 @@ fn expect_promises_kept(edit rng: Rng, shop: Shop, palette: Palette) {
 }
 
 test "what the analysis promises is true of every firing order" (seed: u64) {
-  has_saves = each(false, true)
+  saves = each(with_or_without_lines)
   var rng = random.new(seed)
   for round in 0..100 {
     palette = sketches.draw_palette(edit rng, if round < 50 { [1] } else { sketches.larger_units })
-    shop = draw_shop(edit rng, palette, has_saves)
+    shop = draw_small_shop(edit rng, palette, saves)
     expect_promises_kept(edit rng, shop, palette)
   }
 }
@@ -105,18 +81,18 @@ test "it's true of fields that are never negative too" (seed: u64) {
   for round in 0..60 {
     units: [Int] = if round < 30 { [1] } else { sketches.larger_units }
     palette = sketches.draw_palette(edit rng, units, has_floors: true)
-    shop = draw_shop(edit rng, palette, has_saves: round % 2 == 0)
+    shop = draw_small_shop(edit rng, palette, with_or_without_lines[round % 2])
     expect_promises_kept(edit rng, shop, palette)
   }
 }
 
 test "rules that wait together in a run, and may still act, are known to meet" (seed: u64) {
-  has_saves = each(false, true)
+  saves = each(with_or_without_lines)
   has_floors = each(false, true)
   var rng = random.new(seed)
   for _ in 0..20 {
     palette = sketches.draw_palette(edit rng, [1, 19_99], has_floors)
-    shop = draw_shop(edit rng, palette, has_saves)
+    shop = draw_small_shop(edit rng, palette, saves)
     set = parser.parse(shop.file_text())
     companions = helpers.cascade_of(set).companions(set.priorities)
 
@@ -139,7 +115,7 @@ test "`together` lines change no link or loop, and hide no pair" (seed: u64) {
   var rng = random.new(seed)
   for _ in 0..10 {
     palette = sketches.draw_palette(edit rng, [1])
-    shop = draw_shop(edit rng, palette, has_saves: true)
+    shop = draw_small_shop(edit rng, palette, saves: :drawn_lines)
     (found, without) = (analysis_of(shop), analysis_of(Shop { ..shop, together: [] }))
     expect found.links == without.links and found.ending == without.ending
     clashing = found.competitors.map(pair => pair.clash)
@@ -178,11 +154,11 @@ test "a rule that never acts competes with nothing, even on a shared field" {
 }
 
 test "nor does one in a random shop" (seed: u64) {
-  has_saves = each(false, true)
+  saves = each(with_or_without_lines)
   var rng = random.new(seed)
   for _ in 0..20 {
     palette = sketches.draw_palette(edit rng, [1])
-    var shop = draw_shop(edit rng, palette, has_saves)
+    var shop = draw_small_shop(edit rng, palette, saves)
     (dead, field) = (rng.below(shop.rules.size), rng.below(sketches.field_names.size))
     shop.rules[dead].tests.push(Test { field, comparison: :equal, values: [1] })
     shop.rules[dead].tests.push(Test { field, comparison: :unequal, values: [1] })
@@ -207,7 +183,7 @@ test "adding one changes no other link, loop or pair, except by its priorities" 
   var rng = random.new(seed)
   for round in 0..40 {
     palette = sketches.draw_palette(edit rng, [1], has_floors)
-    var without = draw_shop(edit rng, palette, has_saves: round % 2 == 0)
+    var without = draw_small_shop(edit rng, palette, with_or_without_lines[round % 2])
     count = without.rules.size
 
     var dead = sketches.draw_rule(edit rng, palette, count), shop = copy without
@@ -237,11 +213,10 @@ fn grow_shop(
   edit rng: Rng,
   palette: Palette,
   size: Int,
-  has_saves: Bool,
+  saves: Saves,
   is_kept: fn(Analysis) -> Bool,
 ) -> Shop {
-  var shop = Shop { rules: [], priorities: [], never_negative: palette.never_negative }
-  if has_saves { shop.together = draw_together(edit rng, palette) }
+  var shop = shops.draw_empty(edit rng, palette, saves)
   while shop.rules.size < size {
     var larger = shop
     larger.rules.push(sketches.draw_rule(edit rng, palette, shop.rules.size + 1))
@@ -262,23 +237,23 @@ fn draw_wide_palette(edit rng: Rng, has_floors: Bool) -> Palette {
 }
 
 test "a larger shop that gets the all-clear ends alike in every firing order" (seed: u64) {
-  has_saves = each(false, true)
+  saves = each(with_or_without_lines)
   has_floors = each(false, true)
   var rng = random.new(seed)
   palette = draw_wide_palette(edit rng, has_floors)
   size = rng.between(6, 12)
-  shop = grow_shop(edit rng, palette, size, has_saves, found => found.is_clean())
+  shop = grow_shop(edit rng, palette, size, saves, found => found.is_clean())
   expect_promises_kept(edit rng, shop, palette)
 }
 
 test "an owner may take each suggestion or its opposite, and delete what isn't needed" (seed: u64) {
   set_time_limit(120s)
-  has_saves = each(false, true)
+  saves = each(with_or_without_lines)
   has_floors = each(false, true)
   var rng = random.new(seed)
   palette = draw_wide_palette(edit rng, has_floors)
   size = rng.between(4, 8)
-  var shop = grow_shop(edit rng, palette, size, has_saves, found => found.ending is :finishes)
+  var shop = grow_shop(edit rng, palette, size, saves, found => found.ending is :finishes)
   expect_promises_kept(edit rng, shop, palette)
 
   while rng.choice(analysis_of(shop).advice.suggestions) is some(advised) {

@@ -1,5 +1,5 @@
-// Random examples for the slow shop in model.tests, and what the ticket's words say of them. It
-// calls nothing of the analyzer's.
+// Random examples for the slow shop in model.tests, and the verdicts that README.md's "Writing
+// examples" gives them. It calls nothing of the analyzer's.
 import random { Rng }
 import ./model { Shop, State }
 import ./sketches { Palette, Test }
@@ -113,26 +113,7 @@ pub fn file_text(shop: Shop, cases: [Case]) -> Text {
 
 // ## Drawing
 
-// One save can change all of the palette's fields.
-pub fn draw_shop(edit rng: Rng, palette: Palette, rule_count: Int) -> Shop {
-  rules = sketches.draw(edit rng, palette, rule_count)
-  var shop = Shop {
-    rules,
-    priorities: [],
-    together: [palette.fields],
-    never_negative: palette.never_negative,
-  }
-
-  for _ in 0..rng.below(rule_count) {
-    (first, second) = (rng.below(rule_count), rng.below(rule_count))
-    if first != second and not shop.outranks(second, first) {
-      shop.priorities.push((first, second))
-    }
-  }
-
-  shop
-}
-
+// One save must be able to change all of the palette's fields.
 // Most expectations are true of some run, or nearly all examples would simply fail.
 pub fn draw_case(edit rng: Rng, shop: Shop, palette: Palette) -> Case {
   given = sketches.draw_order(edit rng, shop.rules, palette)

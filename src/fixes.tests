@@ -5,22 +5,14 @@ import ./example_model { Case }
 import ./helpers
 import ./model
 import ./parser
+import ./shops { with_suggestions }
 import ./sketches { Palette }
 
-fn analysis_of(text: Str) -> Analysis { analysis.analyze(parser.parse(text)) }
+fn analysis_of_text(text: Str) -> Analysis { analysis.analyze(parser.parse(text)) }
 
 fn always_passes(shop: model.Shop, case: Case) -> Bool {
   survey = case.survey(shop)
   survey.failing is none and survey.endless is none and not survey.is_cut_off
-}
-
-fn with_suggestions(take shop: model.Shop, found: Analysis) -> model.Shop {
-  for each in found.advice.suggestions {
-    expect not shop.outranks(each.second, each.first)
-    shop.priorities.push((each.first, each.second))
-  }
-
-  shop
 }
 
 // Returns the shop with its rules in each order that its priorities allow, after those in `placed`.
@@ -55,10 +47,10 @@ test "the examples that some ranking could serve are kept, and then pass" (seed:
   for _ in 0..5 {
     palette = sketches.draw_palette(edit rng, [1], has_floors)
     size = rng.between(3, 5)
-    shop = example_model.draw_shop(edit rng, palette, size)
+    shop = shops.draw(edit rng, palette, size)
     cases = draw_cases(edit rng, shop, palette)
     text = example_model.file_text(shop, cases)
-    (found, without) = (analysis_of(text), analysis_of(shop.file_text()))
+    (found, without) = (analysis_of_text(text), shops.analysis_of(shop))
     expect found.links == without.links and found.ending == without.ending
     expect found.competitors == without.competitors
 
@@ -73,7 +65,7 @@ test "the examples that some ranking could serve are kept, and then pass" (seed:
 
     settled = with_suggestions(shop, found)
     expect kept.all(case => always_passes(settled, case))
-    again = analysis_of(example_model.file_text(settled, kept))
+    again = analysis_of_text(example_model.file_text(settled, kept))
     expect again.competitors.is_empty() and again.findings.all(each => each.verdict is :passes)
 
     usual = with_suggestions(shop, without)
@@ -146,6 +138,6 @@ test "rules that only have to go ahead of another aren't ranked among themselves
     text.add("rule b{n} when t{n} changes then add 1 to points\n")
   }
 
-  found = analysis_of("{text} example e save tagged vip expect emailed note (points is 20)")
+  found = analysis_of_text("{text} example e save tagged vip expect emailed note (points is 20)")
   expect found.advice.suggestions.map(each => each.second) == List.filled(40, 0)
 }

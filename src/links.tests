@@ -3,6 +3,7 @@ import ./helpers { shop, status, total, vip }
 import ./loops
 import ./model { Shop }
 import ./parser
+import ./shops
 import ./sketches { Palette, Test }
 
 type Fate = unlinked | kept | dropped(FieldId)
@@ -97,12 +98,7 @@ test "no rule of a random shop sets off another without a kept link" (seed: u64)
   var rng = random.new(seed)
   palette = sketches.draw_palette(edit rng, [1, 19_99], has_floors)
   size = rng.between(2, 8)
-  drawn = Shop {
-    rules: sketches.draw(edit rng, palette, size),
-    priorities: [],
-    never_negative: palette.never_negative,
-  }
-
+  drawn = shops.draw(edit rng, palette, size)
   starts = List.filled_by(25, _ => model.State {
     values: sketches.draw_order(edit rng, drawn.rules, palette),
     is_enabled: drawn.rules.map(_ => rng.chance(0.9)),

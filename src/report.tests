@@ -1,6 +1,7 @@
 import random
 import ./example_model
 import ./parser
+import ./shops
 import ./sketches
 
 // An unmet expectation is left out, since that's shown as the owner typed it.
@@ -8,7 +9,7 @@ test "a field that's never negative isn't shown below 0 anywhere in a report" (s
   var rng = random.new(seed)
   for _ in 0..10 {
     palette = sketches.draw_palette(edit rng, [1, 19_99], has_floors: true)
-    shop = example_model.draw_shop(edit rng, palette, 4)
+    shop = shops.draw(edit rng, palette, 4)
     case = example_model.draw_case(edit rng, shop, palette)
 
     // An example that reaches a limit is slow, and shows no run.

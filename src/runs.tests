@@ -1,6 +1,7 @@
 import random
 import ./example_model
 import ./parser
+import ./shops
 import ./sketches
 
 test "a run goes as the model's does, whichever rule goes next" (seed: u64) {
@@ -8,7 +9,7 @@ test "a run goes as the model's does, whichever rule goes next" (seed: u64) {
   var rng = random.new(seed)
   for _ in 0..20 {
     palette = sketches.draw_palette(edit rng, [1, 19_99], has_floors)
-    slow = example_model.draw_shop(edit rng, palette, 5)
+    slow = shops.draw(edit rng, palette, 5)
     case = example_model.draw_case(edit rng, slow, palette)
     set = parser.parse(example_model.file_text(slow, [case]))
     shop = Shop(set, set.examples[0])

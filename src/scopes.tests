@@ -2,6 +2,7 @@ import random
 import ./example_model
 import ./helpers
 import ./parser
+import ./shops
 import ./sketches
 
 const written = [
@@ -43,7 +44,7 @@ test "a turn outside a scope changes nothing in it, and one inside needs nothing
   var rng = random.new(seed)
   for _ in 0..20 {
     palette = sketches.draw_palette(edit rng, [1], has_floors)
-    slow = example_model.draw_shop(edit rng, palette, 5)
+    slow = shops.draw(edit rng, palette, 5)
     case = example_model.draw_case(edit rng, slow, palette)
     set = parser.parse(example_model.file_text(slow, [case]))
     shop = Shop(set, set.examples[0])

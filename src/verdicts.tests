@@ -6,6 +6,7 @@ import ./loops
 import ./model
 import ./parser
 import ./rules { RuleSet }
+import ./shops
 import ./sketches { Palette, Sketch, Test }
 
 // A verdict, with just the rules that take turns in its run.
@@ -49,7 +50,7 @@ test "the verdict and its run are those that trying every firing order gives" (s
   for _ in 0..20 {
     palette = sketches.draw_palette(edit rng, [1, 1, 19_99], has_floors)
     size = rng.between(2, 7)
-    shop = example_model.draw_shop(edit rng, palette, size)
+    shop = shops.draw(edit rng, palette, size)
     case = example_model.draw_case(edit rng, shop, palette)
     survey = case.survey(shop)
     if survey.is_cut_off { continue }
@@ -64,7 +65,7 @@ test "random examples get every verdict" {
   var rng = random.new(1), counts = [0; 4]
   for _ in 0..500 {
     palette = sketches.draw_palette(edit rng, [1])
-    shop = example_model.draw_shop(edit rng, palette, 5)
+    shop = shops.draw(edit rng, palette, 5)
     survey = example_model.draw_case(edit rng, shop, palette).survey(shop)
     if survey.is_cut_off { continue }
     match wanted_by(survey) {
@@ -212,10 +213,10 @@ test "with no competitors, verdicts are still those of every firing order" (seed
   for _ in 0..10 {
     palette = sketches.draw_palette(edit rng, [1, 1, 19_99], has_floors)
     size = rng.between(2, 7)
-    var shop = example_model.draw_shop(edit rng, palette, size)
-    found = analysis.analyze(parser.parse(shop.file_text()))
+    drawn = shops.draw(edit rng, palette, size)
+    found = shops.analysis_of(drawn)
     if found.ending is not :finishes { continue }
-    for each in found.advice.suggestions { shop.priorities.push((each.first, each.second)) }
+    shop = shops.with_suggestions(drawn, found)
 
     var cases = List<Case>(), wanted = List<Outline>()
     for _ in 0..5 {
