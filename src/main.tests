@@ -5,6 +5,24 @@ fn with_rules(text: Str, scene: fn()) {
   scenarios.run(main, autostart: false, files: [("shop.rules", text)], scene)
 }
 
+fn expect_report(text: Str, stdout: Str, exit_code: u8 = 0, options: Str = "") {
+  with_rules(text, () => {
+    expect run_command("shop.rules {options}") == CommandResult { exit_code, stdout }
+  })
+}
+
+// Lines that many reports have.
+const certified = "Certified to finish: no cycle of triggers can keep going."
+
+const all_clear = """
+  {certified}
+
+  No competing pairs: after any one field changes, the firing order doesn't matter.
+  """
+
+const check_each =
+  "Check that each gives the result you want. If not, add the opposite one and run again."
+
 test "--links lists the links, and says why some were dropped" with scenarios {
   text = """
     field status: new, paid
@@ -24,14 +42,10 @@ test "--links lists the links, and says why some were dropped" with scenarios {
       pay -> greet, by status (dropped: its test of status would fail)
       pay -> nag, by status (dropped: it's disabled)
 
-    Certified to finish: no cycle of triggers can keep going.
-
-    No competing pairs: after any one field changes, the firing order doesn't matter.
+    {all_clear}
 
     """
-  with_rules(text, () => {
-    expect run_command("shop.rules --links") == CommandResult { stdout }
-  })
+  expect_report(text, stdout, options: "--links")
 }
 
 test "a possible loop exits with 1" with scenarios {
@@ -56,7 +70,7 @@ test "a possible loop exits with 1" with scenarios {
 
     These priorities would settle every pair:
       priority fee before sale
-    Check that each gives the result you want. If not, add the opposite one and run again.
+    {check_each}
 
     """
   with_rules("", () => {
@@ -78,9 +92,7 @@ test "a discount that keeps triggering itself is a loop, though it has a floor" 
     No competing pairs were found, but that's only sure once the rules finish.
 
     """
-  with_rules(text, () => {
-    expect run_command("shop.rules") == CommandResult { exit_code: 1, stdout }
-  })
+  expect_report(text, stdout, exit_code: 1)
 }
 
 test "a comment doesn't hide the rules in a file whose lines end in CR" with scenarios {
@@ -101,7 +113,7 @@ test "a priority that comes too late is explained, and the suggestion mends it" 
   stdout = """
     3 rules, 1 link kept, 0 dropped.
 
-    Certified to finish: no cycle of triggers can keep going.
+    {certified}
 
     1 competing pair:
 
@@ -113,7 +125,7 @@ test "a priority that comes too late is explained, and the suggestion mends it" 
 
     These priorities would settle every pair:
       priority trust before warn
-    Check that each gives the result you want. If not, add the opposite one and run again.
+    {check_each}
 
     """
   with_rules(text, () => {
@@ -133,7 +145,7 @@ test "rules compete if one save changes the fields that they watch" with scenari
   stdout = """
     2 rules, 0 links kept, 0 dropped.
 
-    Certified to finish: no cycle of triggers can keep going.
+    {certified}
 
     1 competing pair:
 
@@ -144,12 +156,10 @@ test "rules compete if one save changes the fields that they watch" with scenari
 
     These priorities would settle every pair:
       priority hold-risky before free-vip
-    Check that each gives the result you want. If not, add the opposite one and run again.
+    {check_each}
 
     """
-  with_rules(hold_and_release + "together risky, vip", () => {
-    expect run_command("shop.rules") == CommandResult { exit_code: 1, stdout }
-  })
+  expect_report(hold_and_release + "together risky, vip", stdout, exit_code: 1)
 }
 
 test "a priority, or separate saves, earn the all-clear for any one save" with scenarios {
@@ -160,14 +170,12 @@ test "a priority, or separate saves, earn the all-clear for any one save" with s
   stdout = """
     2 rules, 0 links kept, 0 dropped.
 
-    Certified to finish: no cycle of triggers can keep going.
+    {certified}
 
     No competing pairs: after any one save, the firing order doesn't matter.
 
     """
-  with_rules(hold_and_release + lines, () => {
-    expect run_command("shop.rules") == CommandResult { stdout }
-  })
+  expect_report(hold_and_release + lines, stdout)
 }
 
 test "the rules of one save may only meet further down a chain" with scenarios {
@@ -187,7 +195,7 @@ test "the rules of one save may only meet further down a chain" with scenarios {
     Links:
       mark-trade -> trade-price, by wholesale
 
-    Certified to finish: no cycle of triggers can keep going.
+    {certified}
 
     1 competing pair:
 
@@ -198,12 +206,10 @@ test "the rules of one save may only meet further down a chain" with scenarios {
 
     These priorities would settle every pair:
       priority redeem before trade-price
-    Check that each gives the result you want. If not, add the opposite one and run again.
+    {check_each}
 
     """
-  with_rules(text, () => {
-    expect run_command("shop.rules --links") == CommandResult { exit_code: 1, stdout }
-  })
+  expect_report(text, stdout, exit_code: 1, options: "--links")
 }
 
 test "a rule can test a Hindi tag, and a value named `number`" with scenarios {
@@ -215,12 +221,10 @@ test "a rule can test a Hindi tag, and a value named `number`" with scenarios {
   stdout = """
     1 rule, 0 links kept, 0 dropped.
 
-    Certified to finish: no cycle of triggers can keep going.
-
-    No competing pairs: after any one field changes, the firing order doesn't matter.
+    {all_clear}
 
     """
-  with_rules(text, () => { expect run_command("shop.rules") == CommandResult { stdout } })
+  expect_report(text, stdout)
 }
 
 test "input that can't be used exits with 2" with scenarios {
@@ -300,9 +304,7 @@ test "examples that all pass leave the exit code at 0" with scenarios {
   stdout = """
     3 rules, 1 link kept, 3 dropped.
 
-    Certified to finish: no cycle of triggers can keep going.
-
-    No competing pairs: after any one field changes, the firing order doesn't matter.
+    {all_clear}
 
     3 examples:
       risky-order passes
@@ -310,7 +312,7 @@ test "examples that all pass leave the exit code at 0" with scenarios {
       saved-again passes
 
     """
-  with_rules(text, () => { expect run_command("shop.rules") == CommandResult { stdout } })
+  expect_report(text, stdout)
 }
 
 test "a failing example shows its real changes, its emails and what's unmet" with scenarios {
@@ -337,9 +339,7 @@ test "a failing example shows its real changes, its emails and what's unmet" wit
   stdout = """
     3 rules, 1 link kept, 1 dropped.
 
-    Certified to finish: no cycle of triggers can keep going.
-
-    No competing pairs: after any one field changes, the firing order doesn't matter.
+    {all_clear}
 
     3 examples:
       keeps-free-shipping fails
@@ -351,9 +351,7 @@ test "a failing example shows its real changes, its emails and what's unmet" wit
         Unmet: emailed welcome
 
     """
-  with_rules(text, () => {
-    expect run_command("shop.rules") == CommandResult { exit_code: 1, stdout }
-  })
+  expect_report(text, stdout, exit_code: 1)
 }
 
 test "an endless run stops at its first return, and a runaway counter is undecided" with scenarios {
@@ -401,9 +399,7 @@ test "an endless run stops at its first return, and a runaway counter is undecid
       runaway is undecided
 
     """
-  with_rules(text, () => {
-    expect run_command("shop.rules") == CommandResult { exit_code: 1, stdout }
-  })
+  expect_report(text, stdout, exit_code: 1)
 }
 
 test "an example that can't be used exits with 2" with scenarios {
@@ -444,7 +440,7 @@ test "the suggestion is the one that an example needs" with scenarios {
   stdout = """
     2 rules, 1 link kept, 2 dropped.
 
-    Certified to finish: no cycle of triggers can keep going.
+    {certified}
 
     1 competing pair:
 
@@ -455,7 +451,7 @@ test "the suggestion is the one that an example needs" with scenarios {
 
     These priorities would settle every pair:
       priority fraud-hold before pack
-    Check that each gives the result you want. If not, add the opposite one and run again.
+    {check_each}
 
     1 example:
       risky-order depends on the firing order
@@ -464,9 +460,7 @@ test "the suggestion is the one that an example needs" with scenarios {
         Unmet: status is paid
 
     """
-  with_rules(text, () => {
-    expect run_command("shop.rules") == CommandResult { exit_code: 1, stdout }
-  })
+  expect_report(text, stdout, exit_code: 1)
 }
 
 test "of two examples that can't both pass, the first is kept" with scenarios {
@@ -490,7 +484,7 @@ test "of two examples that can't both pass, the first is kept" with scenarios {
   stdout = """
     2 rules, 0 links kept, 0 dropped.
 
-    Certified to finish: no cycle of triggers can keep going.
+    {certified}
 
     1 competing pair:
 
@@ -501,7 +495,7 @@ test "of two examples that can't both pass, the first is kept" with scenarios {
 
     These priorities would settle every pair:
       priority free-vip before hold-risky
-    Check that each gives the result you want. If not, add the opposite one and run again.
+    {check_each}
 
     3 examples:
       vip-is-held fails
@@ -517,9 +511,7 @@ test "of two examples that can't both pass, the first is kept" with scenarios {
         The suggestions don't fix it.
 
     """
-  with_rules(text, () => {
-    expect run_command("shop.rules") == CommandResult { exit_code: 1, stdout }
-  })
+  expect_report(text, stdout, exit_code: 1)
 }
 
 test "40 rules on separate fields and one competing pair are decided" with scenarios {
@@ -539,7 +531,7 @@ test "40 rules on separate fields and one competing pair are decided" with scena
   stdout = """
     42 rules, 0 links kept, 0 dropped.
 
-    Certified to finish: no cycle of triggers can keep going.
+    {certified}
 
     1 competing pair:
 
@@ -550,7 +542,7 @@ test "40 rules on separate fields and one competing pair are decided" with scena
 
     These priorities would settle every pair:
       priority go before stop
-    Check that each gives the result you want. If not, add the opposite one and run again.
+    {check_each}
 
     2 examples:
       all-tagged passes
@@ -560,9 +552,7 @@ test "40 rules on separate fields and one competing pair are decided" with scena
         Unmet: held
 
     """
-  with_rules(text, () => {
-    expect run_command("shop.rules") == CommandResult { exit_code: 1, stdout }
-  })
+  expect_report(text, stdout, exit_code: 1)
 }
 
 // ## Fields that are never negative
@@ -588,9 +578,7 @@ test "a coupon stops at 0, and the receipt quotes that" with scenarios {
   stdout = """
     1 rule, 0 links kept, 1 dropped.
 
-    Certified to finish: no cycle of triggers can keep going.
-
-    No competing pairs: after any one field changes, the firing order doesn't matter.
+    {all_clear}
 
     3 examples:
       small-order passes
@@ -598,7 +586,7 @@ test "a coupon stops at 0, and the receipt quotes that" with scenarios {
       a-cent-over passes
 
     """
-  with_rules(text, () => { expect run_command("shop.rules") == CommandResult { stdout } })
+  expect_report(text, stdout)
 }
 
 test "a field that was 0 already doesn't change, and triggers nothing" with scenarios {
@@ -622,9 +610,7 @@ test "a field that was 0 already doesn't change, and triggers nothing" with scen
   stdout = """
     2 rules, 1 link kept, 0 dropped.
 
-    Certified to finish: no cycle of triggers can keep going.
-
-    No competing pairs: after any one field changes, the firing order doesn't matter.
+    {all_clear}
 
     3 examples:
       no-points passes
@@ -637,9 +623,7 @@ test "a field that was 0 already doesn't change, and triggers nothing" with scen
         Unmet: emailed balance
 
     """
-  with_rules(text, () => {
-    expect run_command("shop.rules") == CommandResult { exit_code: 1, stdout }
-  })
+  expect_report(text, stdout, exit_code: 1)
 }
 
 test "other numbers still go below 0, and a test may name any number" with scenarios {
@@ -660,9 +644,7 @@ test "other numbers still go below 0, and a test may name any number" with scena
   stdout = """
     1 rule, 0 links kept, 0 dropped.
 
-    Certified to finish: no cycle of triggers can keep going.
-
-    No competing pairs: after any one field changes, the firing order doesn't matter.
+    {all_clear}
 
     2 examples:
       at-a-loss passes
@@ -671,9 +653,7 @@ test "other numbers still go below 0, and a test may name any number" with scena
         Unmet: total is -4
 
     """
-  with_rules(text, () => {
-    expect run_command("shop.rules") == CommandResult { exit_code: 1, stdout }
-  })
+  expect_report(text, stdout, exit_code: 1)
 }
 
 test "a rule that needs such a field to be below 0 never acts" with scenarios {
@@ -687,12 +667,10 @@ test "a rule that needs such a field to be below 0 never acts" with scenarios {
     2 rules, 0 links kept, 0 dropped.
     owe never acts: its condition can't hold.
 
-    Certified to finish: no cycle of triggers can keep going.
-
-    No competing pairs: after any one field changes, the firing order doesn't matter.
+    {all_clear}
 
     """
-  with_rules(text, () => { expect run_command("shop.rules") == CommandResult { stdout } })
+  expect_report(text, stdout)
 }
 
 test "`never` and `negative` can still be names" with scenarios {
@@ -709,15 +687,13 @@ test "`never` and `negative` can still be names" with scenarios {
   stdout = """
     1 rule, 0 links kept, 0 dropped.
 
-    Certified to finish: no cycle of triggers can keep going.
-
-    No competing pairs: after any one field changes, the firing order doesn't matter.
+    {all_clear}
 
     1 example:
       negative passes
 
     """
-  with_rules(text, () => { expect run_command("shop.rules") == CommandResult { stdout } })
+  expect_report(text, stdout)
 }
 
 test "a negative number for such a field exits with 2" with scenarios {
@@ -752,7 +728,7 @@ test "a fee and a coupon compete near 0, and are shown there" with scenarios {
   stdout = """
     2 rules, 0 links kept, 0 dropped.
 
-    Certified to finish: no cycle of triggers can keep going.
+    {certified}
 
     1 competing pair:
 
@@ -763,12 +739,10 @@ test "a fee and a coupon compete near 0, and are shown there" with scenarios {
 
     These priorities would settle every pair:
       priority coupon before fee
-    Check that each gives the result you want. If not, add the opposite one and run again.
+    {check_each}
 
     """
-  with_rules(text, () => {
-    expect run_command("shop.rules") == CommandResult { exit_code: 1, stdout }
-  })
+  expect_report(text, stdout, exit_code: 1)
 }
 
 // ## Numbers
@@ -804,20 +778,11 @@ const comp_links = """
 
   """
 
-const all_clear = """
-  Certified to finish: no cycle of triggers can keep going.
-
-  No competing pairs: after any one field changes, the firing order doesn't matter.
-
-  """
-
 test "a discount doesn't keep a link that needs a larger total" with scenarios {
   action = each("discount total by 10%", "subtract 10 from total")
   text = "{comp_and_insure}rule vip-discount when vip changes if tagged vip then {action}"
-  stdout = "4 rules, 1 link kept, 1 dropped.\n\n{comp_links}\n{all_clear}"
-  with_rules(text, () => {
-    expect run_command("shop.rules --links") == CommandResult { stdout }
-  })
+  stdout = "4 rules, 1 link kept, 1 dropped.\n\n{comp_links}\n{all_clear}\n"
+  expect_report(text, stdout, options: "--links")
 }
 
 test "nor does a coupon keep a cycle going that needs one" with scenarios {
@@ -828,8 +793,8 @@ test "nor does a coupon keep a cycle going that needs one" with scenarios {
     rule big when points changes if total >= 500 then add 1 to visits
     rule coupon when visits changes then subtract 5 from total, add 1 to gifts
     """
-  stdout = "3 rules, 2 links kept, 1 dropped.\n\n{all_clear}"
-  with_rules(text, () => { expect run_command("shop.rules") == CommandResult { stdout } })
+  stdout = "3 rules, 2 links kept, 1 dropped.\n\n{all_clear}\n"
+  expect_report(text, stdout)
 }
 
 test "a discount does keep a link if it raises a negative number far enough" with scenarios {
@@ -840,10 +805,8 @@ test "a discount does keep a link if it raises a negative number far enough" wit
     rule alert when free changes if margin >= -9 then email owner
     rule vip-discount when vip changes if tagged vip then discount margin by 10%
     """
-  stdout = "3 rules, 1 link kept, 0 dropped.\n\nLinks:\n  comp -> alert, by free\n\n{all_clear}"
-  with_rules(text, () => {
-    expect run_command("shop.rules --links") == CommandResult { stdout }
-  })
+  stdout = "3 rules, 1 link kept, 0 dropped.\n\nLinks:\n  comp -> alert, by free\n\n{all_clear}\n"
+  expect_report(text, stdout, options: "--links")
 }
 
 // ## Examples whose firing order can't matter
@@ -856,7 +819,7 @@ test "18 bonuses that don't compete leave no example undecided" with scenarios {
   }
 
   text.add("rule tier when points changes if points >= 100 then tag gold\n")
-  opening = "19 rules, 18 links kept, 0 dropped.\n\n{all_clear}\n1 example:\n"
+  opening = "19 rules, 18 links kept, 0 dropped.\n\n{all_clear}\n\n1 example:\n"
   failure = "  e fails\n{turns}    tier: tagged gold\n    Unmet: not tagged gold\n"
   with_rules(text, () => {
     expect run_command("", input: "{text}example e save tagged paid expect tagged gold")
@@ -875,10 +838,8 @@ test "a rule that never acts keeps no link between others" with scenarios {
     field points: number, never negative
     rule dead when vip changes if points < 0 then set total to 600
     """
-  stdout = "4 rules, 1 link kept, 1 dropped.\n{dead_note}\n{comp_links}\n{all_clear}"
-  with_rules(text, () => {
-    expect run_command("shop.rules --links") == CommandResult { stdout }
-  })
+  stdout = "4 rules, 1 link kept, 1 dropped.\n{dead_note}\n{comp_links}\n{all_clear}\n"
+  expect_report(text, stdout, options: "--links")
 }
 
 test "nor does it cause a pair by watching a change that's undone" with scenarios {
@@ -888,8 +849,8 @@ test "nor does it cause a pair by watching a change that's undone" with scenario
     rule b when t or held changes if held then tag t
     rule dead when t changes if held and not held then email z
     """
-  stdout = "3 rules, 1 link kept, 4 dropped.\n{dead_note}\n{all_clear}"
-  with_rules(text, () => { expect run_command("shop.rules") == CommandResult { stdout } })
+  stdout = "3 rules, 1 link kept, 4 dropped.\n{dead_note}\n{all_clear}\n"
+  expect_report(text, stdout)
 }
 
 test "nor by being the only rule to disable another" with scenarios {
@@ -901,6 +862,6 @@ test "nor by being the only rule to disable another" with scenarios {
     rule dead when vip changes if held and not held then disable flag
     priority note before look
     """
-  stdout = "4 rules, 2 links kept, 1 dropped.\n{dead_note}\n{all_clear}"
-  with_rules(text, () => { expect run_command("shop.rules") == CommandResult { stdout } })
+  stdout = "4 rules, 2 links kept, 1 dropped.\n{dead_note}\n{all_clear}\n"
+  expect_report(text, stdout)
 }
