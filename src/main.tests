@@ -131,6 +131,22 @@ test "input with no rules earns no certificate" with scenarios {
   })
 }
 
+test "priorities that contradict each other exit with 2" with scenarios {
+  text = """
+    tags paid
+    rule a when paid changes then hold
+    rule b when paid changes then release
+    rule c when paid changes then email note
+    priority a before b
+    priority b before c
+    priority c before a
+    """
+  problem = "'c' would come before itself, so the priorities contradict each other"
+  with_rules(text, () => {
+    expect run_command("shop.rules") == refusal("line 7, column 10: {problem}")
+  })
+}
+
 test "a number with three decimals exits with 2, though the last is 0" with scenarios {
   text = """
     field total: number

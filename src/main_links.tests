@@ -27,6 +27,28 @@ test "--links lists the links, and says why some were dropped" with scenarios {
   expect_report(text, stdout, options: "--links")
 }
 
+test "a link to a rule that the writer disables is dropped, and still earns the all-clear"
+    with scenarios {
+  text = """
+    field status: new, paid
+    tags seen
+    rule pay when seen changes if tagged seen then set status to paid, disable nag
+    rule nag when status changes then email reminder
+    rule thank when status changes if status is paid then email thanks
+    """
+  stdout = """
+    3 rules, 1 link kept, 1 dropped.
+
+    Links:
+      pay -> nag, by status (dropped: it's disabled)
+      pay -> thank, by status
+
+    {all_clear}
+
+    """
+  expect_report(text, stdout, options: "--links")
+}
+
 // ## Loops
 
 test "a possible loop exits with 1" with scenarios {
@@ -71,6 +93,34 @@ test "a discount that keeps triggering itself is a loop, though it has a floor" 
       five-off -> five-off
 
     No competing pairs were found, but that's only sure once the rules finish.
+
+    """
+  expect_report(text, stdout, exit_code: 1)
+}
+
+test "a loop names the other rules that it may go through" with scenarios {
+  text = """
+    rule free when held changes if held then release
+    rule stop when held changes if not held then hold
+    rule stop-and-tell when held changes if not held then hold, email owner
+    """
+  stdout = """
+    3 rules, 4 links kept, 5 dropped.
+
+    Not certified to finish. 1 possible loop:
+      free -> stop -> free
+        It may also go through stop-and-tell.
+
+    1 competing pair:
+
+      stop and stop-and-tell
+        Starting from: not held
+          stop-and-tell first: email owner is sent once
+          stop first: that doesn't happen
+
+    These priorities would settle every pair:
+      priority stop before stop-and-tell
+    {check_each}
 
     """
   expect_report(text, stdout, exit_code: 1)

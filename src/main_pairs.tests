@@ -61,6 +61,159 @@ test "a fee and a coupon compete near 0, and are shown there" with scenarios {
   expect_report(text, stdout, exit_code: 1)
 }
 
+test "a pair may be settled by ranking the rule that triggers one of them" with scenarios {
+  text = """
+    field total: number
+    tags coupon, sale
+    rule mark when coupon changes then tag sale
+    rule receipt when coupon changes then email receipt (total)
+    rule markdown when sale changes then subtract 5 from total
+    priority markdown before receipt
+    """
+  stdout = """
+    3 rules, 1 link kept, 0 dropped.
+
+    {certified}
+
+    1 competing pair:
+
+      receipt and markdown
+        Starting from: total is 100
+          receipt first: email receipt (total is 100) is sent once
+          markdown first: email receipt (total is 95) is sent once
+        Their order depends on whether mark or receipt goes first.
+
+    These priorities would settle every pair:
+      priority mark before receipt
+    {check_each}
+
+    """
+  expect_report(text, stdout, exit_code: 1)
+}
+
+test "one suggestion may settle two pairs, through an existing priority" with scenarios {
+  text = """
+    field shipping: number
+    tags paid
+    rule standard when paid changes then set shipping to 5
+    rule express when paid changes then set shipping to 15
+    rule pickup when paid changes then set shipping to 0
+    priority pickup before standard
+    """
+  stdout = """
+    3 rules, 0 links kept, 0 dropped.
+
+    {certified}
+
+    2 competing pairs:
+
+      standard and express
+        Starting from: shipping is 100
+          standard first: shipping is 15
+          express first: shipping is 5
+
+      express and pickup
+        Starting from: shipping is 100
+          express first: shipping is 0
+          pickup first: shipping is 15
+
+    These priorities would settle every pair:
+      priority standard before express
+    {check_each}
+
+    """
+  expect_report(text, stdout, exit_code: 1)
+}
+
+test "a change that's undone makes a pair, if another rule watches it" with scenarios {
+  text = """
+    field total: number
+    tags vip
+    rule screen when total changes if not tagged vip then hold
+    rule trust when total changes then tag vip, release
+    rule tell when held changes then email owner
+    priority screen before tell
+    priority trust before tell
+    """
+  stdout = """
+    3 rules, 2 links kept, 0 dropped.
+
+    {certified}
+
+    1 competing pair:
+
+      screen and trust
+        Starting from: not held, not tagged vip
+          screen first: held changes and changes back, triggering its watchers
+          trust first: that doesn't happen
+
+    These priorities would settle every pair:
+      priority screen before trust
+    {check_each}
+
+    """
+  expect_report(text, stdout, exit_code: 1)
+}
+
+test "two percentages are shown on a total where they end a cent apart" with scenarios {
+  text = """
+    field total: number
+    tags vip
+    rule ten-off when vip changes then discount total by 10%
+    rule fifteen-off when vip changes then discount total by 15%
+    """
+  stdout = """
+    2 rules, 0 links kept, 0 dropped.
+
+    {certified}
+
+    1 competing pair:
+
+      ten-off and fifteen-off
+        Starting from: total is 49.95
+          ten-off first: total is 38.22
+          fifteen-off first: total is 38.21
+
+    These priorities would settle every pair:
+      priority ten-off before fifteen-off
+    {check_each}
+
+    """
+  expect_report(text, stdout, exit_code: 1)
+}
+
+test "points that run out in one step are no loop, beside a pair at 0" with scenarios {
+  text = """
+    field total: number, never negative
+    field points: number, never negative
+    tags paid
+    rule coupon when paid changes then discount total by 10
+    rule fee when paid changes then add 3 to total
+    rule expire when points changes if points <= 10 then subtract 10 from points
+    """
+  stdout = """
+    3 rules, 1 link kept, 0 dropped.
+
+    Links:
+      expire -> expire, by points
+
+    {certified}
+
+    1 competing pair:
+
+      coupon and fee
+        Starting from: total is 0
+          coupon first: total is 3
+          fee first: total is 0
+
+    These priorities would settle every pair:
+      priority coupon before fee
+    {check_each}
+
+    """
+  expect_report(text, stdout, exit_code: 1, options: "--links")
+}
+
 // ## Saves that change several fields
 
 test "rules compete if one save changes the fields that they watch" with scenarios {
