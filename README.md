@@ -1,32 +1,68 @@
 # automations
 
-Checks a shop's when-then order rules. It reports possible endless loops, pairs of rules whose firing
-order changes the result, and priorities that would settle those pairs. It also checks your examples
-of how an order should end.
+A shop's automations tag, hold, discount and email an order whenever one of its fields changes. Once
+there are a few, they can trigger each other forever, or give different results depending on which goes
+first. This command reads the rules from a file and finds those problems. It reports possible loops,
+pairs of rules that compete, and priorities that would settle the pairs. It can also check your own
+examples of how an order should end. It never touches a real order.
 
-    stet build
-    tmp/main examples/shop.rules            # or pipe the rules in
-    tmp/main examples/shop.rules --links    # also lists what triggers what, and the dropped links
+## A first run
 
-The exit code is 0 if the rules are certified to finish, none compete and every example passes, 1 if
-there's something to look at, 2 if the input can't be used or has no rules, and 3 if the report
-couldn't be written. This is part of [the report](examples/shop.report) on
-[a sample shop](examples/shop.rules):
+The file examples/coupon.rules has two rules that both discount an order when it's paid:
 
-    Not certified to finish. 1 possible loop:
-      hold-for-review -> never-hold-vips -> hold-for-review
+```
+field total: number
+tags paid
 
-    4 competing pairs:
-      ...
-      vip-discount and redeem-coupon
-        Starting from: total is 100, status is new, tagged vip, tagged coupon
-          vip-discount first: total is 85
-          redeem-coupon first: total is 85.50
+rule vip-discount when paid changes if tagged paid then discount total by 10%
+rule coupon when paid changes if tagged paid then discount total by 5
+```
 
-It ends with `priority` lines to paste into the rule file. They make the result certain, but only you
-know which result you meant, so read them first, or say what you meant in an example.
+Build the command, and give it the file:
+
+```
+stet build
+tmp/main examples/coupon.rules
+```
+
+This is the whole report:
+
+```
+2 rules, 0 links kept, 0 dropped.
+
+Certified to finish: no cycle of triggers can keep going.
+
+1 competing pair:
+
+  vip-discount and coupon
+    Starting from: total is 100, tagged paid
+      vip-discount first: total is 85
+      coupon first: total is 85.50
+
+These priorities would settle every pair:
+  priority vip-discount before coupon
+Check that each gives the result you want. If not, add the opposite one and run again.
+```
+
+Neither rule triggers the other, so there are no links between them, and they can't loop. But an order
+for 100 ends at 85 or at 85.50, depending on which goes first. Paste the `priority` line into the file,
+and the next report has no competing pairs. A priority makes the result certain, but only you know which
+result you meant. So read the suggestions first, or say what you meant in an example.
+
+With no file, the command reads standard input. With `--links`, it also lists which rules trigger which,
+and the links that it dropped because the second rule's condition couldn't hold. There's also
+[a larger shop](examples/shop.rules) to try, whose [report](examples/shop.report) has a loop.
+
+| Exit code | Meaning |
+|-|-|
+| 0 | The rules are certified to finish, none compete, and every example passes. |
+| 1 | The report has something for you to look at. |
+| 2 | The input can't be used, or it has no rules. |
+| 3 | The report couldn't be written. |
 
 ## Writing rules
+
+A file declares an order's fields and tags, and then gives the rules and any priorities.
 
 ```
 field total: number, never negative  # up to two decimals, and it stops at 0
@@ -74,6 +110,19 @@ may have many, and they aren't merged: with `together a, b` and `together b, c`,
 | | `add N to F`, `subtract N from F`, `discount F by N`, `discount F by N%` |
 | | `email NAME`, or `email NAME (F, G)` if it quotes fields |
 | | `disable RULE`, `enable RULE` |
+
+## How rules run
+
+The report is about a shop that works like this. NOTES.md has the details.
+
+1. A save from outside changes one field of an order, or several that are on one `together` line. All
+   of its values are written before any rule runs.
+2. Whenever a field changes, the rules that watch it start waiting, unless they already are. Writing
+   the value that a field already has is no change.
+3. Any waiting rule may go next, unless another waiting rule has priority over it, directly or
+   through a chain of priorities.
+4. On its turn a rule stops waiting. If it's enabled and its condition holds just then, it does all
+   of its actions at once.
 
 ## Writing examples
 
@@ -124,46 +173,18 @@ and without the example it would suggest the opposite. Examples that depend on t
 taken in the file's order, and each is kept if some priorities that agree with yours make it pass
 along with those kept before. Any other gets the line `The suggestions don't fix it.`
 
-**When an example is undecided.** If the rules are certified and no pair competes, all firing orders
-end alike, so only the first is followed. An example then passes or fails however many there are, and
-can only be undecided if that one run takes more than 100,000 turns. So **adding the suggested
-priorities often decides an example,** since they leave no pair.
+An example is only undecided if it reaches one of the [limits](#limits-and-speed). Adding the suggested
+priorities often decides it.
 
-While there's a possible loop or a competing pair anywhere in the file, the firing orders are searched.
-Each run is followed for 100,000 turns, and the search gets 50 million steps, which take a few seconds.
-Trying a turn costs about 20 steps, and one for each waiting rule and each field that isn't 0. Rules that
-have no bearing on an expectation add little. But more than 10 to 17 that wait together and do bear on
-it can be too many, even if they don't compete, as when they all add to points that another rule tests.
-Past a limit, an example is undecided, unless a second search finds a short run that comes back, or finds
-that it passes even with no priorities. That run may not be the first. A counter that grows forever never
-comes back, so it leaves an example undecided too.
-
-The search for priorities that fix an example gets as many steps again, and 4,000 choices in a row. Past
-those, the example isn't kept. Added priorities can lengthen a search or the first run, so in a very
-tangled shop an example that passed could become undecided. Its runs would all still pass.
-
-## How rules run
-
-The report is about a shop that works like this. NOTES.md has the details.
-
-1. A save from outside changes one field of an order, or several that are on one `together` line. All
-   of its values are written before any rule runs.
-2. Whenever a field changes, the rules that watch it start waiting, unless they already are. Writing
-   the value that a field already has is no change.
-3. Any waiting rule may go next, unless another waiting rule has priority over it, directly or
-   through a chain of priorities.
-4. On its turn a rule stops waiting. If it's enabled and its condition holds just then, it does all
-   of its actions at once.
-
-## What you can rely on
+## What is proved, and what is only tested
 
 The analysis errs toward warning. A reported loop may stop for a reason that it doesn't see, and a
-pair's example may start from an order that never arises while both rules are waiting. So a suggested
+pair may be shown on an order that never arises while both rules are waiting. So a suggested
 priority may not be needed.
 
-**Proved,** of the rules once they've been read. src/semantics.stet defines a turn and a run for these
-proofs. An order's numbers have no limit there, except that a `never negative` field is taken to be 0 or
-more whenever a rule writes it.
+**These are proved,** of the rules once they've been read. src/semantics.stet defines a turn and a run
+for the proofs. An order's numbers have no limit there, except that a `never negative` field is taken to
+be 0 or more whenever a rule writes it.
 - Certified rules finish: on every order, whichever rules are waiting, and whichever goes next.
 - Certified rules have no feasible cycle: on no order can the rules of a cycle, each triggering the
   next with no others in between, go round twice. A cycle that can isn't certified, even if it stops
@@ -190,18 +211,19 @@ more whenever a rule writes it.
 - The analysis never runs forever, with or without examples. That doesn't limit its time, or rule out
   a crash.
 
-**Checked on every call.**
+**These are checked on every call.**
 - A run is played again from its start before it's shown. The command stops if a rule goes out of
   turn, or if the run doesn't fail or come back as it's said to.
 - An example that depends on the firing order is judged again with the suggestions added, and gets
   `The suggestions don't fix it.` unless it passes.
 
-**Only tested,** against a separate model that tries every firing order, on sampled orders. The random
-shops have up to twelve rules, every form of the language, and amounts from a cent to billions. Their
-runs start from saves of one field and of several, with and without fields that are never negative.
+**These are only tested,** against a separate model that tries every firing order, on sampled orders.
+The random shops have up to twelve rules, every form of the language, and amounts from a cent to
+billions. Their runs start from saves of one field and of several, with and without fields that are
+never negative.
 - If rules are certified and none compete, every firing order ends alike.
-- With the suggested priorities added, no competitors are left, and certified rules end alike. So do
-  they if you keep adding a suggestion or its opposite until none are left.
+- With the suggested priorities added, no competitors are left, and certified rules end alike. The same
+  holds if you keep adding a suggestion or its opposite until none are left.
 - Rules are only refused the certificate if there's a cycle of kept links to show for it.
 - `together` lines change no link or loop, and hide no pair.
 - A rule that never acts changes no other link, loop or pair, except through priorities that name it.
@@ -209,8 +231,8 @@ runs start from saves of one field and of several, with and without fields that 
   value that fails the test to one that passes.
 - A field that's never negative isn't shown below 0 in any starting order, result or email.
 - In shops of up to seven rules, an example's verdict and its run are those that trying every firing
-  order gives, also once no pair competes and only the first run is followed. So that one which passes
-  really does is tested, and not proved. In shops of 36 rules that don't compete, it's held against the
+  order gives, also once no pair competes and only the first run is followed. So the verdict
+  `passes` is tested, and not proved. In shops of 36 rules that don't compete, it's held against the
   model's first run alone.
 - In shops of up to five, the examples that are kept are those that trying every ranking of the rules
   would keep. With the suggestions added they pass, as do those that passed before, and no competitors
@@ -220,26 +242,52 @@ Reading the file, which includes turning `disable` into a test, is covered by th
 fixed cases. The report's wording and the exit codes are tested by fixed cases. Indexes and overflow are
 checked at run time, and would stop the command.
 
-Measured by hand, 300 tangled rules take under a second and 1,000 take 3 s. 1,000 that nearly all
-compete with each other take 15 s and 500 MB. Two chains of triggers whose last rules compete are
-slower: 300 rules take a second, and 1,000 take 40 s. 2,000 separate rules that one save triggers take
-a second. An example whose save triggers 1,000 separate rules and a competing pair takes a second, and
-one that reaches a limit takes up to 6 s and 600 MB. 500 examples that each need a priority take 12 s.
-Sixteen rules that split 40,000 ZIP codes into eight zones take a tenth of a second, and the time grows
-about in step with the lists.
+## Limits and speed
+
+**When an example is undecided.** If the rules are certified and no pair competes, all firing orders
+end alike, so only the first is followed. An example then passes or fails however many there are, and
+can only be undecided if that one run takes more than 100,000 turns. The suggested priorities leave no
+pair, which is why they often help.
+
+While there's a possible loop or a competing pair anywhere in the file, the firing orders are searched.
+Each run is followed for 100,000 turns, and the search gets 50 million steps, which take a few seconds.
+Trying a turn costs about 20 steps, and one for each waiting rule and each field that isn't 0. Rules that
+have no bearing on an expectation add little. But more than 10 to 17 that wait together and do bear on
+it can be too many, even if they don't compete, as when they all add to points that another rule tests.
+Past a limit, an example is undecided, unless a second search finds a short run that comes back, or finds
+that it passes even with no priorities. That run may not be the first. A counter that grows forever never
+comes back, so it leaves an example undecided too.
+
+The search for priorities that fix an example gets as many steps again, and 4,000 choices in a row. Past
+those, the example isn't kept. Added priorities can lengthen a search or the first run, so in a very
+tangled shop an example that passed could become undecided. Its runs would all still pass.
+
+**How long it takes.** These times were measured by hand. 300 tangled rules take under a second, and
+1,000 take 3 s. 1,000 that nearly all compete with each other take 15 s and 500 MB. Two chains of
+triggers whose last rules compete are slower: 300 rules take a second, and 1,000 take 40 s. 2,000
+separate rules that one save triggers take a second. An example whose save triggers 1,000 separate rules
+and a competing pair takes a second, and one that reaches a limit takes up to 6 s and 600 MB. 500
+examples that each need a priority take 12 s. Sixteen rules that split 40,000 ZIP codes into eight zones
+take a tenth of a second, and the time grows about in step with the lists.
 
 ## The code
 
-src/analysis.stet ties the parts together.
+Start with src/analysis.stet, which ties the parts together. `stet prove` proves the claims, and
+`stet test --scripts` runs the tests. NOTES.md has the rules that a change must keep.
 
-| Modules | Job |
+| Modules | What they do |
 |-|-|
-| tokens, parser, example_parser; rules, examples, values, effects, priorities | the file, and what it's read into |
-| links, loops, suspects | what triggers what, and whether that ends |
-| cascades, samples, trial, clashes | which rules meet, and whether their order matters |
-| races, advice | what the priorities leave open, and what would settle it |
-| runs, replays; scopes, ties, search | how an example runs, and which firing orders need trying |
-| verdicts, fixes, findings | what comes of an example, and which priorities would make it pass |
-| report, wording, main | the command |
-| semantics, certificate | for proofs: how a shop runs, and what the table in suspects has to say of it |
-| recurrence, soundness; laps; growth | for proofs: why certified rules finish and have no feasible cycle, and why the analysis ends |
+| tokens, parser, example_parser | They read the file. |
+| rules, examples, values, effects, priorities | They hold what was read. rules explains `never negative`, and rules that never act. |
+| links, loops, suspects | They find what triggers what, and whether that ends. |
+| cascades, samples, trial, clashes | They find which rules can wait together, and whether their order matters. |
+| races, advice | They find what the priorities leave open, and what would settle it. |
+| runs, replays, scopes, ties, search | They run an example, in the firing orders that need trying. |
+| verdicts, fixes, findings | They judge the examples, and find priorities that would make them pass. |
+| report, wording, main | They make up the command. |
+| semantics, certificate | For the proofs, they define how a shop runs, and what the table in suspects must say of it. |
+| recurrence, soundness, laps, growth | They prove that certified rules finish and have no feasible cycle, and that the analysis ends. |
+
+Each module's tests are beside it. model.tests and example_model.tests are the slow model that the
+analysis is held against. sketches.tests and shops.tests draw random rules and shops for it, and
+helpers.tests has a small shop for fixed cases.

@@ -44,6 +44,20 @@ test "the example shop gets its report" with scenarios {
   })
 }
 
+const readme: [u8] = embed "../README.md"
+const coupon_rules: [u8] = embed "../examples/coupon.rules"
+const coupon_report: [u8] = embed "../examples/coupon.report"
+
+test "README.md's first run goes as it's shown" with scenarios {
+  (text, stdout) = (coupon_rules.utf8_lossy(), coupon_report.utf8_lossy())
+  expect readme.contains("```\n{text}```") and readme.contains("```\n{stdout}```")
+  expect_report(text, stdout, exit_code: 1)
+  expect_report(
+    "{text}priority vip-discount before coupon",
+    "2 rules, 0 links kept, 0 dropped.\n\n{all_clear}\n",
+  )
+}
+
 test "a report that can't be written exits with 3" with scenarios {
   with_rules(hold_and_release, () => {
     process = start_command("shop.rules")
