@@ -4,7 +4,6 @@
 // value adds to a trial is its *signature*: which tests it fails and which comparisons it makes
 // unequal, at each stage. An order's signature is the union of its fields', and orders with the
 // same signature agree or differ alike, so one of each is enough.
-import arrays
 import ./effects { Effect, whole }
 import ./rules { Email, Field, FieldId, Rule }
 import ./trial { Sample, Pair, Side }
@@ -242,11 +241,11 @@ fn signature(pair: Pair, field: FieldId, start: Value) -> Signature {
 
   Signature {
     unreachable: stages_where(stage => not at[stage].is_reachable),
-    watching: arrays.map(pair.rules, rule => watching(rule, field, at)),
+    watching: [watching(pair.rules[0], field, at), watching(pair.rules[1], field, at)],
     differences: Differences {
       by_value: unequal,
       by_value_or_observer: unequal | seen_apart,
-      by_email: arrays.map(pair.rules, rule => quoting(pair, rule, field, unequal)),
+      by_email: [quoting(pair, 0, field, unequal), quoting(pair, 1, field, unequal)],
     },
   }
 }
@@ -263,8 +262,8 @@ fn watching(rule: Rule, field: FieldId, at: [Reading]) -> Watching {
   }
 }
 
-fn quoting(pair: Pair, rule: Rule, field: FieldId, unequal: StagePairs) -> Quoting {
-  emails = rule.emails.filter(email => email.quotes.has(field))
+fn quoting(pair: Pair, side: Side, field: FieldId, unequal: StagePairs) -> Quoting {
+  emails = pair.rules[side].emails.filter(email => email.quotes.has(field))
   Quoting {
     sent_evenly: if emails.any(email => is_sent_evenly(pair, email)) { unequal } else { 0 },
     others: if emails.any(email => not is_sent_evenly(pair, email)) { unequal } else { 0 },
@@ -282,7 +281,10 @@ fn Signature.union(self, other: Signature) -> Signature {
   reachable_pairs = pairs_where((a, b) => (unreachable & ((1 << a) | (1 << b))) == 0)
   Signature {
     unreachable,
-    watching: arrays.map([0, 1], side => @watching[side].union(other.watching[side], ~unreachable)),
+    watching: [
+      @watching[0].union(other.watching[0], ~unreachable),
+      @watching[1].union(other.watching[1], ~unreachable),
+    ],
     differences: @differences.union(other.differences, reachable_pairs),
   }
 }
@@ -298,7 +300,10 @@ fn Differences.union(self, other: Differences, within: StagePairs) -> Difference
   Differences {
     by_value: (@by_value | other.by_value) & within,
     by_value_or_observer: (@by_value_or_observer | other.by_value_or_observer) & within,
-    by_email: arrays.map([0, 1], side => @by_email[side].union(other.by_email[side], within)),
+    by_email: [
+      @by_email[0].union(other.by_email[0], within),
+      @by_email[1].union(other.by_email[1], within),
+    ],
   }
 }
 
